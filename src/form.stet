@@ -1,0 +1,188 @@
+// The maintainer's answers, and the ways to change them. A rule refers to values by position, so it
+// survives a rename, and is renumbered when something before it is removed.
+import unicode
+
+// The bound only keeps totals from overflowing. It's about 1,900 years.
+pub const max_minutes = 1_000_000_000
+
+pub type Minutes = Int where 0 <= it <= max_minutes
+pub type BaseMinutes = Int where 1 <= it <= max_minutes
+
+pub data Value { name: Text, extra_minutes: Minutes = 0 }
+pub data Dimension { name: Text, values: List<Value> }
+
+// One value of one dimension.
+pub data Choice { dimension: Size, value: Size }
+pub Choice is Ordered
+
+pub data Pair { first: Choice, second: Choice } where first.dimension < second.dimension
+pub Pair is Ordered
+
+// For each dimension, the value that's picked, or none if any will do.
+pub type Combination = List<Size?>
+
+pub table Refusal  | message: Str {
+  blank_name       | "A name can't be blank."
+  unprintable_name | "A name can't contain control characters."
+  dimension_exists | "There's already a dimension with that name."
+  value_exists     | "A dimension can't have the same value twice."
+  no_values        | "A dimension needs at least one value."
+  not_two_picks    | "Pick a value in exactly two dimensions."
+  no_picks         | "Pick a value in at least one dimension."
+  already_listed   | "That's already on the list."
+}
+
+// The rules are kept sorted, so the order in which they were entered can't affect the jobs.
+pub type Form {
+  pub readonly dimensions: List<Dimension> = [],
+  pub readonly forbidden: List<Pair> = [],
+  pub readonly must_runs: List<Combination> = [],
+  // What a job takes before its values' extra minutes are added.
+  pub base_minutes: BaseMinutes = 10,
+  // The machine time that the project may use for one run of the list. None means no limit.
+  pub allowance: Minutes? = none,
+}
+
+pub fn Form.new() -> Form { Form {} }
+
+pub fn Form.value(self, choice: Choice) -> read Value {
+  @dimensions[choice.dimension].values[choice.value]
+}
+
+pub fn Form.nothing_picked(self) -> Combination { List.filled_by(@dimensions.size, _ => none) }
+
+pub fn choices_in(combination: Combination) -> List<Choice> {
+  var choices = List<Choice>()
+  for dimension, pick in combination {
+    if pick is some(value) { choices.push(Choice { dimension, value }) }
+  }
+
+  choices
+}
+
+pub fn is_same_name(a: Str, b: Str) -> Bool { unicode.name_key(a) == unicode.name_key(b) }
+
+fn clean_name(typed: Str) -> Text {
+  name = unicode.trim(typed)
+  if name.chars.any(char => char.is_unsafe_to_print() or char is '\t' | '\n') {
+    fail Refusal.unprintable_name
+  }
+
+  if unicode.name_key(name).is_empty() { fail Refusal.blank_name }
+  name
+}
+
+fn clean_values(typed: [Value]) -> List<Value> {
+  if typed.is_empty() { fail Refusal.no_values }
+  values = typed.map(value => Value { ..value, name: clean_name(value.name) })
+  keys = Set.of(values.map(value => unicode.name_key(value.name)))
+  if keys.size < values.size { fail Refusal.value_exists }
+  values
+}
+
+pub fn Form.add_dimension(edit self, typed_name: Str, values: [Value]) {
+  name = clean_name(typed_name)
+  if @dimensions.any(other => is_same_name(other.name, name)) { fail Refusal.dimension_exists }
+  @dimensions.push(Dimension { name, values: clean_values(values) })
+  for edit must_run in @must_runs { must_run.push(none) }
+}
+
+pub fn Form.rename_dimension(edit self, dimension: Size, typed_name: Str) {
+  name = clean_name(typed_name)
+  if @dimensions.find_where(other => is_same_name(other.name, name)) is some(at)
+      and at != dimension {
+    fail Refusal.dimension_exists
+  }
+
+  @dimensions[dimension].name = name
+}
+
+pub fn Form.add_values(edit self, dimension: Size, added: [Value]) {
+  @dimensions[dimension].values = clean_values(@dimensions[dimension].values + clean_values(added))
+}
+
+pub fn Form.change_value(edit self, choice: Choice, value: Value) {
+  var values = copy @dimensions[choice.dimension].values
+  values[choice.value] = value
+  @dimensions[choice.dimension].values = clean_values(values)
+}
+
+fn Form.can_pick(self, combination: Combination) -> Bool {
+  combination.size == @dimensions.size
+    and choices_in(combination)
+      .all(choice => choice.value < @dimensions[choice.dimension].values.size)
+}
+
+pub fn Form.forbid(edit self, picks: Combination) {
+  require @can_pick(picks)
+
+  [first, second] = choices_in(picks) else fail Refusal.not_two_picks
+  pair = Pair { first, second }
+  if @forbidden.has(pair) { fail Refusal.already_listed }
+  @forbidden.insert(@forbidden.partition_point(other => other < pair), pair)
+}
+
+pub fn Form.add_must_run(edit self, picks: Combination) {
+  require @can_pick(picks)
+
+  if choices_in(picks).is_empty() { fail Refusal.no_picks }
+  if @must_runs.has(picks) { fail Refusal.already_listed }
+  @must_runs.push(picks)
+  @must_runs.sort_by(must_run => choices_in(must_run))
+}
+
+pub fn Form.remove_forbidden(edit self, at: Size) { _ = @forbidden.remove(at) }
+
+pub fn Form.remove_must_run(edit self, at: Size) { _ = @must_runs.remove(at) }
+
+// Returns where the item at `position` is once the one at `removed` has gone.
+fn shifted(position: Size, removed: Size) -> Size {
+  if position > removed { position - 1 } else { position }
+}
+
+// Removes the value, and every rule that names it.
+pub fn Form.remove_value(edit self, removed: Choice) {
+  if @dimensions[removed.dimension].values.size == 1 { fail Refusal.no_values }
+  _ = @dimensions[removed.dimension].values.remove(removed.value)
+  @forbidden = renumber_pairs(@forbidden, choice => {
+    if choice == removed { return none }
+    if choice.dimension != removed.dimension { return choice }
+    Choice { ..choice, value: shifted(choice.value, removed.value) }
+  })
+
+  @must_runs.retain(must_run => must_run[removed.dimension] != removed.value)
+  for edit must_run in @must_runs {
+    if must_run[removed.dimension] is some(value) {
+      must_run[removed.dimension] = shifted(value, removed.value)
+    }
+  }
+}
+
+// Removes the dimension and its forbidden pairs. A must-run keeps the values that it has in others.
+pub fn Form.remove_dimension(edit self, removed: Size) {
+  _ = @dimensions.remove(removed)
+  @forbidden = renumber_pairs(@forbidden, choice => {
+    if choice.dimension == removed { return none }
+    Choice { ..choice, dimension: shifted(choice.dimension, removed) }
+  })
+
+  for edit must_run in @must_runs { _ = must_run.remove(removed) }
+  @must_runs.retain(must_run => not choices_in(must_run).is_empty())
+  @must_runs.sort_by(must_run => choices_in(must_run))
+  @must_runs.dedup()
+}
+
+// Drops each pair that has a choice for which `renumber` returns none.
+fn renumber_pairs(pairs: [Pair], renumber: fn(Choice) -> Choice?) -> List<Pair> {
+  pairs.filter_map(pair => Pair {
+    first: try renumber(pair.first),
+    second: try renumber(pair.second),
+  })
+}
+
+// Returns text such as "os=linux, cpu=arm".
+pub fn Form.describe(self, choices: [Choice]) -> Text {
+  choices.map(choice => "{@dimensions[choice.dimension].name}={@value(choice).name}").join(", ")
+}
+
+pub fn Form.describe_pair(self, pair: Pair) -> Text { @describe([pair.first, pair.second]) }

@@ -1,0 +1,71 @@
+// Forms for the other tests to use.
+import ./form { Combination, Form, Minutes, Value, choices_in }
+
+// Returns a value for each word.
+pub fn values(names: Str) -> List<Value> { names.words().map(name => Value { name }) }
+
+// Returns the combination that has the values with these names.
+pub fn picks(form: Form, names: Str) -> Combination {
+  form.dimensions.map(dimension => {
+    dimension.values.find_where(value => names.words().has(value.name))
+  })
+}
+
+pub fn platforms() -> Form {
+  var form = Form.new()
+  form.add_dimension("os", values("linux windows macos"))
+  form.add_dimension("cpu", values("x86 arm"))
+  form.add_dimension("db", values("postgres mysql sqlite"))
+  form
+}
+
+// Returns a form with no rules, whose dimensions have so many values each.
+pub fn plain_form(sizes: [Int]) -> Form {
+  var form = Form.new()
+  for dimension, size in sizes {
+    form.add_dimension("d{dimension}", List.filled_by(size, at => Value {
+      name: "v{dimension}.{at}",
+    }))
+  }
+
+  form
+}
+
+type Small = Int where 0 <= it <= 11
+type ExtraMinutes = Int where 0 <= it <= 40
+type Allowance = Int where 0 <= it <= 300
+
+// Generated numbers from which a form is built. It's small enough to try every job, so its rules
+// often interfere with each other.
+pub data Sketch {
+  dimensions: List<(Small, [ExtraMinutes; 3])>,
+  forbidden: List<[Small; 4]>,
+  must_runs: List<[Small?; 5]>,
+  allowance: Allowance?,
+}
+
+pub fn Sketch.form(self) -> Form {
+  var form = Form.new()
+  form.allowance = @allowance
+  for dimension, (size, extras) in @dimensions.first_items(5) {
+    form.add_dimension("d{dimension}", List.filled_by(3 - size % 3, at => {
+      Value { name: "v{dimension}.{at}", extra_minutes: extras[at] }
+    }))
+  }
+
+  sizes = form.dimensions.map(dimension => dimension.values.size)
+  if sizes.is_empty() { return form }
+  for [a, value_a, b, value_b] in @forbidden {
+    var pair = form.nothing_picked()
+    pair[a % sizes.size] = value_a % sizes[a % sizes.size]
+    pair[b % sizes.size] = value_b % sizes[b % sizes.size]
+    form.forbid(pair) catch :not_two_picks | :already_listed {}
+  }
+
+  for numbers in @must_runs {
+    must_run: Combination = List.filled_by(sizes.size, at => numbers[at].map(n => n % sizes[at]))
+    form.add_must_run(must_run) catch :no_picks | :already_listed {}
+  }
+
+  form
+}
