@@ -98,7 +98,9 @@ pub fn Form.rename_dimension(edit self, dimension: Size, typed_name: Str) {
 }
 
 pub fn Form.add_values(edit self, dimension: Size, added: [Value]) {
-  @dimensions[dimension].values = clean_values(@dimensions[dimension].values + clean_values(added))
+  if added.is_empty() { fail Refusal.no_values }
+  values = copy @dimensions[dimension].values + added
+  @dimensions[dimension].values = clean_values(values)
 }
 
 pub fn Form.change_value(edit self, choice: Choice, value: Value) {
@@ -107,10 +109,13 @@ pub fn Form.change_value(edit self, choice: Choice, value: Value) {
   @dimensions[choice.dimension].values = clean_values(values)
 }
 
-fn Form.can_pick(self, combination: Combination) -> Bool {
-  combination.size == @dimensions.size
-    and choices_in(combination)
-      .all(choice => choice.value < @dimensions[choice.dimension].values.size)
+pub fn Form.can_pick(self, combination: Combination) -> Bool {
+  if combination.size != @dimensions.size { return false }
+  for dimension, pick in combination {
+    if pick is some(value) and value >= @dimensions[dimension].values.size { return false }
+  }
+
+  true
 }
 
 pub fn Form.forbid(edit self, picks: Combination) {

@@ -69,3 +69,17 @@ pub fn Sketch.form(self) -> Form {
 
   form
 }
+
+// Forbids any two of these dimensions to have values at the same position.
+pub fn make_all_differ(edit form: Form, dimensions: [Size]) {
+  for at, a in dimensions {
+    for b in dimensions[at + 1..] {
+      for value in 0..form.dimensions[a].values.size {
+        var pair = form.nothing_picked()
+        pair[a] = value
+        pair[b] = value
+        form.forbid(pair)
+      }
+    }
+  }
+}

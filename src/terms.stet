@@ -1,0 +1,29 @@
+// What the spec's words mean. Claims are written in these terms, and no code calls them.
+import ./form { Choice, Form, Pair }
+
+pub spec fn has_choice(job: [Size], choice: Choice) -> Bool {
+  choice.dimension < job.size and job[choice.dimension] == choice.value
+}
+
+pub spec fn has_pair(job: [Size], pair: Pair) -> Bool {
+  has_choice(job, pair.first) and has_choice(job, pair.second)
+}
+
+pub spec fn has_combination(job: [Size], combination: [Size?]) -> Bool {
+  job.size == combination.size
+    and every dimension, pick in combination { pick is none or pick == job[dimension] }
+}
+
+// The job has one of each dimension's values, and no forbidden pair.
+pub spec fn is_permitted(form: Form, job: [Size]) -> Bool {
+  job.size == form.dimensions.size
+    and (every dimension, value in job { value < form.dimensions[dimension].values.size })
+    and every pair in form.forbidden { not has_pair(job, pair) }
+}
+
+// Some permitted job has the combination.
+pub spec fn is_valid(form: Form, combination: [Size?]) -> Bool {
+  any job: List<Size> {
+    is_permitted(form, job) and has_combination(job, combination)
+  }
+}
