@@ -21,6 +21,13 @@ pub Pair is Ordered
 // For each dimension, the value that's picked, or none if any will do.
 pub type Combination = List<Size?>
 
+// For each dimension, the value that the job tests.
+pub type Job = List<Size>
+
+pub fn Pair.is_in(self, job: Job) -> Bool {
+  job[@first.dimension] == @first.value and job[@second.dimension] == @second.value
+}
+
 pub table Refusal  | message: Str {
   blank_name       | "A name can't be blank."
   unprintable_name | "A name can't contain control characters."
@@ -47,6 +54,19 @@ pub fn Form.new() -> Form { Form {} }
 
 pub fn Form.value(self, choice: Choice) -> read Value {
   @dimensions[choice.dimension].values[choice.value]
+}
+
+pub fn Form.offers(self, choice: Choice) -> Bool {
+  choice.dimension < @dimensions.size and choice.value < @dimensions[choice.dimension].values.size
+}
+
+pub fn Form.job_minutes(self, job: Job) -> Int {
+  var minutes: Int = @base_minutes
+  for dimension, value in job {
+    minutes += @dimensions[dimension].values[value].extra_minutes
+  }
+
+  minutes
 }
 
 pub fn Form.nothing_picked(self) -> Combination { List.filled_by(@dimensions.size, _ => none) }

@@ -1,10 +1,7 @@
 // Decides exactly whether some picks can be completed to a job. Avoiding each forbidden pair isn't
 // enough, since two values can between them rule out every value of a third dimension.
-import ./form { Choice, Combination, Form }
+import ./form { Choice, Combination, Form, Job }
 import ./terms { has_combination, is_permitted, is_valid }
-
-// A value for each dimension.
-pub type Job = List<Size>
 
 // Returns a permitted job that has these picks, or none if there isn't one.
 pub fn complete(form: Form, picks: Combination) -> Job? {
@@ -14,6 +11,22 @@ pub fn complete(form: Form, picks: Combination) -> Job? {
   if not form.can_pick(picks) { return none }
   var dead_ends = List.filled(picks.size, 0)
   backtrack(form, picks, edit dead_ends)
+}
+
+// Returns a permitted job that has the picks and also the choice, or none if there isn't one.
+// Changing that one value in `job` is usually enough, which saves a search.
+pub fn switch(form: Form, job: Job, picks: Combination, choice: Choice) -> Job? {
+  proved require is_permitted(form, job) and has_combination(job, picks)
+  proved require form.offers(choice) and picks[choice.dimension] is none
+  claim if result is some(found) { is_permitted(form, found) and has_combination(found, picks) }
+
+  var switched = copy job
+  switched[choice.dimension] = choice.value
+  if not form.forbidden.any(pair => pair.is_in(switched)) { return switched }
+
+  var extended = copy picks
+  extended[choice.dimension] = choice.value
+  complete(form, extended)
 }
 
 fn backtrack(form: Form, picks: Combination, edit dead_ends: List<Int>) -> Job? {

@@ -27,3 +27,12 @@ pub spec fn is_valid(form: Form, combination: [Size?]) -> Bool {
     is_permitted(form, job) and has_combination(job, combination)
   }
 }
+
+// Some permitted job has the pair.
+pub spec fn is_usable(form: Form, pair: Pair) -> Bool {
+  any job: List<Size> { is_permitted(form, job) and has_pair(job, pair) }
+}
+
+pub spec fn is_tested(jobs: [List<Size>], pair: Pair) -> Bool {
+  any job in jobs { has_pair(job, pair) }
+}
