@@ -14,25 +14,44 @@ pub fn most_useful_job(form: Form, picks: Combination, tally: Tally) -> Job? {
   claim if result is some(job) { is_permitted(form, job) and has_combination(job, picks) }
   claim (result is not none) == is_valid(form, picks)
 
+  best_job(
+    form,
+    picks,
+    (choice, so_far) => tally.expected_new_pairs(choice, so_far),
+    job => { tally.count_new_pairs(job) },
+  )
+}
+
+// Returns a job that has the picks and takes little time, or none if no permitted job has them.
+pub fn quickest_job(form: Form, picks: Combination) -> Job? {
+  claim if result is some(job) { is_permitted(form, job) and has_combination(job, picks) }
+  claim (result is not none) == is_valid(form, picks)
+
+  best_job(form, picks, (_, _) => 0.0, _ => 0)
+}
+
+// Builds several jobs by `score`, and keeps the one with the most `merit`, or the quicker in a tie.
+fn best_job(
+  form: Form,
+  picks: Combination,
+  score: fn(Choice, Combination) -> F64,
+  merit: fn(Job) -> Int,
+) -> Job? {
+  claim if result is some(job) { is_permitted(form, job) and has_combination(job, picks) }
+  claim (result is not none) == is_valid(form, picks)
+
   start = try search.complete(form, picks)
   var best = start
 
   // The seed is fixed, so that the same answers always give the same job.
   var rng = random.new(0), order: List<Size> = List.filled_by(picks.size, dimension => dimension)
   for _ in 0..attempts {
-    job = choose_values(form, picks, start, order, (choice, so_far) => {
-      tally.expected_new_pairs(choice, so_far)
-    })
-
-    if merit(form, tally, job) > merit(form, tally, best) { best = job }
+    job = choose_values(form, picks, start, order, score)
+    if (merit(job), -form.job_minutes(job)) > (merit(best), -form.job_minutes(best)) { best = job }
     rng.shuffle(edit order)
   }
 
   best
-}
-
-fn merit(form: Form, tally: Tally, job: Job) -> (Int, Int) {
-  (tally.count_new_pairs(job), -form.job_minutes(job))
 }
 
 // Gives each dimension that `required` leaves open its best value by `score`, and the quicker value

@@ -1,5 +1,5 @@
 // A slow and obvious model of the spec, which tries every job. It calls none of the planning code.
-import ./form { Form }
+import ./form { Choice, Form, Pair }
 
 pub fn permitted_jobs(form: Form) -> List<List<Size>> {
   var jobs: List<List<Size>> = [[]]
@@ -18,4 +18,20 @@ pub fn agrees(job: [Size], combination: [Size?]) -> Bool {
   }
 
   true
+}
+
+pub fn pairs_of(jobs: [List<Size>]) -> Set<Pair> {
+  var pairs = Set<Pair>()
+  for job in jobs {
+    for a in 0..job.size {
+      for b in a + 1..job.size {
+        pairs.add(Pair {
+          first: Choice { dimension: a, value: job[a] },
+          second: Choice { dimension: b, value: job[b] },
+        })
+      }
+    }
+  }
+
+  pairs
 }

@@ -36,3 +36,15 @@ pub spec fn is_usable(form: Form, pair: Pair) -> Bool {
 pub spec fn is_tested(jobs: [List<Size>], pair: Pair) -> Bool {
   any job in jobs { has_pair(job, pair) }
 }
+
+pub spec fn includes_must_runs(form: Form, jobs: [List<Size>]) -> Bool {
+  every must_run in form.must_runs {
+    if is_valid(form, must_run) {
+      any job in jobs { has_combination(job, must_run) }
+    }
+  }
+}
+
+pub spec fn is_must_run_job(form: Form, job: [Size]) -> Bool {
+  any must_run in form.must_runs { has_combination(job, must_run) }
+}
