@@ -1,6 +1,7 @@
 // The maintainer's answers, and the ways to change them. A rule refers to values by position, so it
 // survives a rename, and is renumbered when something before it is removed.
 import unicode
+import ./terms { machine_time, minutes_for }
 
 // The bound only keeps totals from overflowing. It's about 1,900 years.
 pub const max_minutes = 1_000_000_000
@@ -61,12 +62,20 @@ pub fn Form.offers(self, choice: Choice) -> Bool {
 }
 
 pub fn Form.job_minutes(self, job: Job) -> Int {
+  claim result == minutes_for(self, job)
+
   var minutes: Int = @base_minutes
   for dimension, value in job {
     minutes += @dimensions[dimension].values[value].extra_minutes
   }
 
   minutes
+}
+
+pub fn Form.total_minutes(self, jobs: [Job]) -> Int {
+  claim result == machine_time(self, jobs)
+
+  jobs.sum(job => @job_minutes(job))
 }
 
 pub fn Form.nothing_picked(self) -> Combination { List.filled_by(@dimensions.size, _ => none) }

@@ -35,3 +35,12 @@ pub fn pairs_of(jobs: [List<Size>]) -> Set<Pair> {
 
   pairs
 }
+
+pub fn minutes(form: Form, jobs: [List<Size>]) -> Int {
+  var total = jobs.size * form.base_minutes
+  for at, dimension in form.dimensions {
+    for job in jobs { total += dimension.values[job[at]].extra_minutes }
+  }
+
+  total
+}

@@ -48,3 +48,16 @@ pub spec fn includes_must_runs(form: Form, jobs: [List<Size>]) -> Bool {
 pub spec fn is_must_run_job(form: Form, job: [Size]) -> Bool {
   any must_run in form.must_runs { has_combination(job, must_run) }
 }
+
+spec fn extra_minutes(form: Form, dimension: Int, value: Int) -> Int {
+  entry = form.dimensions.get(dimension) else return 0
+  entry.values.get(value)?.extra_minutes else 0
+}
+
+pub spec fn minutes_for(form: Form, job: [Size]) -> Int {
+  form.base_minutes + range_list(0, job.size).sum(at => extra_minutes(form, at, job[at]))
+}
+
+pub spec fn machine_time(form: Form, jobs: [List<Size>]) -> Int {
+  jobs.sum(job => minutes_for(form, job))
+}

@@ -1,0 +1,40 @@
+import ./cover
+import ./form { Choice, Value }
+import ./model
+import ./samples { Sketch, picks, platforms }
+
+fn with_slow_arm() -> Form {
+  var form = platforms()
+  form.change_value(Choice { dimension: 1, value: 1 }, Value { name: "arm", extra_minutes: 30 })
+  form
+}
+
+test "a job takes the base time plus its values' extra time" {
+  expect with_slow_arm().total_minutes([[0, 0, 0], [0, 1, 0]]) == 10 + 40
+}
+
+test "the jobs that test the most per minute are kept, up to the last minute" {
+  candidates: List<Job> = [[0, 1, 0], [1, 0, 1], [1, 0, 2], [2, 0, 0]]
+  expect fit(with_slow_arm(), candidates, 9) == []
+  expect fit(with_slow_arm(), candidates, 29) == [[1, 0, 1], [2, 0, 0]]
+  expect fit(with_slow_arm(), candidates, 69) == [[1, 0, 1], [2, 0, 0], [1, 0, 2]]
+  expect fit(with_slow_arm(), candidates, 70) == [[1, 0, 1], [2, 0, 0], [1, 0, 2], [0, 1, 0]]
+}
+
+test "must-runs take quick values when they wouldn't fit, and stay even if they still don't" {
+  var form = with_slow_arm()
+  for names in ["linux mysql", "linux sqlite"] { form.add_must_run(picks(form, names)) }
+  expect fit(form, [], 50) == [[0, 0, 1], [0, 1, 2]]
+  expect fit(form, [], each(49, 20, 0)) == [[0, 0, 1], [0, 0, 2]]
+}
+
+test "no job that would fit and test something new is left out" (sketch: Sketch) {
+  form = sketch.form()
+  allowance = form.allowance else 45
+  candidates = cover.remaining_jobs(form, [])
+  jobs = fit(form, candidates, allowance)
+  for job in candidates {
+    is_new = model.pairs_of(jobs + [job]) != model.pairs_of(jobs)
+    expect not (is_new and model.minutes(form, jobs + [job]) <= allowance)
+  }
+}
