@@ -1,0 +1,105 @@
+// The answer to a form: its jobs, their machine time, and what they leave untested.
+import ./allowance
+import ./cover
+import ./form { Combination, Form, Job, Pair }
+import ./must_run
+import ./search
+import ./terms {
+  includes_must_runs, is_must_run_job, is_permitted, is_tested, is_usable, is_valid, machine_time,
+}
+
+pub type Plan {
+  // The answers that this plan is for.
+  pub readonly form: Form,
+  pub readonly jobs: List<Job>,
+  pub readonly minutes: Int,
+  // What the list would take with no allowance.
+  pub readonly full_minutes: Int,
+  pub readonly usable: List<Pair>,
+  pub readonly untested: List<Pair>,
+  // Pairs that nobody forbade, but that the other rules leave no job for.
+  pub readonly ruled_out: List<Pair>,
+  pub readonly invalid_must_runs: List<Combination>,
+}
+  // Every job is whole, and has no forbidden pair.
+  claim every job in @jobs { is_permitted(@form, job) }
+  // Every valid must-run is included, and exactly the others are reported.
+  claim includes_must_runs(@form, @jobs)
+  claim every must_run in @form.must_runs {
+    @invalid_must_runs.has(must_run) == not is_valid(@form, must_run)
+  }
+  // The report of what's usable, and of what goes untested, is exact.
+  claim every pair: Pair { @usable.has(pair) == is_usable(@form, pair) }
+  claim every pair: Pair {
+    @untested.has(pair) == (is_usable(@form, pair) and not is_tested(@jobs, pair))
+  }
+  // No pair is written off as impossible when some job could have tested it.
+  claim every pair in @ruled_out { not is_usable(@form, pair) }
+  // Only must-run jobs take the list over its allowance.
+  claim @minutes == machine_time(@form, @jobs)
+  claim if @form.allowance is some(limit) and @minutes > limit {
+    every job in @jobs { is_must_run_job(@form, job) }
+  }
+  // Only an allowance that's too small leaves a pair untested.
+  claim @untested.is_empty() or (@form.allowance is some(limit) and limit < @full_minutes)
+
+// This uses no clock and no outside randomness, so the same answers give the same plan.
+pub fn Plan.new(form: Form) -> Plan uses nothing {
+  claim result.form == form
+
+  full = full_list(form)
+  full_minutes = form.total_minutes(full)
+  jobs = if form.allowance is some(limit) and limit < full_minutes {
+    allowance.fit(form, full, limit)
+  } else {
+    full
+  }
+
+  pairs = cover.all_pairs(form)
+  usable = pairs.filter(pair => cover.any_tests(full, pair))
+  Plan {
+    form,
+    jobs,
+    minutes: form.total_minutes(jobs),
+    full_minutes,
+    usable,
+    untested: usable.filter(pair => not cover.any_tests(jobs, pair)),
+    ruled_out: pairs.filter(
+      pair => not cover.any_tests(full, pair) and not form.forbidden.has(pair)
+    ),
+    invalid_must_runs: form.must_runs.filter(picks => search.complete(form, picks) is none),
+  }
+}
+
+// The allowance has no say in this list, so raising it to `full_minutes` does bring full coverage.
+fn full_list(form: Form) -> List<Job> {
+  claim every job in result { is_permitted(form, job) }
+  claim includes_must_runs(form, result)
+  claim every pair: Pair { is_tested(result, pair) == is_usable(form, pair) }
+
+  required = must_run.jobs(form, :most_pairs)
+  required + cover.remaining_jobs(form, required)
+}
+
+pub type Coverage = too_few_dimensions | no_job_possible | partial | full
+
+// A form with no usable pair has nothing untested, but it would mislead to call that full coverage.
+pub fn Plan.coverage(self) -> Coverage {
+  claim (result is :full)
+    == (@form.dimensions.size >= 2 and not @usable.is_empty() and every pair: Pair {
+      if is_usable(@form, pair) { is_tested(@jobs, pair) }
+    })
+
+  if @form.dimensions.size < 2 { return :too_few_dimensions }
+  if @usable.is_empty() { return :no_job_possible }
+  if @untested.is_empty() { :full } else { :partial }
+}
+
+pub fn Plan.minutes_over_allowance(self) -> Int? {
+  limit = try @form.allowance
+  if @minutes > limit { @minutes - limit } else { none }
+}
+
+pub fn Plan.is_must_run(self, job: Job) -> Bool {
+  @form.must_runs.any(picks => must_run.is_in(picks, job))
+}

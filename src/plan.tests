@@ -1,0 +1,82 @@
+import ./form { Minutes }
+import ./model
+import ./samples { Sketch, picks, plain_form, platforms }
+
+test "a plan agrees with trying every job" (sketch: Sketch) {
+  form = sketch.form()
+  plan = Plan(form)
+  permitted = model.permitted_jobs(form)
+  usable = model.pairs_of(permitted)
+  expect plan.jobs.all(job => permitted.has(job)) and Set.of(plan.jobs).size == plan.jobs.size
+  expect plan.usable == usable.keys().sorted()
+  expect plan.untested == usable.difference(model.pairs_of(plan.jobs)).keys().sorted()
+  expect plan.minutes == model.minutes(form, plan.jobs)
+  expect (plan.coverage() is :no_job_possible) == (form.dimensions.size >= 2 and permitted == [])
+  for must_run in form.must_runs {
+    can_run = permitted.any(job => model.agrees(job, must_run))
+    expect plan.jobs.any(job => model.agrees(job, must_run)) == can_run
+    expect plan.invalid_must_runs.has(must_run) != can_run
+  }
+
+  // Each pair is accounted for once.
+  all = model.pairs_of(
+    model.permitted_jobs(plain_form(form.dimensions.map(entry => entry.values.size)))
+  )
+  expect (plan.usable + plan.ruled_out + form.forbidden).sorted() == all.keys().sorted()
+}
+
+test "raising the allowance to the time that's quoted brings full coverage" (sketch: Sketch) {
+  var form = sketch.form()
+  form.allowance = Minutes(Plan(form).full_minutes)
+  plan = Plan(form)
+  expect plan.untested == [] and plan.minutes == form.allowance
+}
+
+test "these answers always give this list" {
+  var form = platforms()
+  form.forbid(picks(form, "windows arm"))
+  form.add_must_run(picks(form, "linux x86 postgres"))
+  plan = Plan(form)
+  expect plan.jobs == [
+    [0, 0, 0],
+    [0, 1, 1],
+    [0, 0, 2],
+    [1, 0, 0],
+    [1, 0, 1],
+    [1, 0, 2],
+    [2, 1, 0],
+    [2, 0, 1],
+    [2, 1, 2],
+  ]
+  expect plan.coverage() is :full and plan.minutes == 90 and plan.usable.size == 20
+  expect plan.jobs.filter(job => plan.is_must_run(job)) == [[0, 0, 0]]
+}
+
+test "a pair that other rules make impossible is reported, and doesn't count against coverage" {
+  var form = platforms()
+  form.forbid(picks(form, "windows arm"))
+  form.forbid(picks(form, "x86 mysql"))
+  plan = Plan(form)
+  expect plan.ruled_out.map(pair => form.describe_pair(pair)) == ["os=windows, db=mysql"]
+  expect plan.coverage() is :full
+}
+
+test "a form with nothing to test isn't called fully covered" {
+  expect Plan(plain_form(each([], [3]))).coverage() is :too_few_dimensions
+
+  var form = plain_form([1, 1, 2])
+  form.forbid(picks(form, "v0.0 v1.0"))
+  expect Plan(form).coverage() is :no_job_possible and Plan(form).jobs == []
+}
+
+test "a must-run stays when the allowance is too small for it" {
+  var form = platforms()
+  form.add_must_run(picks(form, "macos"))
+  form.allowance = 4
+  plan = Plan(form)
+  expect plan.jobs == [[2, 0, 0]] and plan.minutes_over_allowance() == 6
+  expect plan.coverage() is :partial and plan.untested.size == 18
+
+  form.allowance = 10
+  expect Plan(form).minutes_over_allowance() is none
+}
