@@ -1,0 +1,28 @@
+test "a dimension is a name, a colon and values" {
+  expect dimension("db: postgres:16, sql server +15,")
+    == ("db", [Value { name: "postgres:16" }, Value { name: "sql server", extra_minutes: 15 }])
+  expect dimension("linux, macos") fails :no_colon
+}
+
+test "a plus that doesn't give a time is part of the name" {
+  name = each("c++17", "17+35", "vim +python", "+5", "a +")
+  expect value(name) == Value { name }
+}
+
+test "a time that can't be read is refused" {
+  expect value(
+    each("a +5m", "a +1.5", "a +1000000001", "a +99999999999999999999999")
+  ) fails :bad_extra
+  expect base_minutes(each("", "0", "-1", "ten", "1000000001")) fails :bad_base
+  expect allowance(each("-1", "2h", "1000000001")) fails :bad_allowance
+}
+
+test "times are read up to their bounds" {
+  expect base_minutes(" 1 ") == 1 and base_minutes("1000000000") == 1_000_000_000
+  expect allowance("0") == 0 and allowance(" ") is none
+}
+
+test "a value's line reads back" (text: Text, extra_minutes: Minutes) {
+  original = Value { name: unicode.trim("a{text}"), extra_minutes }
+  expect value(line_for(original)) == original
+}
