@@ -1,0 +1,50 @@
+// The boxes that open over a page to ask for one answer.
+import extra/term_ui as ui
+import ./app { App, Field }
+import ./styles
+
+const width: ui.Length = :fixed(70)
+
+pub fn show(edit app: App) {
+  edit dialog = app.dialog else return
+  var is_submitted = false, is_canceled = false
+  match edit dialog {
+    :prompt(prompt) => ui.dialog("prompt", title(prompt.field), width, () => {
+      ui.text(hint(prompt.field), style: styles.hint)
+      ui.row(padding: (0, 1), children: () => {
+        ui.label("> ")
+        is_submitted = ui.text_input("line", edit prompt.line)
+      })
+
+      is_canceled = footer(app.problem)
+    })
+  }
+
+  if is_submitted { app.submit() }
+  if is_canceled { app.close_dialog() }
+}
+
+// Returns true if the dialog is canceled.
+fn footer(problem: Str) -> Bool {
+  if not problem.is_empty() { ui.text(problem, style: styles.bad) }
+  ui.label("Enter accepts, and Esc cancels.", style: styles.hint)
+  ui.is_pressed(:escape)
+}
+
+table title(field: Field) -> Str {
+  :new_dimension => "New dimension"
+  :name_of(_)    => "Rename the dimension"
+  :new_values(_) => "New values"
+  :value(_)      => "Edit the value"
+  :base_minutes  => "Time for each job"
+  :allowance     => "Allowance"
+}
+
+table hint(field: Field) -> Str {
+  :new_dimension => "Type a name and values, as in  os: linux, windows, macos +15\nThe +15 is optional. It's the minutes that macos adds to a job."
+  :name_of(_)    => "Type its new name."
+  :new_values(_) => "Type one or more values, as in  freebsd, macos +15"
+  :value(_)      => "Type its name, and then the minutes that it adds to a job."
+  :base_minutes  => "How many minutes does a job take, before any slow values?"
+  :allowance     => "How many minutes of machine time may all the jobs take together?\nLeave it blank for no limit."
+}

@@ -1,0 +1,65 @@
+// The pages that the maintainer fills in.
+import extra/term_ui as ui
+import ./app { App, Field }
+import ./styles
+
+pub fn dimensions(edit app: App) {
+  if ui.is_pressed(:char('a'), help: "add") { app.ask(:new_dimension) }
+  rows = app.dimension_rows()
+  if rows.is_empty() {
+    ui.text(
+      "A dimension is something that varies between builds, such as the operating system, the processor family or the database.\n\nPress a to add one. The number keys, Left and Right change the page."
+    )
+    return
+  }
+
+  app.row = ui.list("dimensions", rows.size, app.row, at => field_row(app, rows[at]))
+  field = rows[app.row]
+  if ui.is_pressed(:char('v'), help: "add values") {
+    if field is :name_of(dimension) { app.ask(:new_values(dimension)) }
+    if field is :value(choice) { app.ask(:new_values(choice.dimension)) }
+  }
+
+  if ui.is_pressed(:enter, help: "edit") { app.ask(field) }
+  if is_delete_pressed() {
+    if field is :name_of(dimension) { app.remove_dimension(dimension) }
+    if field is :value(choice) { app.remove_value(choice) }
+  }
+}
+
+fn is_delete_pressed() -> Bool {
+  ui.is_pressed(:char('d'), help: "delete") or ui.is_pressed(:delete)
+}
+
+pub fn time(edit app: App) {
+  fields: [Field; 2] = [:base_minutes, :allowance]
+  app.row =
+    ui.list("time", fields.size, app.row, height: :fixed(3), item: at => field_row(app, fields[at]))
+  if ui.is_pressed(:enter, help: "edit") { app.ask(fields[app.row]) }
+  ui.text(
+    "A slow value can add to a job's time. Edit it on the Dimensions page, as in \"macos +15\".",
+    style: styles.hint,
+  )
+}
+
+fn field_row(app: App, field: Field) {
+  match field {
+    :name_of(dimension) => ui.label(app.form.dimensions[dimension].name, style: styles.heading)
+    :value(choice) => {
+      value = app.form.value(choice)
+      extra = if value.extra_minutes > 0 {
+        "  +{value.extra_minutes.with_commas()} min"
+      } else {
+        ""
+      }
+
+      ui.label("    {value.name}{extra}")
+    }
+    :base_minutes => ui.label("Each job takes    {app.form.base_minutes.with_commas()} min")
+    :allowance => {
+      limit = app.form.allowance.map(minutes => "{minutes.with_commas()} min") else "no limit"
+      ui.label("Allowance         {limit}")
+    }
+    :new_dimension | :new_values(_) => panic("only a dialog shows what isn't on the form yet")
+  }
+}
