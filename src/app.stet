@@ -1,9 +1,11 @@
 // The state of the interface, and what the maintainer can do to it. It uses no ports.
-import ./form { Choice, Form, Refusal }
+import ./form { Choice, Combination, Form, Refusal }
 import ./typed
 
 pub table Page | title: Str {
   dimensions   | "Dimensions"
+  forbidden    | "Forbidden"
+  must_run     | "Must run"
   time         | "Time"
 }
 
@@ -17,7 +19,20 @@ pub type Field =
   | allowance
 
 pub data Prompt { field: Field, line: Text }
-pub type Dialog = prompt(Prompt)
+
+pub type Rule = forbidden_pair | must_run
+
+// A rule that's being put together. `row` is the dimension that the cursor is on.
+pub data Picker { rule: Rule, picks: Combination, row: Size = 0 }
+
+pub type Dialog = prompt(Prompt) | picker(Picker)
+
+// Moves the pick through the dimension's values, with "any" between the last and the first.
+pub fn Picker.step(edit self, form: Form, steps: Int) {
+  count = form.dimensions[@row].values.size
+  position = ((@picks[@row] else count) + steps).floor_mod(count + 1)
+  @picks[@row] = if position < count { position } else { none }
+}
 
 pub data App {
   form: Form,
@@ -60,6 +75,14 @@ pub fn App.ask(edit self, field: Field) {
   @dialog = :prompt(Prompt { field, line })
 }
 
+pub fn App.start_rule(edit self, rule: Rule) {
+  if @form.dimensions.size < 2 {
+    @notice = "Add at least two dimensions first."
+  } else {
+    @dialog = :picker(Picker { rule, picks: @form.nothing_picked() })
+  }
+}
+
 pub fn App.close_dialog(edit self) {
   @dialog = none
   @problem.clear()
@@ -71,6 +94,10 @@ pub fn App.submit(edit self) {
   var changed = @form
   match dialog {
     :prompt(prompt) => fill_in(edit changed, prompt)
+    :picker(picker) => match picker.rule {
+      :forbidden_pair => changed.forbid(picker.picks)
+      :must_run => changed.add_must_run(picker.picks)
+    }
   } catch e {
     @problem = match e {
       Refusal(refusal) => refusal.message
@@ -80,10 +107,17 @@ pub fn App.submit(edit self) {
     return
   }
 
-  is_new_dimension = changed.dimensions.size > @form.dimensions.size
-  if is_new_dimension { @row = @dimension_rows().size }
+  @row = @row_added_in(changed) else @row
   @change_to(changed)
   @close_dialog()
+}
+
+// Returns the row at which the changed form has a new dimension or rule, so that it can be
+// selected.
+fn App.row_added_in(self, changed: Form) -> Size? {
+  if changed.dimensions.size > @form.dimensions.size { return @dimension_rows().size }
+  changed.forbidden.find_where(pair => not @form.forbidden.has(pair))
+    else changed.must_runs.find_where(picks => not @form.must_runs.has(picks))
 }
 
 fn fill_in(edit form: Form, prompt: Prompt) {
@@ -103,6 +137,7 @@ fn fill_in(edit form: Form, prompt: Prompt) {
 pub fn App.remove_dimension(edit self, dimension: Size) {
   var changed = @form
   changed.remove_dimension(dimension)
+  @notice = lost_rules_notice(@form, changed)
   @change_to(changed)
 }
 
@@ -111,6 +146,29 @@ pub fn App.remove_value(edit self, choice: Choice) {
   changed.remove_value(choice) catch refusal {
     @notice = refusal.message
     return
+  }
+
+  @notice = lost_rules_notice(@form, changed)
+  @change_to(changed)
+}
+
+fn lost_rules_notice(before: Form, after: Form) -> Text {
+  var lost = List<Text>()
+  pairs = before.forbidden.size - after.forbidden.size
+  if pairs > 0 {
+    lost.push(pairs.with_noun("forbidden pair", "forbidden pairs"))
+  }
+
+  must_runs = before.must_runs.size - after.must_runs.size
+  if must_runs > 0 { lost.push(must_runs.with_noun("must-run", "must-runs")) }
+  if lost.is_empty() { "" } else { "That also deleted {lost.join(" and ")}. Press u to undo." }
+}
+
+pub fn App.remove_rule(edit self, rule: Rule, at: Size) {
+  var changed = @form
+  match rule {
+    :forbidden_pair => changed.remove_forbidden(at)
+    :must_run => changed.remove_must_run(at)
   }
 
   @change_to(changed)

@@ -1,6 +1,7 @@
 // The boxes that open over a page to ask for one answer.
 import extra/term_ui as ui
-import ./app { App, Field }
+import ./app { App, Field, Picker, Rule }
+import ./form { Form }
 import ./styles
 
 const width: ui.Length = :fixed(70)
@@ -18,10 +19,43 @@ pub fn show(edit app: App) {
 
       is_canceled = footer(app.problem)
     })
+    :picker(picker) => ui.dialog("picker", rule_title(picker.rule), width, () => {
+      ui.text(rule_hint(picker.rule), style: styles.hint)
+      ui.column(padding: (0, 1), children: () => pick_values(edit picker, app.form))
+      is_submitted = ui.is_pressed(:enter)
+      is_canceled = footer(app.problem)
+    })
   }
 
   if is_submitted { app.submit() }
   if is_canceled { app.close_dialog() }
+}
+
+fn pick_values(edit picker: Picker, form: Form) {
+  columns = [
+    ui.TableColumn { title: "Dimension", width: :at_most(30) },
+    ui.TableColumn { title: "Value" },
+  ]
+  count = form.dimensions.size
+  picker.row = ui.table_list(
+    "picks",
+    columns,
+    count,
+    picker.row,
+    height: :at_most(11),
+    cell: (row, column) => {
+      dimension = form.dimensions[row]
+      if column == 0 { return ui.label(dimension.name) }
+      if picker.picks[row] is some(value) {
+        ui.label("‹ {dimension.values[value].name} ›", style: styles.heading)
+      } else {
+        ui.label("‹ (any) ›", style: styles.hint)
+      }
+    },
+  )
+
+  if ui.is_pressed(:right) or ui.is_pressed(:char(' ')) { picker.step(form, 1) }
+  if ui.is_pressed(:left) { picker.step(form, -1) }
 }
 
 // Returns true if the dialog is canceled.
@@ -47,4 +81,14 @@ table hint(field: Field) -> Str {
   :value(_)      => "Type its name, and then the minutes that it adds to a job."
   :base_minutes  => "How many minutes does a job take, before any slow values?"
   :allowance     => "How many minutes of machine time may all the jobs take together?\nLeave it blank for no limit."
+}
+
+table rule_title(rule: Rule) -> Str {
+  :forbidden_pair => "New forbidden pair"
+  :must_run       => "New must-run"
+}
+
+table rule_hint(rule: Rule) -> Str {
+  :forbidden_pair => "Use the arrow keys to pick two values that can't go together."
+  :must_run       => "Use the arrow keys to pick the values that have to run together."
 }

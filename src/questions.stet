@@ -1,6 +1,7 @@
 // The pages that the maintainer fills in.
 import extra/term_ui as ui
 import ./app { App, Field }
+import ./form { choices_in }
 import ./styles
 
 pub fn dimensions(edit app: App) {
@@ -25,6 +26,36 @@ pub fn dimensions(edit app: App) {
     if field is :name_of(dimension) { app.remove_dimension(dimension) }
     if field is :value(choice) { app.remove_value(choice) }
   }
+}
+
+pub fn forbidden(edit app: App) {
+  if ui.is_pressed(:char('a'), help: "add") { app.start_rule(:forbidden_pair) }
+  pairs = app.form.forbidden
+  if pairs.is_empty() {
+    return ui.text(
+      "A forbidden pair is two values that no job may have together.\n\nPress a to add one."
+    )
+  }
+
+  app.row =
+    ui.list("forbidden", pairs.size, app.row, at => ui.text(app.form.describe_pair(pairs[at])))
+  if is_delete_pressed() { app.remove_rule(:forbidden_pair, app.row) }
+}
+
+pub fn must_runs(edit app: App) {
+  if ui.is_pressed(:char('a'), help: "add") { app.start_rule(:must_run) }
+  combinations = app.form.must_runs
+  if combinations.is_empty() {
+    return ui.text(
+      "A must-run is a combination that has to be on the list, such as the one that you release. It can leave some dimensions open.\n\nPress a to add one."
+    )
+  }
+
+  app.row = ui.list("must-runs", combinations.size, app.row, at => {
+    ui.text(app.form.describe(choices_in(combinations[at])))
+  })
+
+  if is_delete_pressed() { app.remove_rule(:must_run, app.row) }
 }
 
 fn is_delete_pressed() -> Bool {

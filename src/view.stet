@@ -18,6 +18,8 @@ pub fn show(edit app: App) {
   page_tabs(edit app)
   ui.panel(app.page.title, height: :fill, padding: (1, 0), () => match app.page {
     :dimensions => questions.dimensions(edit app)
+    :forbidden => questions.forbidden(edit app)
+    :must_run => questions.must_runs(edit app)
     :time => questions.time(edit app)
   })
 

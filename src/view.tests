@@ -1,6 +1,6 @@
 // A Session runs the view with no terminal.
 import ./form { Form }
-import ./samples { platforms }
+import ./samples { picks, platforms }
 
 const down = "\x1b[B"
 const right = "\x1b[C"
@@ -54,7 +54,7 @@ test "deleting can be undone, one change at a time" {
 
 test "the times are edited on their own page" {
   var visit = Visit(platforms())
-  expect visit.press("2").contains("no limit")
+  expect visit.press("4").contains("no limit")
   expect visit.press("\r{clear_line}0\r").contains("from 1 to")
   visit.press("{clear_line}25\r{down}\r1200\r")
   expect visit.app.form.base_minutes == 25 and visit.app.form.allowance == 1200
@@ -67,4 +67,53 @@ test "Left and Right go round the pages" {
   expect visit.app.page == Page.all[Page.all.size - 1]
   visit.press(right)
   expect visit.app.page == :dimensions
+}
+
+test "a forbidden pair is picked with the arrows" {
+  var visit = Visit(platforms())
+  expect visit.press("2a{right}{right}\r").contains("exactly two dimensions")
+  expect visit.press("{down}{left}\r").contains("os=windows, cpu=arm")
+  expect visit.app.form.forbidden.size == 1 and visit.app.page == :forbidden
+}
+
+test "a pick goes back to any after the last value" {
+  var visit = Visit(platforms())
+  visit.press("3a    {down}{down}  \r")
+  expect visit.app.form.must_runs == [picks(platforms(), "mysql")]
+}
+
+test "a new rule is selected, and d deletes the selected one" {
+  var visit = Visit(platforms())
+  screen = visit.press("{each("2", "3")}a {down} \ra  {down} \rd")
+  expect screen.contains("os=linux, cpu=x86") and not screen.contains("os=windows")
+}
+
+test "a rule can't be started before there are two dimensions" {
+  var visit = Visit(Form.new())
+  expect visit.press(each("2a", "3a")).contains("two dimensions first") and visit.app.dialog is none
+}
+
+test "deleting a value says which rules went with it" {
+  var form = platforms()
+  form.forbid(picks(form, "linux arm"))
+  for names in ["linux", "linux mysql"] { form.add_must_run(picks(form, names)) }
+  var visit = Visit(form)
+  expect visit.press("{down}d").contains("also deleted 1 forbidden pair and 2 must-runs")
+  visit.press("u")
+  expect visit.app.form == form
+}
+
+test "no keys or clicks make the form panic, on a screen of any size" (
+  columns: u8,
+  rows: u8,
+  choices: List<u8>,
+) {
+  var visit = Visit(platforms(), (Int(columns), Int(rows)))
+  visit.press("")
+  for choice in choices.first_items(100) {
+    events = visit.session.active_events()
+    visit.session.send_event(events[choice % events.size])
+    visit.press("")
+    expect visit.app.form.must_runs.all(must_run => visit.app.form.can_pick(must_run))
+  }
 }
