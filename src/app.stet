@@ -7,6 +7,8 @@ pub table Page | title: Str {
   forbidden    | "Forbidden"
   must_run     | "Must run"
   time         | "Time"
+  jobs         | "Jobs"
+  coverage     | "Coverage"
 }
 
 // Something on the form that's filled in by typing a line.
@@ -40,6 +42,8 @@ pub data App {
   history: List<Frozen<Form>> = [],
   page: Page = :dimensions,
   row: Size = 0,
+  // The first dimension that the jobs table shows.
+  first_column: Size = 0,
   dialog: Dialog? = none,
   // Why the open dialog's answer was refused.
   problem: Text = "",
@@ -50,6 +54,7 @@ pub data App {
 pub fn App.go_to(edit self, page: Page) {
   @page = page
   @row = 0
+  @first_column = 0
 }
 
 // The rows of the Dimensions page: each dimension's name, and then its values.

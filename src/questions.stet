@@ -2,6 +2,7 @@
 import extra/term_ui as ui
 import ./app { App, Field }
 import ./form { choices_in }
+import ./plan { Plan }
 import ./styles
 
 pub fn dimensions(edit app: App) {
@@ -42,7 +43,7 @@ pub fn forbidden(edit app: App) {
   if is_delete_pressed() { app.remove_rule(:forbidden_pair, app.row) }
 }
 
-pub fn must_runs(edit app: App) {
+pub fn must_runs(edit app: App, plan: Frozen<Plan>?) {
   if ui.is_pressed(:char('a'), help: "add") { app.start_rule(:must_run) }
   combinations = app.form.must_runs
   if combinations.is_empty() {
@@ -52,7 +53,12 @@ pub fn must_runs(edit app: App) {
   }
 
   app.row = ui.list("must-runs", combinations.size, app.row, at => {
-    ui.text(app.form.describe(choices_in(combinations[at])))
+    description = app.form.describe(choices_in(combinations[at]))
+    if plan is some(ready) and ready.invalid_must_runs.has(combinations[at]) {
+      ui.text("{description}  (left out: any such job has a forbidden pair)", style: styles.bad)
+    } else {
+      ui.text(description)
+    }
   })
 
   if is_delete_pressed() { app.remove_rule(:must_run, app.row) }

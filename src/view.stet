@@ -3,11 +3,14 @@ import extra/term_ui as ui
 import extra/tui { Style }
 import ./app { App, Page }
 import ./dialogs
+import ./plan { Plan }
 import ./questions
+import ./results
 import ./styles
 
-// This runs again after every key, so the state may only change inside a handler.
-pub fn show(edit app: App) {
+// This runs again after every key, so the state may only change inside a handler. `plan` is for
+// the app's form, or none while that's being worked out.
+pub fn show(edit app: App, plan: Frozen<Plan>?) {
   // A notice lasts until the next key.
   ui.intercept_keys(_ => {
     app.notice.clear()
@@ -19,9 +22,17 @@ pub fn show(edit app: App) {
   ui.panel(app.page.title, height: :fill, padding: (1, 0), () => match app.page {
     :dimensions => questions.dimensions(edit app)
     :forbidden => questions.forbidden(edit app)
-    :must_run => questions.must_runs(edit app)
+    :must_run => questions.must_runs(edit app, plan)
     :time => questions.time(edit app)
+    :jobs => if plan is some(ready) { results.jobs(edit app, ready.value) }
+    :coverage => if plan is some(ready) { results.coverage(ready.value) }
   })
+
+  if plan is some(ready) {
+    results.summary(ready.value)
+  } else {
+    ui.spinner(title: "Working out the jobs")
+  }
 
   if ui.is_pressed(:char('u'), help: "undo") { app.undo() }
   if ui.is_pressed(:char('q'), help: "quit") { ui.quit() }

@@ -1,6 +1,6 @@
 // A Session runs the view with no terminal.
 import ./form { Form }
-import ./samples { picks, platforms }
+import ./samples { picks, plain_form, platforms }
 
 const down = "\x1b[B"
 const right = "\x1b[C"
@@ -18,7 +18,12 @@ fn Visit.new(form: Form, size: (Int, Int) = (80, 24)) -> Visit {
 fn Visit.press(edit self, keys: Str) -> ignorable Text {
   @session.send_keys(keys)
   edit app = @app
-  @session.render((edit provider) => with ui.View = edit provider { show(edit app) }).text()
+  @session
+    .render((edit provider) => with ui.View = edit provider {
+      plan = Frozen.of(Plan(app.form))
+      show(edit app, plan)
+    })
+    .text()
 }
 
 test "dimensions are typed in a line each" {
@@ -116,4 +121,52 @@ test "no keys or clicks make the form panic, on a screen of any size" (
     visit.press("")
     expect visit.app.form.must_runs.all(must_run => visit.app.form.can_pick(must_run))
   }
+}
+
+fn restricted() -> Form {
+  var form = platforms()
+  form.forbid(picks(form, "windows arm"))
+  form.forbid(picks(form, "x86 mysql"))
+  form.add_must_run(picks(form, "macos arm sqlite"))
+  form
+}
+
+test "the jobs are shown with their time, and the must-run is marked" {
+  var visit = Visit(restricted())
+  screen = visit.press("5")
+  expect screen.contains("Job  Min  os       cpu  db")
+  expect screen.contains("  1*  10  macos    arm  sqlite")
+  expect screen.contains("8 jobs, 80 min. Full coverage of 18 usable pairs.")
+  expect visit.press("6").contains("os=windows, db=mysql")
+}
+
+test "an allowance that's too small shows what goes untested, and never says full coverage" {
+  var visit = Visit(restricted())
+  screen = visit.press("4{down}\r70\r6")
+  expect screen.contains("7 jobs, 70 min. Partial coverage: 1 of 18 usable pairs untested.")
+  expect screen.contains("would take an allowance of 80 min") and not screen.contains("Full")
+  expect screen.contains("Untested within the allowance (1)")
+  expect screen.contains(restricted().describe_pair(Plan(visit.app.form).untested[0]))
+  expect visit.press("4{down}\r{clear_line}3\r").contains("7 min over the allowance")
+}
+
+test "a must-run that can't be run is pointed out" {
+  var visit = Visit(restricted())
+  screen = visit.press("3a  {down}{down}  \r")
+  expect screen.contains("os=windows, db=mysql  (left out")
+    and screen.contains("1 must-run is left out")
+}
+
+test "a form that allows no job says so" {
+  var visit = Visit(plain_form([1, 1]))
+  screen = visit.press("2a {down} \r{each("5", "6")}")
+  expect screen.contains("No job is possible") and not screen.contains("Full")
+}
+
+test "a wide table scrolls sideways, as far as its last column" {
+  var visit = Visit(plain_form(List.filled(20, 2)))
+  expect not visit.press("5").contains("v19.0")
+  screen = visit.press(">".repeat(30))
+  expect screen.contains("v19.0") and screen.contains("v12.0") and not screen.contains("v0.0")
+  expect visit.press("<".repeat(30)).contains("v0.0")
 }

@@ -32,6 +32,8 @@ fn main() {
   wait_for(terminal, edit screen, "Press a to add one")
   terminal.add("aos: linux, macos +15\r".bytes)
   wait_for(terminal, edit screen, "macos  +15 min")
+  terminal.add("acpu: x86, arm\r".bytes)
+  wait_for(terminal, edit screen, "4 jobs, 70 min. Full coverage")
   terminal.add("q".bytes)
 
   // Read to the end, since it can't end while the terminal's buffer is full.
