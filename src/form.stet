@@ -89,7 +89,7 @@ pub fn choices_in(combination: Combination) -> List<Choice> {
   choices
 }
 
-pub fn is_same_name(a: Str, b: Str) -> Bool { unicode.name_key(a) == unicode.name_key(b) }
+fn is_same_name(a: Str, b: Str) -> Bool { unicode.name_key(a) == unicode.name_key(b) }
 
 fn clean_name(typed: Str) -> Text {
   name = unicode.trim(typed)
