@@ -49,6 +49,9 @@ pub data App {
   problem: Text = "",
   // What the last action did, if that isn't obvious.
   notice: Text = "",
+  // The file that the answers are saved in, and why the last save failed, if it did.
+  answers_name: Text = "",
+  save_problem: Text? = none,
 }
 
 pub fn App.go_to(edit self, page: Page) {

@@ -1,36 +1,56 @@
-// build-matrix
+// build-matrix [FILE]
 //
-// Shows the Build Matrix Request Form on the terminal until the user quits.
+// Shows the Build Matrix Request Form on the terminal until the user quits. The answers are saved
+// in FILE as they change, and if FILE is already there, the form starts from it.
 import cli
 import io
 import screen_io { ScreenIo }
 import tasks
 import terminal
 import extra/term_ui as ui
+import ./answers
+import ./answers_file { AnswersFile }
 import ./app { App }
 import ./form { Form }
 import ./planner { Planner }
 import ./view
 
 // Turns a project's platforms and options into a small set of test jobs.
-data Options is cli.Cli {}
+data Options {
+  file: cli.File?,  // where the answers are kept (default: matrix.json)
+}
+
+Options is cli.Cli { file as "FILE" }
 
 // How long the program has to finish after a signal such as SIGTERM.
 const time_to_stop = 5s
+const save_retry_interval = 5s
 
-fn run_view(edit app: App) -> ui.Ending {
+// `last_tried` is the form that was last saved, or that last failed to be.
+type State { app: App, file: AnswersFile, last_tried: Form }
+
+fn autosave(edit state: State) {
+  is_retry_due = state.app.save_problem is not none and ui.every("retry", save_retry_interval)
+  if state.app.form == state.last_tried and not is_retry_due { return }
+  state.last_tried = state.app.form
+  state.app.save_problem = none
+  state.file.save(state.app.form) catch e { state.app.save_problem = "{e}" }
+}
+
+fn run_view(edit state: State) -> ui.Ending {
   options = ui.Options { redraw_on: Planner.notifier() }
-  ui.run(edit app, options, (edit draft, edit provider) => with ui.View = edit provider {
-    plan = Planner.plan_for(draft.form)
-    view.show(edit draft, plan)
+  ui.run(edit state, options, (edit draft, edit provider) => with ui.View = edit provider {
+    autosave(edit draft)
+    plan = Planner.plan_for(draft.app.form)
+    view.show(edit draft.app, plan)
   })
 }
 
 // Takes over the terminal, runs the view until it ends, and then puts the terminal back.
-fn run_on_screen(edit app: App) -> ui.Ending {
+fn run_on_screen(edit state: State) -> ui.Ending {
   (ending, received) = terminal.full_screen(time_to_stop, screen => with ScreenIo = screen.io() {
     with Planner = planner.Desk.new() {
-      tasks.cancel_when(() => run_view(edit app), () => planner.serve())
+      tasks.cancel_when(() => run_view(edit state), () => planner.serve())
     }
   })
 
@@ -40,10 +60,20 @@ fn run_on_screen(edit app: App) -> ui.Ending {
 }
 
 fn main() -> u8 {
-  _ = cli.read<Options>("build-matrix") catch e { return cli.report(e) }
-  var app = App { form: Form.new() }
-  ending = run_on_screen(edit app) catch e {
+  options = cli.read<Options>("build-matrix") catch e { return cli.report(e) }
+  path: Path = options.file?.path() else "matrix.json"
+  (file, form) = answers_file.open(path) catch e {
+    return io.report(1, "build-matrix: can't read the answers in {path.display()}: {e}")
+  }
+
+  var state = State { app: App { form, answers_name: path.display() }, file, last_tried: form }
+  ending = run_on_screen(edit state) catch e {
     return io.report(1, "build-matrix: can't use the terminal: {e}")
+  }
+
+  state.file.save(state.app.form) catch e {
+    Console.print(answers.encode(state.app.form))
+    return io.report(1, "build-matrix: can't save the answers, so they're printed above: {e}")
   }
 
   match ending {

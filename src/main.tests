@@ -1,9 +1,10 @@
 // These tests run the real main on a fake terminal. Time is simulated, so waiting takes no time.
 import sockets { FakeSignals }
-import system { FakeEnv, FakeLog, FakeStdin, FakeStdout }
+import system { FakeDisk, FakeEnv, FakeLog, FakeStdin, FakeStdout }
 import unix { FakeTerminal }
 
 with Env = FakeEnv.new(),
+  Fs, Disk, FileInfo, FileControl = FakeDisk.new(),
   Log = FakeLog.new(),
   Signals = FakeSignals.new(),
   Stdin = FakeStdin { input: [], stays_open: true },
@@ -34,4 +35,41 @@ test "the terminal is put back after SIGTERM" {
 test "it says so if there's no terminal" {
   Terminal.attached = false
   expect main() == 1 and Log.lines.any(line => line.contains("can't use the terminal"))
+}
+
+fn saved_dimensions(path: Str) -> List<Text> {
+  answers.decode(Fs.files[path]).dimensions.map(dimension => dimension.name)
+}
+
+test "answers are saved however the program ends, and the next run starts from them" {
+  run_as_written()
+  Env.arguments = ["project.json"]
+  Stdin.after(1s, "aos: linux\r{each("q", "\x03")}")
+  _ = main()
+  Stdin.after(1s, "acpu: arm\r")
+  Signals.after(2s, :term)
+  _ = main()
+  expect saved_dimensions("project.json") == ["os", "cpu"]
+}
+
+test "no file is made for a form that wasn't touched" {
+  run_as_written()
+  Stdin.after(1s, "23456q")
+  expect main() == 0 and Fs.files.is_empty()
+}
+
+test "a file that doesn't hold answers is left alone" {
+  run_as_written()
+  Fs.files["matrix.json"] = copy "shopping list".bytes
+  expect main() == 1 and Fs.files["matrix.json"] == "shopping list"
+  expect Log.lines.any(line => line.contains("can't read the answers"))
+}
+
+test "answers that can't be saved are flagged, and printed at the end" {
+  run_as_written()
+  Fs.free_bytes = 0
+  Stdin.after(1s, "aos: linux\r")
+  Stdin.after(2s, "q")
+  expect main() == 1
+  expect Stdout.out.contains("Not saved") and Stdout.out.contains(`"name": "linux"`)
 }

@@ -17,7 +17,11 @@ pub fn show(edit app: App, plan: Frozen<Plan>?) {
     false
   })
 
-  ui.label(" Build Matrix Request Form", style: styles.heading)
+  ui.row(gap: 2, padding: (1, 0), children: () => {
+    ui.label("Build Matrix Request Form", style: styles.heading)
+    ui.label(app.answers_name, style: styles.hint, align: :right, width: :fill)
+  })
+
   page_tabs(edit app)
   ui.panel(app.page.title, height: :fill, padding: (1, 0), () => match app.page {
     :dimensions => questions.dimensions(edit app)
@@ -36,6 +40,7 @@ pub fn show(edit app: App, plan: Frozen<Plan>?) {
 
   if ui.is_pressed(:char('u'), help: "undo") { app.undo() }
   if ui.is_pressed(:char('q'), help: "quit") { ui.quit() }
+  if app.save_problem is some(problem) { ui.text("Not saved: {problem}", style: styles.bad) }
   if not app.notice.is_empty() { ui.text(app.notice, style: styles.caution) }
   ui.key_help()
   dialogs.show(edit app)

@@ -1,0 +1,49 @@
+// Keeps the answers in their file, without ever overwriting what someone else has put there.
+import io
+import ./answers
+import ./form { Form }
+
+// How long a save waits for another run's, since the screen is frozen meanwhile.
+const turn_wait = 1s
+
+pub type AnswersFile {
+  pub readonly path: Path,
+  // The answers that the file is known to hold.
+  saved: Form?,
+  // What the file may hold if nobody else has changed it. There can be several, because a save that
+  // reports a failure may still have replaced the file.
+  own_versions: List<List<u8>>,
+}
+
+pub data ChangedElsewhere {}
+
+ChangedElsewhere is Shown {
+  fn text(self) -> LogLine { "something else has changed the file since it was opened" }
+}
+
+// A file that doesn't exist gives an empty form, and isn't created until that's changed.
+pub fn open(path: Path) -> (AnswersFile, Form) {
+  bytes = io.read(path) catch io.Error { reason: :missing, .. } {
+    return (AnswersFile { path, saved: Form.new(), own_versions: [] }, Form.new())
+  }
+
+  form = answers.decode(bytes)
+  (AnswersFile { path, saved: form, own_versions: [bytes] }, form)
+}
+
+pub fn AnswersFile.save(edit self, form: Form) {
+  if @saved == form { return }
+  bytes = answers.encode(form).into_bytes()
+  @saved = none
+  @own_versions.push_unique(bytes)
+  io.update(@path, wait: turn_wait, f: current => {
+    if current is some(found) and not @own_versions.any(version => version == found) {
+      fail ChangedElsewhere {}
+    }
+
+    bytes
+  })
+
+  @saved = form
+  @own_versions = [bytes]
+}

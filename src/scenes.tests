@@ -1,0 +1,45 @@
+// These tests run whole copies of the program on a simulated machine.
+import extra/tui
+import server/scenarios { HostProcess, becomes_true, start_command }
+import ./main
+
+fn screen(app: HostProcess) -> Text {
+  var pane = tui.Pane.new(80, 24, 0)
+  _ = pane.push(app.terminal_output().bytes)
+  pane.frame(0).text()
+}
+
+// Types the keys, and waits for the screen to show the text.
+fn press(app: HostProcess, keys: Str, expected: Str) {
+  app.type_text(keys)
+  expect becomes_true(10s, () => screen(app).contains(expected))
+}
+
+fn start() -> HostProcess {
+  app = start_command("", has_terminal: true)
+  press(app, "", "Dimensions")
+  app
+}
+
+test "an answer survives a kill" with scenarios {
+  scenarios.run(main.main, autostart: false, () => {
+    first = start()
+    press(first, "aos: linux, macos\racpu: x86, arm\r", "4 jobs")
+    first.signal(:kill)
+    press(start(), "", "4 jobs")
+  })
+}
+
+test "of two copies that change one file at once, one is saved and the other is told"
+    with scenarios {
+  scenarios.run(main.main, autostart: false, () => {
+    copies = [start(), start()]
+    for at, app in copies { app.type_text("aos: system{at}\r") }
+    for at, app in copies { press(app, "", "    system{at}") }
+    loser =
+      copies.find_where(app => screen(app).contains("Not saved")) else panic("neither was told")
+    for app in copies { app.type_text("q") }
+    expect copies[loser].wait_for_exit(5s) == 1 and copies[1 - loser].wait_for_exit(5s) == 0
+    press(start(), "", "system{1 - loser}")
+  })
+}
