@@ -52,6 +52,8 @@ pub data App {
   // The file that the answers are saved in, and why the last save failed, if it did.
   answers_name: Text = "",
   save_problem: Text? = none,
+  export_name: Text = "",
+  is_confirming_export: Bool = false,
 }
 
 pub fn App.go_to(edit self, page: Page) {
@@ -93,6 +95,7 @@ pub fn App.start_rule(edit self, rule: Rule) {
 
 pub fn App.close_dialog(edit self) {
   @dialog = none
+  @is_confirming_export = false
   @problem.clear()
 }
 

@@ -1,7 +1,10 @@
 // The boxes that open over a page to ask for one answer.
 import extra/term_ui as ui
 import ./app { App, Field, Picker, Rule }
+import ./export { NotExported }
 import ./form { Form }
+import ./plan { Plan }
+import ./results
 import ./styles
 
 const width: ui.Length = :fixed(70)
@@ -56,6 +59,30 @@ fn pick_values(edit picker: Picker, form: Form) {
 
   if ui.is_pressed(:right) or ui.is_pressed(:char(' ')) { picker.step(form, 1) }
   if ui.is_pressed(:left) { picker.step(form, -1) }
+}
+
+pub fn confirm_export(edit app: App, plan: Frozen<Plan>?, export: fn(Plan) fails NotExported) {
+  ui.dialog("export", "Export", width, () => {
+    ui.text("Write the job list to {app.export_name}, in place of any file of that name?")
+    ui.column(padding: (0, 1), children: () => results.status(plan))
+    if ui.is_pressed(:enter) { export_now(edit app, plan, export) }
+    if footer(app.problem) { app.close_dialog() }
+  })
+}
+
+fn export_now(edit app: App, plan: Frozen<Plan>?, export: fn(Plan) fails NotExported) {
+  ready = plan else {
+    app.problem = "Not exported: the jobs weren't ready yet."
+    return
+  }
+
+  export(ready.value) catch e {
+    app.problem = "Not exported: {e.reason}"
+    return
+  }
+
+  app.notice = "Exported {ready.jobs.size.with_noun("job", "jobs")} to {app.export_name}."
+  app.close_dialog()
 }
 
 // Returns true if the dialog is canceled.

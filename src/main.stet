@@ -1,4 +1,4 @@
-// build-matrix [FILE]
+// build-matrix [FILE] [--out JOBS]
 //
 // Shows the Build Matrix Request Form on the terminal until the user quits. The answers are saved
 // in FILE as they change, and if FILE is already there, the form starts from it.
@@ -11,6 +11,7 @@ import extra/term_ui as ui
 import ./answers
 import ./answers_file { AnswersFile }
 import ./app { App }
+import ./export
 import ./form { Form }
 import ./planner { Planner }
 import ./view
@@ -18,9 +19,10 @@ import ./view
 // Turns a project's platforms and options into a small set of test jobs.
 data Options {
   file: cli.File?,  // where the answers are kept (default: matrix.json)
+  out: cli.File?,   // where the job list is exported to (default: jobs.json)
 }
 
-Options is cli.Cli { file as "FILE" }
+Options is cli.Cli { file as "FILE", out as "-o --out JOBS" }
 
 // How long the program has to finish after a signal such as SIGTERM.
 const time_to_stop = 5s
@@ -37,20 +39,20 @@ fn autosave(edit state: State) {
   state.file.save(state.app.form) catch e { state.app.save_problem = "{e}" }
 }
 
-fn run_view(edit state: State) -> ui.Ending {
+fn run_view(edit state: State, out: Path) -> ui.Ending {
   options = ui.Options { redraw_on: Planner.notifier() }
   ui.run(edit state, options, (edit draft, edit provider) => with ui.View = edit provider {
     autosave(edit draft)
     plan = Planner.plan_for(draft.app.form)
-    view.show(edit draft.app, plan)
+    view.show(edit draft.app, plan, ready => export.save(ready, out, draft.file.path))
   })
 }
 
 // Takes over the terminal, runs the view until it ends, and then puts the terminal back.
-fn run_on_screen(edit state: State) -> ui.Ending {
+fn run_on_screen(edit state: State, out: Path) -> ui.Ending {
   (ending, received) = terminal.full_screen(time_to_stop, screen => with ScreenIo = screen.io() {
     with Planner = planner.Desk.new() {
-      tasks.cancel_when(() => run_view(edit state), () => planner.serve())
+      tasks.cancel_when(() => run_view(edit state, out), () => planner.serve())
     }
   })
 
@@ -62,12 +64,18 @@ fn run_on_screen(edit state: State) -> ui.Ending {
 fn main() -> u8 {
   options = cli.read<Options>("build-matrix") catch e { return cli.report(e) }
   path: Path = options.file?.path() else "matrix.json"
+  out: Path = options.out?.path() else "jobs.json"
   (file, form) = answers_file.open(path) catch e {
     return io.report(1, "build-matrix: can't read the answers in {path.display()}: {e}")
   }
 
-  var state = State { app: App { form, answers_name: path.display() }, file, last_tried: form }
-  ending = run_on_screen(edit state) catch e {
+  var state = State {
+    app: App { form, answers_name: path.display(), export_name: out.display() },
+    file,
+    last_tried: form,
+  }
+
+  ending = run_on_screen(edit state, out) catch e {
     return io.report(1, "build-matrix: can't use the terminal: {e}")
   }
 

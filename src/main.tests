@@ -1,4 +1,5 @@
 // These tests run the real main on a fake terminal. Time is simulated, so waiting takes no time.
+import json
 import sockets { FakeSignals }
 import system { FakeDisk, FakeEnv, FakeLog, FakeStdin, FakeStdout }
 import unix { FakeTerminal }
@@ -72,4 +73,61 @@ test "answers that can't be saved are flagged, and printed at the end" {
   Stdin.after(2s, "q")
   expect main() == 1
   expect Stdout.out.contains("Not saved") and Stdout.out.contains(`"name": "linux"`)
+}
+
+const two_dimensions = "aos: linux, macos\racpu: x86, arm\r"
+
+test "the export is for the answers as they are now" {
+  run_as_written()
+  Env.arguments = ["--out", "ci.json"]
+  Stdin.after(1s, two_dimensions)
+  Stdin.after(2s, "e\r")
+  Stdin.after(3s, "vriscv\r")
+  Stdin.after(4s, "e\r")
+  Stdin.after(5s, "q")
+  expect main() == 0 and Stdout.out.contains("Exported 6 jobs to ci.json")
+  expect json.parse(Fs.files["ci.json"]).at("jobs").items().count() == 6
+}
+
+test "a list that's out of date isn't exported by keys that are typed ahead" {
+  run_as_written()
+  Stdin.after(1s, two_dimensions)
+  Stdin.after(2s, "vriscv\re\r")
+  Stdin.after(3s, "\x03")
+  _ = main()
+  expect Stdout.out.contains("Not exported") and not Fs.files.has("jobs.json")
+}
+
+test "the export can't replace the answers" {
+  run_as_written()
+  Env.arguments = ["--out", "./matrix.json"]
+  Stdin.after(1s, two_dimensions)
+  Stdin.after(2s, "e\r")
+  Stdin.after(3s, "\x03")
+  _ = main()
+  expect Stdout.out.contains("holds the answers")
+    and saved_dimensions("matrix.json") == ["os", "cpu"]
+}
+
+test "an empty list, or one that's canceled, doesn't replace the last export" {
+  run_as_written()
+  Fs.files["jobs.json"] = copy "earlier".bytes
+  Stdin.after(1s, "e\r")
+  Stdin.after(2s, "\x1b")
+  Stdin.after(3s, "{two_dimensions}e")
+  Stdin.after(4s, "\x1b")
+  Stdin.after(5s, "q")
+  expect main() == 0
+    and Stdout.out.contains("there are no jobs")
+    and Fs.files["jobs.json"] == "earlier"
+}
+
+test "an export that fails says so" {
+  run_as_written()
+  Env.arguments = ["--out", "missing/jobs.json"]
+  Stdin.after(1s, two_dimensions)
+  Stdin.after(2s, "e\r")
+  Stdin.after(3s, "\x03")
+  _ = main()
+  expect Stdout.out.contains("Not exported") and not Stdout.out.contains("Exported 4")
 }

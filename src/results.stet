@@ -6,7 +6,11 @@ import ./form { Dimension, Pair }
 import ./plan { Plan }
 import ./styles
 
-pub fn summary(plan: Plan) {
+pub fn status(plan: Frozen<Plan>?) {
+  if plan is some(ready) { summary(ready.value) } else { ui.spinner(title: "Working out the jobs") }
+}
+
+fn summary(plan: Plan) {
   size = "{plan.jobs.size.with_noun("job", "jobs")}, {plan.minutes.with_commas()} min."
   usable = plan.usable.size.with_noun("usable pair", "usable pairs")
   match plan.coverage() {

@@ -3,6 +3,7 @@ import extra/term_ui as ui
 import extra/tui { Style }
 import ./app { App, Page }
 import ./dialogs
+import ./export { NotExported }
 import ./plan { Plan }
 import ./questions
 import ./results
@@ -10,7 +11,7 @@ import ./styles
 
 // This runs again after every key, so the state may only change inside a handler. `plan` is for
 // the app's form, or none while that's being worked out.
-pub fn show(edit app: App, plan: Frozen<Plan>?) {
+pub fn show(edit app: App, plan: Frozen<Plan>?, export: fn(Plan) fails NotExported) {
   // A notice lasts until the next key.
   ui.intercept_keys(_ => {
     app.notice.clear()
@@ -32,18 +33,15 @@ pub fn show(edit app: App, plan: Frozen<Plan>?) {
     :coverage => if plan is some(ready) { results.coverage(ready.value) }
   })
 
-  if plan is some(ready) {
-    results.summary(ready.value)
-  } else {
-    ui.spinner(title: "Working out the jobs")
-  }
-
+  results.status(plan)
   if ui.is_pressed(:char('u'), help: "undo") { app.undo() }
+  if ui.is_pressed(:char('e'), help: "export") { app.is_confirming_export = true }
   if ui.is_pressed(:char('q'), help: "quit") { ui.quit() }
   if app.save_problem is some(problem) { ui.text("Not saved: {problem}", style: styles.bad) }
   if not app.notice.is_empty() { ui.text(app.notice, style: styles.caution) }
   ui.key_help()
   dialogs.show(edit app)
+  if app.is_confirming_export { dialogs.confirm_export(edit app, plan, export) }
 }
 
 fn page_tabs(edit app: App) {

@@ -21,7 +21,7 @@ fn Visit.press(edit self, keys: Str) -> ignorable Text {
   @session
     .render((edit provider) => with ui.View = edit provider {
       plan = Frozen.of(Plan(app.form))
-      show(edit app, plan)
+      show(edit app, plan, _ => {})
     })
     .text()
 }
@@ -169,4 +169,14 @@ test "a wide table scrolls sideways, as far as its last column" {
   screen = visit.press(">".repeat(30))
   expect screen.contains("v19.0") and screen.contains("v12.0") and not screen.contains("v0.0")
   expect visit.press("<".repeat(30)).contains("v0.0")
+}
+
+test "nothing is exported while the jobs are being worked out" {
+  var app = App { form: platforms() }, session = ui.Session.new((80, 24))
+  session.send_keys("e\r")
+  frame = session.render((edit provider) => with ui.View = edit provider {
+    show(edit app, none, _ => panic("there's no plan to export"))
+  })
+
+  expect frame.text().contains("Working out the jobs") and frame.text().contains("Not exported")
 }

@@ -1,0 +1,28 @@
+import ./form { Value }
+import ./samples { Sketch, picks, plain_form }
+
+test "a partial list says what it leaves out" {
+  var form = plain_form([2, 2])
+  form.change_value(Choice { dimension: 0, value: 1 }, Value { name: "slow", extra_minutes: 5 })
+  form.forbid(picks(form, "v0.0 v1.0"))
+  for names in ["v0.0 v1.0", "slow v1.1"] { form.add_must_run(picks(form, names)) }
+  form.allowance = 30
+  expect encode(Plan(form)).words().list().join("")
+    == [
+      `{"coverage":"partial","minutes":25,"allowance_minutes":30,"jobs":[`,
+      `{"values":{"d0":"slow","d1":"v1.1"},"minutes":15,"must_run":true},`,
+      `{"values":{"d0":"v0.0","d1":"v1.1"},"minutes":10,"must_run":false}],`,
+      `"untested_pairs":[{"d0":"slow","d1":"v1.0"}],`,
+      `"invalid_must_runs":[{"d0":"v0.0","d1":"v1.0"}]}`,
+    ].join("")
+}
+
+test "the file has the plan's jobs and coverage" (sketch: Sketch) {
+  form = sketch.form()
+  plan = Plan(form)
+  list = json.decode<JobList>(encode(plan))
+  expect list.jobs.map(job => picks(form, job.values.values().join(" ")))
+    == plan.jobs.map(job => job.map(value => some(value)))
+  expect list.jobs.sum(job => job.minutes) == list.minutes
+  expect list.coverage == plan.coverage() and list.untested_pairs.size == plan.untested.size
+}
