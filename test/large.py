@@ -1,0 +1,123 @@
+#!/usr/bin/env python3
+"""Runs the built program, $PROGRAM, on large and tangled forms, and checks what it exports."""
+import fcntl
+import itertools
+import json
+import os
+import pty
+import random
+import select
+import struct
+import subprocess
+import termios
+import time
+
+
+class Run:
+    """The program on a terminal of its own, started on these answers."""
+
+    def __init__(self, sizes, forbidden, must_run=(), allowance=None):
+        dimensions = [
+            {"name": f"d{at}", "values": [{"name": f"v{n}", "extra_minutes": n % 3} for n in range(size)]}
+            for at, size in enumerate(sizes)
+        ]
+        with open("matrix.json", "w") as file:
+            json.dump({"dimensions": dimensions, "forbidden": forbidden, "must_run": must_run,
+                       "base_minutes": 10, "allowance_minutes": allowance}, file)
+        if os.path.exists("jobs.json"):
+            os.remove("jobs.json")
+        self.keyboard, terminal = pty.openpty()
+        fcntl.ioctl(terminal, termios.TIOCSWINSZ, struct.pack("4H", 24, 80, 0, 0))
+        self.program = subprocess.Popen([os.environ["PROGRAM"]], stdin=terminal, stdout=terminal)
+        os.close(terminal)
+        self.output = b""
+
+    def __enter__(self):
+        return self
+
+    def __exit__(self, *_):
+        self.program.kill()
+        self.program.wait()
+        os.close(self.keyboard)
+
+    def press_until(self, keys, is_done):
+        deadline = time.monotonic() + 120
+        while not is_done():
+            assert time.monotonic() < deadline, self.output[-2000:]
+            os.write(self.keyboard, keys)
+            time.sleep(0.05)
+            try:
+                while select.select([self.keyboard], [], [], 0)[0]:
+                    self.output += os.read(self.keyboard, 65536)
+            except OSError:
+                self.program.wait()  # On Linux, this is how a read says that the program has gone.
+
+    def export(self):
+        self.press_until(b"", lambda: b"Dimensions" in self.output)
+        self.press_until(b"5e\r", lambda: os.path.exists("jobs.json"))
+        with open("jobs.json") as file:
+            return json.load(file)
+
+    def quit(self):
+        self.press_until(b"q", lambda: self.program.poll() is not None)
+        assert self.program.returncode == 0
+
+
+def pairs_of(values):
+    return {frozenset(pair) for pair in itertools.combinations(values.items(), 2)}
+
+
+def export_of(*answers):
+    with Run(*answers) as run:
+        exported = run.export()
+        run.quit()
+        return exported
+
+
+def large_form():
+    sizes = [10] * 20
+    every_pair = [
+        {f"d{a}": f"v{x}", f"d{b}": f"v{y}"}
+        for a, b in itertools.combinations(range(20), 2) for x in range(10) for y in range(10)
+    ]
+    # v0 is never forbidden, so every other pair can be completed with it, and is usable.
+    chosen = random.Random(1).sample([pair for pair in every_pair if "v0" not in pair.values()], 550)
+    forbidden, must_run = chosen[:500], chosen[500:]
+    usable = {frozenset(pair.items()) for pair in every_pair} - {frozenset(pair.items()) for pair in forbidden}
+
+    full = export_of(sizes, forbidden, must_run)
+    assert full["coverage"] == "full" and len(full["jobs"]) < 260, len(full["jobs"])
+    assert export_of(sizes, forbidden[::-1], must_run[::-1]) == full
+    partial = export_of(sizes, forbidden, must_run, 3000)
+    assert partial["coverage"] == "partial" and 2950 < partial["minutes"] <= 3000
+
+    for exported in full, partial:
+        jobs = [job["values"] for job in exported["jobs"]]
+        tested = set().union(*map(pairs_of, jobs))
+        assert all(len(job) == 20 for job in jobs) and tested <= usable
+        assert {frozenset(pair.items()) for pair in exported["untested_pairs"]} == usable - tested
+        assert all(frozenset(pair.items()) in tested for pair in must_run)
+        assert exported["minutes"] == sum(10 + sum(int(v[1:]) % 3 for v in job.values()) for job in jobs)
+    assert full["untested_pairs"] == []
+
+
+def tangled_form():
+    """Sixteen dimensions have to differ and have fifteen values, which would take years to refute."""
+    forbidden = [
+        {f"d{a}": f"v{n}", f"d{b}": f"v{n}"}
+        for a, b in itertools.combinations(range(16), 2) for n in range(15)
+    ]
+    with Run([15] * 16, forbidden) as run:
+        run.press_until(b"", lambda: b"Working out" in run.output)
+        run.quit()
+
+    # Deleting some dimensions abandons that search for one that succeeds.
+    with Run([15] * 16, forbidden) as run:
+        run.press_until(b"", lambda: b"Working out" in run.output)
+        os.write(run.keyboard, b"d" * 12)
+        assert run.export()["coverage"] == "full"
+        run.quit()
+
+
+large_form()
+tangled_form()
