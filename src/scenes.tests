@@ -1,6 +1,6 @@
 // These tests run whole copies of the program on a simulated machine.
 import extra/tui
-import server/scenarios { HostProcess, becomes_true, start_command }
+import server/scenarios { HostProcess, becomes_true, main_host, start_command }
 import ./main
 
 fn screen(app: HostProcess) -> Text {
@@ -41,5 +41,17 @@ test "of two copies that change one file at once, one is saved and the other is 
     for app in copies { app.type_text("q") }
     expect copies[loser].wait_for_exit(5s) == 1 and copies[1 - loser].wait_for_exit(5s) == 0
     press(start(), "", "system{1 - loser}")
+  })
+}
+
+test "a save that failed is tried again by itself" with scenarios {
+  scenarios.run(main.main, autostart: false, () => {
+    first = start()
+    main_host().edit_disk(disk => disk.free_bytes = 0)
+    press(first, "aos: linux\r", "Not saved")
+    main_host().edit_disk(disk => disk.free_bytes = 1 << 20)
+    expect becomes_true(10s, () => not screen(first).contains("Not saved"))
+    first.signal(:kill)
+    press(start(), "", "linux")
   })
 }
