@@ -106,9 +106,8 @@ pub fn coverage(plan: Plan) {
   match plan.coverage() {
     :too_few_dimensions | :no_job_possible => return ui.text("There are no pairs to test.")
     :full => ui.text("Every usable pair is in a job.")
-    :partial => ui.text(
-      "Testing every usable pair would take an allowance of {plan.full_minutes.with_commas()} min."
-    )
+    :partial =>
+      ui.text("An allowance of {plan.full_minutes.with_commas()} min would test every usable pair.")
   }
 
   untested_rows = section_size(plan.untested)

@@ -144,7 +144,7 @@ test "an allowance that's too small shows what goes untested, and never says ful
   var visit = Visit(restricted())
   screen = visit.press("4{down}\r70\r6")
   expect screen.contains("7 jobs, 70 min. Partial coverage: 1 of 18 usable pairs untested.")
-  expect screen.contains("would take an allowance of 80 min") and not screen.contains("Full")
+  expect screen.contains("An allowance of 80 min would test every") and not screen.contains("Full")
   expect screen.contains("Untested within the allowance (1)")
   expect screen.contains(restricted().describe_pair(Plan(visit.app.form).untested[0]))
   expect visit.press("4{down}\r{clear_line}3\r").contains("7 min over the allowance")
