@@ -19,3 +19,24 @@
 5. The same answers always give me the same list.
 6. The list that I see or export is for the answers on the form now, never for earlier ones.
 7. My answers aren't lost without my being told, and a file that can't be read isn't overwritten.
+
+## Other rules that a user would notice
+- The order of the dimensions and of their values is part of the answers, and can change the list.
+- Must-runs share a job where they can. If their jobs exceed the allowance, their open dimensions
+  are filled in again with quick values.
+- The rest of a small allowance goes to those jobs of the full list that test the most new pairs per
+  minute.
+- Coverage is never called full with fewer than two dimensions, or when no job is possible.
+- Names are trimmed. They can't be blank or hold control characters, and two dimensions, or two
+  values of one dimension, can't differ only in case.
+- A colon ends a new dimension's name, and commas separate new values. Edit a name to put one in it.
+- Times are whole minutes, up to 1,000,000,000 so that totals can't overflow. A job takes at least 1,
+  and 10 unless that's changed.
+- A dimension's last value can't be deleted. Deleting a value deletes the rules that name it.
+  Deleting a dimension deletes its forbidden pairs, and a must-run keeps its other values.
+- Undo goes back as far as the start of this run.
+- If something else changes the answers file while the form is open, it isn't overwritten. A save
+  that fails is flagged and retried. If it still fails at the end, the answers are printed and the
+  exit code is 1. Ctrl-C otherwise exits with 130.
+- An export asks first, and replaces any file of its name except the answers. It's refused when there
+  are no jobs, or while they're being worked out.
