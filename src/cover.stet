@@ -17,12 +17,7 @@ pub fn all_pairs(form: Form) -> List<Pair> {
       if choices[..i].has(pair.first) and choices.has(pair.second) { pairs.has(pair) }
     }
 
-    for j, second in choices {
-      invariant every pair: Pair {
-        is_done = choices[..i].has(pair.first) and choices.has(pair.second)
-        if is_done or (pair.first == first and choices[..j].has(pair.second)) { pairs.has(pair) }
-      }
-
+    for second in choices {
       if first.dimension < second.dimension { pairs.push(Pair { first, second }) }
     }
   }
@@ -37,10 +32,6 @@ fn all_choices(form: Form) -> List<Choice> {
 
   var choices = List<Choice>()
   for dimension, entry in form.dimensions {
-    invariant every choice: Choice {
-      if form.offers(choice) and choice.dimension < dimension { choices.has(choice) }
-    }
-
     for value in 0..entry.values.size {
       invariant every choice: Choice {
         if form.offers(choice) and (choice.dimension, choice.value) < (dimension, value) {
@@ -73,6 +64,8 @@ pub fn remaining_jobs(form: Form, given: [Job]) -> List<Job> {
   pairs = hardest_first(form, all_pairs(form))
   for at, pair in pairs {
     invariant every job in jobs { is_permitted(form, job) }
+
+    // Each pair that has had its turn is in a job, unless no job could have it.
     invariant every done in pairs[..at] {
       if is_usable(form, done) { is_tested(given, done) or is_tested(jobs, done) }
     }
@@ -124,7 +117,6 @@ fn without_redundant(given: [Job], jobs: [Job]) -> List<Job> {
 
   var kept = List<Job>()
   for at, job in jobs {
-    invariant every job_kept in kept { jobs.has(job_kept) }
     invariant every pair: Pair {
       if is_tested(jobs, pair) {
         is_tested(given, pair) or is_tested(kept, pair) or is_tested(jobs[at..], pair)

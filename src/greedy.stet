@@ -55,7 +55,7 @@ fn best_job(
 }
 
 // Gives each dimension that `required` leaves open its best value by `score`, and the quicker value
-// in a tie. `job` is always a way to finish what has been picked so far.
+// in a tie.
 fn choose_values(
   form: Form,
   required: Combination,
@@ -68,8 +68,8 @@ fn choose_values(
 
   var job = start, picks = copy required
   for dimension in order {
+    // `job` is always a way to finish what has been picked so far.
     invariant is_permitted(form, job) and has_combination(job, picks)
-    invariant picks.size == required.size
     invariant every at, pick in required { pick is none or picks[at] == pick }
 
     if picks[dimension] is not none { continue }
