@@ -19,6 +19,19 @@ pub fn platforms() -> Form {
   form
 }
 
+// Windows and arm can only share a job by way of the slow database.
+pub fn with_slow_oracle() -> Form {
+  var form = Form.new()
+  form.add_dimension("os", values("linux windows"))
+  form.add_dimension("cpu", values("x86 arm"))
+  form.add_dimension(
+    "db",
+    values("postgres mssql") + [Value { name: "oracle", extra_minutes: 100 }],
+  )
+  for names in ["windows postgres", "arm mssql"] { form.forbid(picks(form, names)) }
+  form
+}
+
 // Returns a form with no rules, whose dimensions have so many values each.
 pub fn plain_form(sizes: [Int]) -> Form {
   var form = Form.new()

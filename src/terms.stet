@@ -61,3 +61,12 @@ pub spec fn minutes_for(form: Form, job: [Size]) -> Int {
 pub spec fn machine_time(form: Form, jobs: [List<Size>]) -> Int {
   jobs.sum(job => minutes_for(form, job))
 }
+
+// No permitted job that has the combination is quicker than this.
+pub spec fn takes_at_least(form: Form, combination: [Size?], minutes: Int) -> Bool {
+  every job: List<Size> {
+    if is_permitted(form, job) and has_combination(job, combination) {
+      minutes_for(form, job) >= minutes
+    }
+  }
+}
