@@ -44,3 +44,30 @@ pub fn minutes(form: Form, jobs: [List<Size>]) -> Int {
 
   total
 }
+
+// Returns the time of the quickest list that has every must-run that can be run.
+pub fn least_must_run_minutes(form: Form) -> Int {
+  permitted = permitted_jobs(form)
+  valid = form.must_runs.filter(picks => permitted.any(job => agrees(job, picks)))
+  var known = Map<List<List<Size?>>, Int>()
+  least_minutes(form, permitted, valid, edit known)
+}
+
+// Tries every job for the first must-run, and goes on with those that the job doesn't have.
+fn least_minutes(
+  form: Form,
+  permitted: [List<Size>],
+  waiting: List<List<Size?>>,
+  edit known: Map<List<List<Size?>>, Int>,
+) -> Int {
+  first = waiting.first() else return 0
+  if known.get(waiting) is some(least) { return least }
+  var least = Int.max_value()
+  for job in permitted.filter(job => agrees(job, first)) {
+    rest = waiting.filter(picks => not agrees(job, picks))
+    least = min(least, minutes(form, [job]) + least_minutes(form, permitted, rest, edit known))
+  }
+
+  known[waiting] = least
+  least
+}

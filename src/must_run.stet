@@ -40,7 +40,7 @@ pub fn is_in(combination: Combination, job: Job) -> Bool {
   true
 }
 
-fn is_included(built: [Job], must_run: Combination) -> Bool {
+pub fn is_included(built: [Job], must_run: Combination) -> Bool {
   built.any(job => is_in(must_run, job))
 }
 
@@ -60,8 +60,13 @@ fn with_companions(form: Form, must_run: Combination, built: [Job]) -> Combinati
 }
 
 // Returns none if the two pick different values in some dimension.
-fn merged(picks: Combination, other: Combination) -> Combination? {
+pub fn merged(picks: Combination, other: Combination) -> Combination? {
   claim if result is some(both) { keeps_picks(both, picks) }
+  claim every job: List<Size> {
+    if has_combination(job, picks) and has_combination(job, other) {
+      result is some(both) and has_combination(job, both)
+    }
+  }
 
   var both = picks
   for dimension, pick in other {

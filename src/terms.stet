@@ -70,3 +70,15 @@ pub spec fn takes_at_least(form: Form, combination: [Size?], minutes: Int) -> Bo
     }
   }
 }
+
+// The list would do if time were no object: it's permitted, and has every valid must-run.
+pub spec fn is_acceptable(form: Form, jobs: [List<Size>]) -> Bool {
+  (every job in jobs { is_permitted(form, job) }) and includes_must_runs(form, jobs)
+}
+
+// No acceptable list is quicker than this.
+pub spec fn must_runs_take_at_least(form: Form, minutes: Int) -> Bool {
+  every jobs: List<List<Size>> {
+    if is_acceptable(form, jobs) { machine_time(form, jobs) >= minutes }
+  }
+}

@@ -1,0 +1,33 @@
+import ./model
+import ./samples { Sketch, picks, plain_form, with_slow_oracle }
+
+fn improved(form: Form, steps: Size) -> (List<Job>, Size) {
+  var best = must_run.jobs(form, :most_pairs), steps_left = steps
+  improve(form, edit best, edit steps_left)
+  (best, steps_left)
+}
+
+test "must-runs are split up if sharing a job is slower, but only while there are steps left" {
+  var form = with_slow_oracle()
+  for names in ["windows", "arm"] { form.add_must_run(picks(form, names)) }
+  expect improved(form, 100).0 == [[1, 0, 1], [0, 1, 0]]
+  expect improved(form, 3) == ([[1, 1, 2]], 0)
+}
+
+test "the list is as quick as any that's found by trying every job" (sketch: Sketch) {
+  form = sketch.form()
+  (jobs, steps_left) = improved(form, 200_000)
+  expect steps_left > 0 and model.minutes(form, jobs) == model.least_must_run_minutes(form)
+}
+
+// These ran out of steps until the must-runs with the most clashes were tried first.
+test "twenty-one must-runs that overlap are settled" {
+  var form = plain_form([3, 3, 3, 3])
+  rows = "2.10 0.01 2.0. 2.1. 0.21 0.11 0.2. 1.2. 1..1 2.2. 1.0. ..12 2... 0.1. 2.11 2.20 0.22 1... 0..0 2.21 0..."
+  for row in rows.words() {
+    form.add_must_run(row.char_list().map(digit => digit.to_digit(10).map(value => Size(value))))
+  }
+
+  (jobs, steps_left) = improved(form, 10_000)
+  expect steps_left > 0 and model.minutes(form, jobs) == model.least_must_run_minutes(form)
+}
