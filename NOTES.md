@@ -15,7 +15,8 @@
 2. Every must-run combination that can be run is in the list. I'm told about one that can't.
 3. I'm told that coverage is full only when every usable pair is in a job. Otherwise I'm shown
    exactly the pairs that go untested.
-4. The list stays within my allowance, unless my must-run jobs alone exceed it.
+4. The list stays within my allowance, unless no list that has my must-runs would. Then it's the
+   quickest such list. If the search for that is cut short, I'm told so.
 5. The same answers always give me the same list.
 6. The list that I see or export is for the answers on the form now, never for earlier ones.
 7. My answers aren't lost without my being told, and a file that can't be read isn't overwritten.
@@ -23,7 +24,8 @@
 ## Other rules that a user would notice
 - The order of the dimensions and of their values is part of the answers, and can change the list.
 - Must-runs share a job where they can. If their jobs exceed the allowance, their open dimensions
-  are filled in again with quick values.
+  are filled in again with quick values, and then other ways to share them out are searched.
+- A search for quicker jobs stops after a fixed number of steps, so a form always gets an answer.
 - The rest of a small allowance goes to those jobs of the full list that test the most new pairs per
   minute.
 - Coverage is never called full with fewer than two dimensions, or when no job is possible.

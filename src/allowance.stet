@@ -1,34 +1,67 @@
 // Chooses the jobs to keep when the full list takes too long.
 import ./form { Form, Job, Minutes }
 import ./must_run
+import ./regroup
 import ./tally { Tally }
-import ./terms { includes_must_runs, is_must_run_job, is_permitted, machine_time, minutes_for }
+import ./terms {
+  are_all_needed, is_acceptable, is_permitted, machine_time, minutes_for, must_runs_take_at_least,
+}
+
+// How long a search for quicker jobs may go on. That's about half a second on a large form. It's a
+// count and not a time, so that the same answers give the same list.
+pub const search_steps: Size = 500_000
+
+pub data Selection {
+  jobs: List<Job>,
+  // A search ran out of steps, so it may have missed something that fits.
+  was_cut_short: Bool = false,
+}
 
 // Returns the must-run jobs, and as many of the candidates as fit beside them, the best value
 // first.
-pub fn fit(form: Form, candidates: [Job], allowance: Minutes) -> List<Job> {
+pub fn fit(
+  form: Form,
+  candidates: [Job],
+  allowance: Minutes,
+  steps: Size = search_steps,
+) -> Selection {
   proved require every job in candidates { is_permitted(form, job) }
-  claim every job in result { is_permitted(form, job) }
-  claim includes_must_runs(form, result)
-  claim machine_time(form, result) <= allowance
-    or every job in result { is_must_run_job(form, job) }
+  claim is_acceptable(form, result.jobs)
+  claim if machine_time(form, result.jobs) > allowance { is_least_overrun(form, result) }
 
-  var jobs = must_run_jobs(form, allowance), tally = Tally.new(form)
+  required = must_run_jobs(form, allowance, steps)
+  if form.total_minutes(required.jobs) > allowance { return required }
+  var jobs = required.jobs, tally = Tally.new(form)
   for job in jobs { tally.record(job) }
   while best_value(form, candidates, tally, allowance - form.total_minutes(jobs)) is some(job) {
     tally.record(job)
     jobs.push(job)
   }
 
-  jobs
+  Selection { jobs }
+}
+
+spec fn is_least_overrun(form: Form, selection: Selection) -> Bool {
+  are_all_needed(form, selection.jobs)
+    and (selection.was_cut_short
+      or must_runs_take_at_least(form, machine_time(form, selection.jobs)))
 }
 
 // Gives up testing new pairs in the must-run jobs only if they wouldn't fit otherwise.
-fn must_run_jobs(form: Form, allowance: Minutes) -> List<Job> {
+fn must_run_jobs(form: Form, allowance: Minutes, steps: Size) -> Selection {
+  claim is_acceptable(form, result.jobs)
+  claim if machine_time(form, result.jobs) > allowance { is_least_overrun(form, result) }
+
   useful = must_run.jobs(form, :most_pairs)
-  if form.total_minutes(useful) <= allowance { return useful }
+  if form.total_minutes(useful) <= allowance { return Selection { jobs: useful } }
   quick = must_run.jobs(form, :least_time)
-  if form.total_minutes(quick) < form.total_minutes(useful) { quick } else { useful }
+  if form.total_minutes(quick) <= allowance { return Selection { jobs: quick } }
+
+  var jobs = if form.total_minutes(quick) < form.total_minutes(useful) { quick } else { useful }
+  var steps_left = steps
+  regroup.improve(form, edit jobs, edit steps_left)
+  must_run.drop_spare_jobs(form, edit jobs)
+  Selection { jobs, was_cut_short: steps_left == 0 }
 }
 
 // Returns the job that tests the most new pairs per minute, of those that test any and fit.

@@ -1,11 +1,12 @@
 // The answer to a form: its jobs, their machine time, and what they leave untested.
-import ./allowance
+import ./allowance { Selection }
 import ./cover
 import ./form { Combination, Form, Job, Pair }
 import ./must_run
 import ./search
 import ./terms {
-  includes_must_runs, is_must_run_job, is_permitted, is_tested, is_usable, is_valid, machine_time,
+  are_all_needed, includes_must_runs, is_must_run_job, is_permitted, is_tested, is_usable, is_valid,
+  machine_time, must_runs_take_at_least,
 }
 
 pub type Plan {
@@ -20,6 +21,8 @@ pub type Plan {
   // Pairs that nobody forbade, but that the other rules leave no job for.
   pub readonly ruled_out: List<Pair>,
   pub readonly invalid_must_runs: List<Combination>,
+  // The search for jobs that fit the allowance ran out of steps, so it may have missed some.
+  pub readonly was_cut_short: Bool,
 }
   // Every job is whole, and has no forbidden pair.
   claim every job in @jobs { is_permitted(@form, job) }
@@ -35,24 +38,25 @@ pub type Plan {
   }
   // No pair is written off as impossible when some job could have tested it.
   claim every pair in @ruled_out { not is_usable(@form, pair) }
-  // Only must-run jobs take the list over its allowance.
   claim @minutes == machine_time(@form, @jobs)
+  // A list that's over its allowance would lose a must-run if any job were dropped. Unless the
+  // search was cut short, no other list that has the must-runs is quicker.
   claim if @form.allowance is some(limit) and @minutes > limit {
-    every job in @jobs { is_must_run_job(@form, job) }
+    are_all_needed(@form, @jobs) and (@was_cut_short or must_runs_take_at_least(@form, @minutes))
   }
   // Only an allowance that's too small leaves a pair untested.
   claim @untested.is_empty() or (@form.allowance is some(limit) and limit < @full_minutes)
 
 // This uses no clock and no outside randomness, so the same answers give the same plan.
-pub fn Plan.new(form: Form) -> Plan uses nothing {
+pub fn Plan.new(form: Form, search_steps: Size = allowance.search_steps) -> Plan uses nothing {
   claim result.form == form
 
   full = full_list(form)
   full_minutes = form.total_minutes(full)
-  jobs = if form.allowance is some(limit) and limit < full_minutes {
-    allowance.fit(form, full, limit)
+  Selection { jobs, was_cut_short } = if form.allowance is some(limit) and limit < full_minutes {
+    allowance.fit(form, full, limit, search_steps)
   } else {
-    full
+    Selection { jobs: full }
   }
 
   pairs = cover.all_pairs(form)
@@ -68,6 +72,7 @@ pub fn Plan.new(form: Form) -> Plan uses nothing {
       pair => not cover.any_tests(full, pair) and not form.forbidden.has(pair)
     ),
     invalid_must_runs: form.must_runs.filter(picks => search.complete(form, picks) is none),
+    was_cut_short,
   }
 }
 
@@ -96,10 +101,18 @@ pub fn Plan.coverage(self) -> Coverage {
 }
 
 pub fn Plan.minutes_over_allowance(self) -> Int? {
+  claim if @form.allowance is some(limit) and machine_time(@form, @jobs) > limit {
+    result is some(over) and over == machine_time(@form, @jobs) - limit
+  } else {
+    result is none
+  }
+
   limit = try @form.allowance
   if @minutes > limit { @minutes - limit } else { none }
 }
 
 pub fn Plan.is_must_run(self, job: Job) -> Bool {
+  claim result == is_must_run_job(@form, job)
+
   @form.must_runs.any(picks => must_run.is_in(picks, job))
 }

@@ -1,6 +1,6 @@
 import ./form { Minutes }
 import ./model
-import ./samples { Sketch, picks, plain_form, platforms }
+import ./samples { Sketch, picks, plain_form, platforms, with_slow_oracle }
 
 test "a plan agrees with trying every job" (sketch: Sketch) {
   form = sketch.form()
@@ -79,4 +79,24 @@ test "a must-run stays when the allowance is too small for it" {
 
   form.allowance = 10
   expect Plan(form).minutes_over_allowance() is none
+}
+
+test "must-runs that fit in separate jobs aren't put in one that's too slow" {
+  var form = with_slow_oracle()
+  for names in ["windows", "arm"] { form.add_must_run(picks(form, names)) }
+  form.allowance = 30
+  plan = Plan(form)
+  expect plan.jobs[..2] == [[1, 0, 1], [0, 1, 0]] and plan.minutes == 30 and not plan.was_cut_short
+
+  form.allowance = 15
+  expect Plan(form).minutes_over_allowance() == 5
+}
+
+test "the list goes over its allowance only by what the must-runs have to take" (sketch: Sketch) {
+  var form = sketch.form()
+  least = model.least_must_run_minutes(form)
+  form.allowance = Minutes(least)
+  expect Plan(form).minutes == least
+  form.allowance = 0
+  expect Plan(form).minutes == least and not Plan(form).was_cut_short
 }

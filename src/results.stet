@@ -32,6 +32,10 @@ fn summary(plan: Plan) {
     )
   }
 
+  if plan.was_cut_short {
+    ui.text("The search was cut short, so there may be quicker jobs.", style: styles.caution)
+  }
+
   if not plan.invalid_must_runs.is_empty() {
     count = plan.invalid_must_runs.size.with_noun("must-run is", "must-runs are")
     ui.text("{count} left out, because the forbidden pairs allow no such job.", style: styles.bad)

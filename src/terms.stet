@@ -82,3 +82,15 @@ pub spec fn must_runs_take_at_least(form: Form, minutes: Int) -> Bool {
     if is_acceptable(form, jobs) { machine_time(form, jobs) >= minutes }
   }
 }
+
+// Each job has a must-run that no other job has.
+pub spec fn are_all_needed(form: Form, jobs: [List<Size>]) -> Bool {
+  every at in 0..jobs.size { is_needed(form, jobs, at) }
+}
+
+pub spec fn is_needed(form: Form, jobs: [List<Size>], at: Int) -> Bool {
+  0 <= at < jobs.size and any must_run in form.must_runs {
+    has_combination(jobs[at], must_run)
+      and every other, job in jobs { other == at or not has_combination(job, must_run) }
+  }
+}

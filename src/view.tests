@@ -1,6 +1,7 @@
 // A Session runs the view with no terminal.
+import ./allowance
 import ./form { Form }
-import ./samples { picks, plain_form, platforms }
+import ./samples { picks, plain_form, platforms, with_slow_oracle }
 
 const down = "\x1b[B"
 const right = "\x1b[C"
@@ -8,7 +9,7 @@ const left = "\x1b[D"
 const escape = "\x1b"
 const clear_line = "\x15"
 
-type Visit { app: App, session: ui.Session }
+type Visit { app: App, session: ui.Session, search_steps: Size = allowance.search_steps }
 
 fn Visit.new(form: Form, size: (Int, Int) = (80, 24)) -> Visit {
   Visit { app: App { form }, session: ui.Session.new(size) }
@@ -17,10 +18,11 @@ fn Visit.new(form: Form, size: (Int, Int) = (80, 24)) -> Visit {
 // Returns the text on the screen after these keys are typed.
 fn Visit.press(edit self, keys: Str) -> ignorable Text {
   @session.send_keys(keys)
+  search_steps = @search_steps
   edit app = @app
   @session
     .render((edit provider) => with ui.View = edit provider {
-      plan = Frozen.of(Plan(app.form))
+      plan = Frozen.of(Plan(app.form, search_steps))
       show(edit app, plan, _ => {})
     })
     .text()
@@ -148,6 +150,18 @@ test "an allowance that's too small shows what goes untested, and never says ful
   expect screen.contains("Untested within the allowance (1)")
   expect screen.contains(restricted().describe_pair(Plan(visit.app.form).untested[0]))
   expect visit.press("4{down}\r{clear_line}3\r").contains("7 min over the allowance")
+}
+
+test "a search that was cut short says so" {
+  var form = with_slow_oracle()
+  for names in ["windows", "arm"] { form.add_must_run(picks(form, names)) }
+  form.allowance = 30
+  var visit = Visit(form)
+  expect not visit.press("").contains("over the allowance")
+    and not visit.press("").contains("cut short")
+  visit.search_steps = 3
+  expect visit.press("").contains("80 min over the allowance")
+    and visit.press("").contains("cut short")
 }
 
 test "a must-run that can't be run is pointed out" {
