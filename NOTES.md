@@ -17,6 +17,7 @@
    exactly the pairs that go untested.
 4. The list stays within my allowance, unless no list that has my must-runs would. Then it's the
    quickest such list. If the search for that is cut short, I'm told so.
+   Time isn't left over while a job that tests a new pair would fit in it, on the same terms.
 5. The same answers always give me the same list.
 6. The list that I see or export is for the answers on the form now, never for earlier ones.
 7. My answers aren't lost without my being told, and a file that can't be read isn't overwritten.
@@ -27,7 +28,7 @@
   are filled in again with quick values, and then other ways to share them out are searched.
 - A search for quicker jobs stops after a fixed number of steps, so a form always gets an answer.
 - The rest of a small allowance goes to those jobs of the full list that test the most new pairs per
-  minute.
+  minute, and then to the quickest job for each pair that's still untested.
 - Coverage is never called full with fewer than two dimensions, or when no job is possible.
 - Names are trimmed. They can't be blank or hold control characters, and two dimensions, or two
   values of one dimension, can't differ only in case.

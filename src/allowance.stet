@@ -1,10 +1,13 @@
 // Chooses the jobs to keep when the full list takes too long.
+import ./cover
 import ./form { Form, Job, Minutes }
 import ./must_run
+import ./quickest
 import ./regroup
 import ./tally { Tally }
 import ./terms {
   are_all_needed, is_acceptable, is_permitted, machine_time, minutes_for, must_runs_take_at_least,
+  is_tested, nothing_new_fits, pair_takes_over,
 }
 
 // How long a search for quicker jobs may go on. That's about half a second on a large form. It's a
@@ -18,7 +21,7 @@ pub data Selection {
 }
 
 // Returns the must-run jobs, and as many of the candidates as fit beside them, the best value
-// first.
+// first. Any time that's left goes to quick jobs for the pairs that are still untested.
 pub fn fit(
   form: Form,
   candidates: [Job],
@@ -28,6 +31,8 @@ pub fn fit(
   proved require every job in candidates { is_permitted(form, job) }
   claim is_acceptable(form, result.jobs)
   claim if machine_time(form, result.jobs) > allowance { is_least_overrun(form, result) }
+  claim result.was_cut_short
+    or nothing_new_fits(form, result.jobs, allowance - machine_time(form, result.jobs))
 
   required = must_run_jobs(form, allowance, steps)
   if form.total_minutes(required.jobs) > allowance { return required }
@@ -38,7 +43,35 @@ pub fn fit(
     jobs.push(job)
   }
 
-  Selection { jobs }
+  var steps_left = steps
+  top_up(form, allowance, edit jobs, edit steps_left)
+  Selection { jobs, was_cut_short: steps_left == 0 }
+}
+
+// The candidates were built to test many pairs, so all of them can be too slow when other jobs fit.
+fn top_up(form: Form, allowance: Minutes, edit jobs: List<Job>, edit steps_left: Size) {
+  proved require is_acceptable(form, jobs) and machine_time(form, jobs) <= allowance
+  claim is_acceptable(form, jobs) and machine_time(form, jobs) <= allowance
+  claim (old jobs).is_prefix_of(jobs) and machine_time(form, jobs) >= machine_time(form, old jobs)
+  claim steps_left == 0 or nothing_new_fits(form, jobs, allowance - machine_time(form, jobs))
+
+  var minutes_left = allowance - form.total_minutes(jobs)
+  pairs = cover.all_pairs(form)
+  for at, pair in pairs {
+    invariant is_acceptable(form, jobs) and (old jobs).is_prefix_of(jobs)
+    invariant 0 <= minutes_left == allowance - machine_time(form, jobs)
+    invariant machine_time(form, jobs) >= machine_time(form, old jobs)
+    invariant steps_left == 0 or every done in pairs[..at] {
+      is_tested(jobs, done) or pair_takes_over(form, done, minutes_left)
+    }
+
+    if steps_left == 0 or minutes_left < form.base_minutes { return }
+    if cover.any_tests(jobs, pair) { continue }
+    if quickest.job(form, form.picks_for(pair), minutes_left + 1, edit steps_left) is some(job) {
+      minutes_left -= form.job_minutes(job)
+      jobs.push(job)
+    }
+  }
 }
 
 spec fn is_least_overrun(form: Form, selection: Selection) -> Bool {

@@ -17,7 +17,8 @@ test "the jobs that test the most per minute are kept, up to the last minute" {
   candidates: List<Job> = [[0, 1, 0], [1, 0, 1], [1, 0, 2], [2, 0, 0]]
   expect fit(with_slow_arm(), candidates, 9).jobs == []
   expect fit(with_slow_arm(), candidates, 29).jobs == [[1, 0, 1], [2, 0, 0]]
-  expect fit(with_slow_arm(), candidates, 69).jobs == [[1, 0, 1], [2, 0, 0], [1, 0, 2]]
+  expect fit(with_slow_arm(), candidates, 69).jobs
+    == [[1, 0, 1], [2, 0, 0], [1, 0, 2], [0, 0, 0], [0, 0, 1], [0, 0, 2]]
   expect fit(with_slow_arm(), candidates, 70).jobs == [[1, 0, 1], [2, 0, 0], [1, 0, 2], [0, 1, 0]]
 }
 
@@ -25,7 +26,8 @@ test "must-runs take quick values when they wouldn't fit, and stay even if they 
   var form = with_slow_arm()
   for names in ["linux mysql", "linux sqlite"] { form.add_must_run(picks(form, names)) }
   expect fit(form, [], 50).jobs == [[0, 0, 1], [0, 1, 2]]
-  expect fit(form, [], each(49, 20, 0)).jobs == [[0, 0, 1], [0, 0, 2]]
+  expect fit(form, [], 49).jobs == [[0, 0, 1], [0, 0, 2], [0, 0, 0], [1, 0, 0]]
+  expect fit(form, [], each(29, 20, 0)).jobs == [[0, 0, 1], [0, 0, 2]]
 }
 
 test "no job that would fit and test something new is left out" (sketch: Sketch) {

@@ -102,10 +102,7 @@ fn job_for_pair(form: Form, pair: Pair, tally: Tally) -> Job? {
     not is_usable(form, pair)
   }
 
-  var picks = form.nothing_picked()
-  picks[pair.first.dimension] = pair.first.value
-  picks[pair.second.dimension] = pair.second.value
-  greedy.most_useful_job(form, picks, tally)
+  greedy.most_useful_job(form, form.picks_for(pair), tally)
 }
 
 // Drops each job whose pairs all turned up again in other jobs.

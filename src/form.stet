@@ -80,6 +80,13 @@ pub fn Form.total_minutes(self, jobs: [Job]) -> Int {
 
 pub fn Form.nothing_picked(self) -> Combination { List.filled_by(@dimensions.size, _ => none) }
 
+pub fn Form.picks_for(self, pair: Pair) -> Combination {
+  var picks = @nothing_picked()
+  picks[pair.first.dimension] = pair.first.value
+  picks[pair.second.dimension] = pair.second.value
+  picks
+}
+
 pub fn choices_in(combination: Combination) -> List<Choice> {
   var choices = List<Choice>()
   for dimension, pick in combination {

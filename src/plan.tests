@@ -1,4 +1,4 @@
-import ./form { Minutes }
+import ./form { Choice, Minutes, Value }
 import ./model
 import ./samples { Sketch, picks, plain_form, platforms, with_slow_oracle }
 
@@ -99,4 +99,28 @@ test "the list goes over its allowance only by what the must-runs have to take" 
   expect Plan(form).minutes == least
   form.allowance = 0
   expect Plan(form).minutes == least and not Plan(form).was_cut_short
+}
+
+test "other quick jobs are used when the rest of the full list is too slow" {
+  var form = plain_form([3, 3, 3, 3])
+  for dimension in 0..4 {
+    form.change_value(Choice { dimension, value: 2 }, Value { name: "slow", extra_minutes: 50 })
+  }
+
+  form.allowance = 50
+  expect Plan(form).minutes == 50 and not Plan(form).was_cut_short
+  unsearched = Plan(form, search_steps: 0)
+  expect unsearched.minutes == 20 and unsearched.was_cut_short
+}
+
+test "no permitted job that tests a new pair fits in the time that's left" (sketch: Sketch) {
+  var form = sketch.form()
+  form.allowance = form.allowance else 45
+  plan = Plan(form)
+  tested = model.pairs_of(plan.jobs)
+  expect not plan.was_cut_short
+  for job in model.permitted_jobs(form) {
+    expect tested.has_all(model.pairs_of([job]))
+      or model.minutes(form, plan.jobs + [job]) > (form.allowance else 45)
+  }
 }

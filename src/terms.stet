@@ -94,3 +94,16 @@ pub spec fn is_needed(form: Form, jobs: [List<Size>], at: Int) -> Bool {
       and every other, job in jobs { other == at or not has_combination(job, must_run) }
   }
 }
+
+// Every permitted job that would test something new takes longer than this.
+pub spec fn nothing_new_fits(form: Form, jobs: [List<Size>], minutes_left: Int) -> Bool {
+  every pair: Pair {
+    is_tested(jobs, pair) or pair_takes_over(form, pair, minutes_left)
+  }
+}
+
+pub spec fn pair_takes_over(form: Form, pair: Pair, minutes: Int) -> Bool {
+  every job: List<Size> {
+    if is_permitted(form, job) and has_pair(job, pair) { minutes_for(form, job) > minutes }
+  }
+}
