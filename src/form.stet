@@ -50,6 +50,32 @@ pub type Form {
   // The machine time that the project may use for one run of the list. None means no limit.
   pub allowance: Minutes? = none,
 }
+  // Every rule is about values that are on the form.
+  claim every pair in @forbidden {
+    has_value(@dimensions, pair.first) and has_value(@dimensions, pair.second)
+  }
+  claim every must_run in @must_runs { has_values(@dimensions, must_run) }
+  // A name stands for one thing, so a rule or a job can be written out in names.
+  claim every later in 0..@dimensions.size {
+    every earlier in 0..later { @dimensions[earlier].name != @dimensions[later].name }
+  }
+  claim every dimension in @dimensions { are_distinct(dimension.values) }
+
+pub spec fn are_distinct(values: [Value]) -> Bool {
+  every later in 0..values.size {
+    every earlier in 0..later { values[earlier].name != values[later].name }
+  }
+}
+
+pub spec fn has_value(dimensions: [Dimension], choice: Choice) -> Bool {
+  choice.dimension < dimensions.size and choice.value < dimensions[choice.dimension].values.size
+}
+
+pub spec fn has_values(dimensions: [Dimension], combination: [Size?]) -> Bool {
+  combination.size == dimensions.size and every dimension, pick in combination {
+    if pick is some(value) { value < dimensions[dimension].values.size }
+  }
+}
 
 pub fn Form.new() -> Form { Form {} }
 
@@ -88,8 +114,18 @@ pub fn Form.picks_for(self, pair: Pair) -> Combination {
 }
 
 pub fn choices_in(combination: Combination) -> List<Choice> {
+  claim every choice: Choice {
+    result.has(choice)
+      == (choice.dimension < combination.size and combination[choice.dimension] == choice.value)
+  }
+
   var choices = List<Choice>()
   for dimension, pick in combination {
+    invariant every choice: Choice {
+      choices.has(choice)
+        == (choice.dimension < dimension and combination[choice.dimension] == choice.value)
+    }
+
     if pick is some(value) { choices.push(Choice { dimension, value }) }
   }
 
@@ -109,6 +145,8 @@ fn clean_name(typed: Str) -> Text {
 }
 
 fn clean_values(typed: [Value]) -> List<Value> {
+  claim if succeeds { are_distinct(result) }
+
   if typed.is_empty() { fail Refusal.no_values }
   values = typed.map(value => Value { ..value, name: clean_name(value.name) })
   keys = Set.of(values.map(value => unicode.name_key(value.name)))
@@ -125,9 +163,8 @@ pub fn Form.add_dimension(edit self, typed_name: Str, values: [Value]) {
 
 pub fn Form.rename_dimension(edit self, dimension: Size, typed_name: Str) {
   name = clean_name(typed_name)
-  if @dimensions.find_where(other => is_same_name(other.name, name)) is some(at)
-      and at != dimension {
-    fail Refusal.dimension_exists
+  for at, other in @dimensions {
+    if at != dimension and is_same_name(other.name, name) { fail Refusal.dimension_exists }
   }
 
   @dimensions[dimension].name = name
