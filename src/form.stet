@@ -1,6 +1,7 @@
 // The maintainer's answers, and the ways to change them. A rule refers to values by position, so it
 // survives a rename, and is renumbered when something before it is removed.
 import unicode
+import ./names { Name, forbids, keeps_names, keeps_rules, means_the_rest, means_the_same, name_of }
 import ./terms { machine_time, minutes_for }
 
 // The bound only keeps totals from overflowing. It's about 1,900 years.
@@ -60,6 +61,10 @@ pub type Form {
     every earlier in 0..later { @dimensions[earlier].name != @dimensions[later].name }
   }
   claim every dimension in @dimensions { are_distinct(dimension.values) }
+
+pub spec fn is_picked(combination: [Size?], choice: Choice) -> Bool {
+  choice.dimension < combination.size and combination[choice.dimension] == choice.value
+}
 
 pub spec fn are_distinct(values: [Value]) -> Bool {
   every later in 0..values.size {
@@ -144,24 +149,44 @@ fn clean_name(typed: Str) -> Text {
   name
 }
 
-fn clean_values(typed: [Value]) -> List<Value> {
-  claim if succeeds { are_distinct(result) }
+fn clean_value(typed: Value) -> Value { Value { ..typed, name: clean_name(typed.name) } }
 
+fn clean_values(typed: [Value]) -> List<Value> {
   if typed.is_empty() { fail Refusal.no_values }
-  values = typed.map(value => Value { ..value, name: clean_name(value.name) })
-  keys = Set.of(values.map(value => unicode.name_key(value.name)))
-  if keys.size < values.size { fail Refusal.value_exists }
-  values
+  typed.map(value => clean_value(value))
 }
 
-pub fn Form.add_dimension(edit self, typed_name: Str, values: [Value]) {
+fn refuse_repeats(values: [Value]) {
+  claim if succeeds { are_distinct(values) }
+
+  keys = Set.of(values.map(value => unicode.name_key(value.name)))
+  if keys.size < values.size { fail Refusal.value_exists }
+}
+
+pub fn Form.add_dimension(edit self, typed_name: Str, typed_values: [Value]) {
+  // No rule changes its meaning, and the must-runs leave the new dimension open.
+  claim keeps_names(self, old self) and @forbidden == old @forbidden
+  claim @must_runs.size == old @must_runs.size and every at, must_run in @must_runs {
+    means_the_same(self, must_run, old self, (old @must_runs)[at])
+  }
+
   name = clean_name(typed_name)
   if @dimensions.any(other => is_same_name(other.name, name)) { fail Refusal.dimension_exists }
-  @dimensions.push(Dimension { name, values: clean_values(values) })
+  values = clean_values(typed_values)
+  refuse_repeats(values)
+  @dimensions.push(Dimension { name, values })
   for edit must_run in @must_runs { must_run.push(none) }
 }
 
 pub fn Form.rename_dimension(edit self, dimension: Size, typed_name: Str) {
+  // The rules follow the new name, and nothing else is renamed.
+  claim keeps_rules(self, old self) and @dimensions.size == old @dimensions.size
+  claim every at, entry in old @dimensions {
+    @dimensions[at].values == entry.values
+      and @dimensions[at].name
+        == if succeeds and at == dimension { unicode.trim(typed_name) } else { entry.name }
+  }
+
   name = clean_name(typed_name)
   for at, other in @dimensions {
     if at != dimension and is_same_name(other.name, name) { fail Refusal.dimension_exists }
@@ -171,15 +196,28 @@ pub fn Form.rename_dimension(edit self, dimension: Size, typed_name: Str) {
 }
 
 pub fn Form.add_values(edit self, dimension: Size, added: [Value]) {
-  if added.is_empty() { fail Refusal.no_values }
-  values = copy @dimensions[dimension].values + added
-  @dimensions[dimension].values = clean_values(values)
+  claim keeps_rules(self, old self) and keeps_names(self, old self)
+
+  values = copy @dimensions[dimension].values + clean_values(added)
+  refuse_repeats(values)
+  @dimensions[dimension].values = values
 }
 
 pub fn Form.change_value(edit self, choice: Choice, value: Value) {
+  // The rules follow the new name, and nothing else is renamed.
+  claim keeps_rules(self, old self)
+  claim every other: Choice {
+    if fails or other != choice { name_of(self, other) == name_of(old self, other) }
+  }
+
+  claim if succeeds {
+    name_of(self, choice) is some(name) and name.value == unicode.trim(value.name)
+  }
+
   var values = copy @dimensions[choice.dimension].values
-  values[choice.value] = value
-  @dimensions[choice.dimension].values = clean_values(values)
+  values[choice.value] = clean_value(value)
+  refuse_repeats(values)
+  @dimensions[choice.dimension].values = values
 }
 
 pub fn Form.can_pick(self, combination: Combination) -> Bool {
@@ -194,6 +232,14 @@ pub fn Form.can_pick(self, combination: Combination) -> Bool {
 pub fn Form.forbid(edit self, picks: Combination) {
   require @can_pick(picks)
 
+  // The pair that's picked is added, and nothing else changes.
+  claim self == Form { ..old self, forbidden: @forbidden }
+  claim every pair: Pair {
+    @forbidden.has(pair)
+      == ((old @forbidden).has(pair)
+        or (succeeds and is_picked(picks, pair.first) and is_picked(picks, pair.second)))
+  }
+
   [first, second] = choices_in(picks) else fail Refusal.not_two_picks
   pair = Pair { first, second }
   if @forbidden.has(pair) { fail Refusal.already_listed }
@@ -202,6 +248,10 @@ pub fn Form.forbid(edit self, picks: Combination) {
 
 pub fn Form.add_must_run(edit self, picks: Combination) {
   require @can_pick(picks)
+  claim self == Form { ..old self, must_runs: @must_runs }
+  claim every must_run: Combination {
+    @must_runs.has(must_run) == ((old @must_runs).has(must_run) or (succeeds and must_run == picks))
+  }
 
   if choices_in(picks).is_empty() { fail Refusal.no_picks }
   if @must_runs.has(picks) { fail Refusal.already_listed }
@@ -209,9 +259,19 @@ pub fn Form.add_must_run(edit self, picks: Combination) {
   @must_runs.sort_by(must_run => choices_in(must_run))
 }
 
-pub fn Form.remove_forbidden(edit self, at: Size) { _ = @forbidden.remove(at) }
+pub fn Form.remove_forbidden(edit self, at: Size) {
+  claim @forbidden == (old @forbidden).without(at)
+  claim @dimensions == old @dimensions and @must_runs == old @must_runs
 
-pub fn Form.remove_must_run(edit self, at: Size) { _ = @must_runs.remove(at) }
+  _ = @forbidden.remove(at)
+}
+
+pub fn Form.remove_must_run(edit self, at: Size) {
+  claim @must_runs == (old @must_runs).without(at)
+  claim @dimensions == old @dimensions and @forbidden == old @forbidden
+
+  _ = @must_runs.remove(at)
+}
 
 // Returns where the item at `position` is once the one at `removed` has gone.
 fn shifted(position: Size, removed: Size) -> Size {
@@ -220,6 +280,34 @@ fn shifted(position: Size, removed: Size) -> Size {
 
 // Removes the value, and every rule that names it.
 pub fn Form.remove_value(edit self, removed: Choice) {
+  claim fails == ((old @dimensions)[removed.dimension].values.size == 1)
+  claim if fails {
+    self == old self
+  } else {
+    name_of(old self, removed) is some(gone)
+      and every choice: Choice { name_of(self, choice) != gone }
+  }
+
+  // The forbidden pairs are the earlier ones, by name, apart from those that had this value.
+  claim every names: (Name, Name) {
+    if succeeds and name_of(old self, removed) is some(gone) {
+      forbids(self, names) == (forbids(old self, names) and names.0 != gone and names.1 != gone)
+    }
+  }
+
+  // So are the must-runs: no other is lost, and none changes its meaning.
+  claim every earlier in old @must_runs {
+    if succeeds and not is_picked(earlier, removed) {
+      any must_run in @must_runs { means_the_same(self, must_run, old self, earlier) }
+    }
+  }
+
+  claim every must_run in @must_runs {
+    fails or any earlier in old @must_runs {
+      not is_picked(earlier, removed) and means_the_same(self, must_run, old self, earlier)
+    }
+  }
+
   if @dimensions[removed.dimension].values.size == 1 { fail Refusal.no_values }
   _ = @dimensions[removed.dimension].values.remove(removed.value)
   @forbidden = renumber_pairs(@forbidden, choice => {
@@ -238,16 +326,60 @@ pub fn Form.remove_value(edit self, removed: Choice) {
 
 // Removes the dimension and its forbidden pairs. A must-run keeps the values that it has in others.
 pub fn Form.remove_dimension(edit self, removed: Size) {
+  claim @dimensions == (old @dimensions).without(removed)
+
+  // The forbidden pairs are the earlier ones, by name, apart from those that had this dimension.
+  claim every names: (Name, Name) {
+    forbids(self, names)
+      == (forbids(old self, names)
+        and names.0.dimension != (old @dimensions)[removed].name
+        and names.1.dimension != (old @dimensions)[removed].name)
+  }
+
+  // A must-run is lost only if it picked nothing else, and the rest of it means what it did.
+  claim every earlier in old @must_runs {
+    if any dimension, pick in earlier { dimension != removed and pick is not none } {
+      any must_run in @must_runs { means_the_rest(self, must_run, old self, earlier, removed) }
+    }
+  }
+
+  claim every must_run in @must_runs {
+    any earlier in old @must_runs { means_the_rest(self, must_run, old self, earlier, removed) }
+  }
+
   _ = @dimensions.remove(removed)
   @forbidden = renumber_pairs(@forbidden, choice => {
     if choice.dimension == removed { return none }
     Choice { ..choice, dimension: shifted(choice.dimension, removed) }
   })
 
-  for edit must_run in @must_runs { _ = must_run.remove(removed) }
-  @must_runs.retain(must_run => not choices_in(must_run).is_empty())
-  @must_runs.sort_by(must_run => choices_in(must_run))
-  @must_runs.dedup()
+  @must_runs = without_dimension(@must_runs, removed)
+  prove every earlier in old @must_runs {
+    means_the_rest(self, earlier.without(removed), old self, earlier, removed)
+  }
+}
+
+// Drops each must-run that picks nothing else, and lists those that become alike once.
+fn without_dimension(must_runs: [Combination], removed: Size) -> List<Combination> {
+  proved require every must_run in must_runs { removed < must_run.size }
+  claim every rest in result {
+    any must_run in must_runs { rest == must_run.without(removed) }
+  }
+
+  claim every must_run in must_runs {
+    if any dimension, pick in must_run { dimension != removed and pick is not none } {
+      result.has(must_run.without(removed))
+    }
+  }
+
+  var shortened = List<Combination>()
+  for must_run in must_runs {
+    var rest = must_run
+    _ = rest.remove(removed)
+    if rest.any(pick => pick is not none) { shortened.push_unique(rest) }
+  }
+
+  shortened.sorted_by(rest => choices_in(rest))
 }
 
 // Drops each pair that has a choice for which `renumber` returns none.

@@ -1,0 +1,70 @@
+// What the form's positions mean to the maintainer, who only sees names. Claims are written in
+// these terms, and no code calls them.
+import ./form { Choice, Form, has_value }
+
+// A value as the maintainer knows it, such as os=linux.
+pub data Name { dimension: Text, value: Text }
+
+// Returns none if the form has no such value.
+pub spec fn name_of(form: Form, choice: Choice) -> Name? {
+  if not has_value(form.dimensions, choice) { return none }
+  entry = form.dimensions[choice.dimension]
+  Name { dimension: entry.name, value: entry.values[choice.value].name }
+}
+
+pub spec fn forbids(form: Form, names: (Name, Name)) -> Bool {
+  any pair in form.forbidden {
+    name_of(form, pair.first) == names.0 and name_of(form, pair.second) == names.1
+  }
+}
+
+// Returns the value that the combination picks in a dimension, or none if it leaves that open.
+pub spec fn picked(form: Form, combination: [Size?], dimension: Size) -> Name? {
+  if dimension < combination.size and combination[dimension] is some(value) {
+    name_of(form, Choice { dimension, value })
+  } else {
+    none
+  }
+}
+
+pub spec fn means_the_same(
+  form: Form,
+  picks: [Size?],
+  earlier: Form,
+  earlier_picks: [Size?],
+) -> Bool {
+  every dimension: Size {
+    picked(form, picks, dimension) == picked(earlier, earlier_picks, dimension)
+  }
+}
+
+// The same, once a dimension has been taken out of the earlier form.
+pub spec fn means_the_rest(
+  form: Form,
+  picks: [Size?],
+  earlier: Form,
+  earlier_picks: [Size?],
+  removed: Size,
+) -> Bool {
+  every dimension: Size {
+    if dimension < form.dimensions.size {
+      picked(form, picks, dimension) == picked(
+        earlier,
+        earlier_picks,
+        if dimension < removed { dimension } else { dimension + 1 },
+      )
+    }
+  }
+}
+
+// The rules point at the same positions as they did.
+pub spec fn keeps_rules(form: Form, earlier: Form) -> Bool {
+  form.forbidden == earlier.forbidden and form.must_runs == earlier.must_runs
+}
+
+// Each value of the earlier form is where it was, under the same name.
+pub spec fn keeps_names(form: Form, earlier: Form) -> Bool {
+  every choice: Choice {
+    if name_of(earlier, choice) is some(name) { name_of(form, choice) == name }
+  }
+}
