@@ -61,6 +61,12 @@ pub type Form {
     every earlier in 0..later { @dimensions[earlier].name != @dimensions[later].name }
   }
   claim every dimension in @dimensions { are_distinct(dimension.values) }
+  // Names are trimmed, so the trimming that's done when they're loaded leaves them as they are.
+  claim every dimension in @dimensions {
+    is_trimmed(dimension.name) and every value in dimension.values { is_trimmed(value.name) }
+  }
+
+spec fn is_trimmed(name: Str) -> Bool { unicode.trim(name) == name }
 
 pub spec fn is_picked(combination: [Size?], choice: Choice) -> Bool {
   choice.dimension < combination.size and combination[choice.dimension] == choice.value
@@ -140,6 +146,8 @@ pub fn choices_in(combination: Combination) -> List<Choice> {
 fn is_same_name(a: Str, b: Str) -> Bool { unicode.name_key(a) == unicode.name_key(b) }
 
 fn clean_name(typed: Str) -> Text {
+  claim if succeeds { result == unicode.trim(typed) and is_trimmed(result) }
+
   name = unicode.trim(typed)
   if name.chars.any(char => char.is_unsafe_to_print() or char is '\t' | '\n') {
     fail Refusal.unprintable_name
@@ -152,6 +160,14 @@ fn clean_name(typed: Str) -> Text {
 fn clean_value(typed: Value) -> Value { Value { ..typed, name: clean_name(typed.name) } }
 
 fn clean_values(typed: [Value]) -> List<Value> {
+  claim if succeeds {
+    result.size == typed.size and every at, value in result {
+      is_trimmed(value.name)
+        and value.name == unicode.trim(typed[at].name)
+        and value.extra_minutes == typed[at].extra_minutes
+    }
+  }
+
   if typed.is_empty() { fail Refusal.no_values }
   typed.map(value => clean_value(value))
 }
@@ -163,7 +179,23 @@ fn refuse_repeats(values: [Value]) {
   if keys.size < values.size { fail Refusal.value_exists }
 }
 
+pub spec fn is_as_typed(dimension: Dimension, name: Str, values: [Value]) -> Bool {
+  dimension.name == unicode.trim(name)
+    and dimension.values.size == values.size
+    and every at, value in values {
+      dimension.values[at].name == unicode.trim(value.name)
+        and dimension.values[at].extra_minutes == value.extra_minutes
+    }
+}
+
 pub fn Form.add_dimension(edit self, typed_name: Str, typed_values: [Value]) {
+  claim @base_minutes == old @base_minutes and @allowance == old @allowance
+  claim if succeeds {
+    @dimensions.size == old @dimensions.size + 1
+      and (old @dimensions).is_prefix_of(@dimensions)
+      and is_as_typed(@dimensions[@dimensions.size - 1], typed_name, typed_values)
+  }
+
   // No rule changes its meaning, and the must-runs leave the new dimension open.
   claim keeps_names(self, old self) and @forbidden == old @forbidden
   claim @must_runs.size == old @must_runs.size and every at, must_run in @must_runs {
@@ -231,6 +263,14 @@ pub fn Form.can_pick(self, combination: Combination) -> Bool {
 
 pub fn Form.forbid(edit self, picks: Combination) {
   require @can_pick(picks)
+
+  claim if succeeds {
+    any pair in @forbidden {
+      every choice: Choice {
+        is_picked(picks, choice) == (choice == pair.first or choice == pair.second)
+      }
+    }
+  }
 
   // The pair that's picked is added, and nothing else changes.
   claim self == Form { ..old self, forbidden: @forbidden }

@@ -1,6 +1,6 @@
 // What the form's positions mean to the maintainer, who only sees names. Claims are written in
 // these terms, and no code calls them.
-import ./form { Choice, Form, has_value }
+import ./form { Choice, Form, Pair, has_value, is_picked }
 
 // A value as the maintainer knows it, such as os=linux.
 pub data Name { dimension: Text, value: Text }
@@ -67,4 +67,36 @@ pub spec fn keeps_names(form: Form, earlier: Form) -> Bool {
   every choice: Choice {
     if name_of(earlier, choice) is some(name) { name_of(form, choice) == name }
   }
+}
+
+// The entries, which are in a file, give the choice's dimension the choice's value.
+pub spec fn lists(entries: Map<Text, Text>, form: Form, choice: Choice) -> Bool {
+  name_of(form, choice) is some(name) and entries.get(name.dimension) == name.value
+}
+
+// Each entry is a value on the form.
+pub spec fn is_on_form(entries: Map<Text, Text>, form: Form) -> Bool {
+  every dimension, value in entries {
+    any choice: Choice { name_of(form, choice) == Name { dimension, value } }
+  }
+}
+
+pub spec fn spells_picks(entries: Map<Text, Text>, form: Form, picks: [Size?]) -> Bool {
+  is_on_form(entries, form)
+    and every choice: Choice { lists(entries, form, choice) == is_picked(picks, choice) }
+}
+
+pub spec fn spells_pair(entries: Map<Text, Text>, form: Form, pair: Pair) -> Bool {
+  is_on_form(entries, form) and every choice: Choice {
+    lists(entries, form, choice) == (choice == pair.first or choice == pair.second)
+  }
+}
+
+// This leaves out the order of the rules.
+pub spec fn has_same_answers(a: Form, b: Form) -> Bool {
+  a.dimensions == b.dimensions
+    and a.base_minutes == b.base_minutes
+    and a.allowance == b.allowance
+    and (every pair: Pair { a.forbidden.has(pair) == b.forbidden.has(pair) })
+    and every picks: List<Size?> { a.must_runs.has(picks) == b.must_runs.has(picks) }
 }
