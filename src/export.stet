@@ -1,9 +1,11 @@
 // The job list as a JSON file, for a build system to read.
 import io
 import json { Json }
-import ./answers { by_name }
-import ./form { Choice, Job, choices_in }
+import ./answers { by_name, pair_by_name, picks_by_name }
+import ./form { Choice, Form, Job, Pair, is_picked }
+import ./names { lists, spells_job, spells_pair, spells_picks }
 import ./plan { Coverage, Plan }
+import ./terms { is_must_run_job, is_usable, is_valid, minutes_for }
 
 data ExportedJob { values: Map<Text, Text>, minutes: Int, must_run: Bool }
 
@@ -19,20 +21,97 @@ data JobList {
 
 JobList is Json
 
+// The text is JSON for a list that is the plan's, and that's safe to run.
+spec fn reports(text: [u8], plan: Plan) -> Bool {
+  any list: JobList {
+    json.means(text, list) and is_the_plans(list, plan) and is_safe_to_run(list, plan.form)
+  }
+}
+
+spec fn is_the_plans(list: JobList, plan: Plan) -> Bool {
+  list.coverage == plan.coverage()
+    and list.minutes == plan.minutes
+    and list.allowance_minutes == plan.form.allowance
+    and list.jobs.size == plan.jobs.size
+    and (every at, job in plan.jobs { describes(list.jobs[at], plan.form, job) })
+    and list.untested_pairs.size == plan.untested.size
+    and (every at, pair in plan.untested { spells_pair(list.untested_pairs[at], plan.form, pair) })
+    and list.invalid_must_runs.size == plan.invalid_must_runs.size
+    and every at, picks in plan.invalid_must_runs {
+      spells_picks(list.invalid_must_runs[at], plan.form, picks)
+    }
+}
+
+spec fn describes(exported: ExportedJob, form: Form, job: [Size]) -> Bool {
+  spells_job(exported.values, form, job)
+    and exported.minutes == minutes_for(form, job)
+    and exported.must_run == is_must_run_job(form, job)
+}
+
+// What a build system relies on, in the file's own names and without looking at the plan.
+spec fn is_safe_to_run(list: JobList, form: Form) -> Bool {
+  avoids_forbidden_pairs(list.jobs, form)
+    and has_must_runs(list.jobs, form)
+    and (list.coverage is not :full or has_usable_pairs(list.jobs, form))
+    and list.minutes == list.jobs.sum(job => job.minutes)
+}
+
+spec fn avoids_forbidden_pairs(jobs: [ExportedJob], form: Form) -> Bool {
+  every job in jobs {
+    every pair in form.forbidden {
+      not (lists(job.values, form, pair.first) and lists(job.values, form, pair.second))
+    }
+  }
+}
+
+spec fn has_must_runs(jobs: [ExportedJob], form: Form) -> Bool {
+  every picks in form.must_runs {
+    if is_valid(form, picks) {
+      any job in jobs { lists_picks(job, form, picks) }
+    }
+  }
+}
+
+spec fn lists_picks(job: ExportedJob, form: Form, picks: [Size?]) -> Bool {
+  every choice: Choice {
+    if is_picked(picks, choice) { lists(job.values, form, choice) }
+  }
+}
+
+spec fn has_usable_pairs(jobs: [ExportedJob], form: Form) -> Bool {
+  every pair: Pair {
+    if is_usable(form, pair) {
+      any job in jobs {
+        lists(job.values, form, pair.first) and lists(job.values, form, pair.second)
+      }
+    }
+  }
+}
+
 pub fn encode(plan: Plan) -> Text {
-  list = JobList {
+  claim reports(result, plan)
+
+  list = job_list(plan)
+  proof the_plans_list_is_safe(list, plan)
+  "{json.pretty(json.encode(list))}\n"
+}
+
+fn job_list(plan: Plan) -> JobList {
+  claim is_the_plans(result, plan)
+
+  JobList {
     coverage: plan.coverage(),
     minutes: plan.minutes,
     allowance_minutes: plan.form.allowance,
     jobs: plan.jobs.map(job => exported(plan, job)),
-    untested_pairs: plan.untested.map(pair => by_name(plan.form, [pair.first, pair.second])),
-    invalid_must_runs: plan.invalid_must_runs.map(picks => by_name(plan.form, choices_in(picks))),
+    untested_pairs: plan.untested.map(pair => pair_by_name(plan.form, pair)),
+    invalid_must_runs: plan.invalid_must_runs.map(picks => picks_by_name(plan.form, picks)),
   }
-
-  "{json.pretty(json.encode(list))}\n"
 }
 
 fn exported(plan: Plan, job: Job) -> ExportedJob {
+  claim describes(result, plan.form, job)
+
   choices = List.filled_by(job.size, dimension => Choice { dimension, value: job[dimension] })
   ExportedJob {
     values: by_name(plan.form, choices),
@@ -41,9 +120,27 @@ fn exported(plan: Plan, job: Job) -> ExportedJob {
   }
 }
 
+proof fn the_plans_list_is_safe(list: JobList, plan: Plan) {
+  require is_the_plans(list, plan)
+  claim is_safe_to_run(list, plan.form)
+
+  prove avoids_forbidden_pairs(list.jobs, plan.form)
+  prove has_must_runs(list.jobs, plan.form)
+  prove list.coverage is not :full or has_usable_pairs(list.jobs, plan.form)
+  prove list.jobs.map(job => job.minutes) == plan.jobs.map(job => minutes_for(plan.form, job))
+}
+
 pub data NotExported { reason: Text }
 
 pub fn save(plan: Plan, out: Path, answers_path: Path) {
+  // All that's written is the plan's list, and only to a file that isn't the answers.
+  claim before io.save(path, text, _) {
+    path == out and reports(text, plan) and io.is_same_file(out, answers_path) returned false
+  }
+
+  claim never uses files except [files.read, io.save]
+  claim if succeeds { io.save returned _ }
+
   if plan.jobs.is_empty() { fail NotExported { reason: "there are no jobs." } }
   {
     if io.is_same_file(out, answers_path) {

@@ -1,6 +1,7 @@
 // What the form's positions mean to the maintainer, who only sees names. Claims are written in
 // these terms, and no code calls them.
 import ./form { Choice, Form, Pair, has_value, is_picked }
+import ./terms { has_choice }
 
 // A value as the maintainer knows it, such as os=linux.
 pub data Name { dimension: Text, value: Text }
@@ -90,6 +91,11 @@ pub spec fn spells_pair(entries: Map<Text, Text>, form: Form, pair: Pair) -> Boo
   is_on_form(entries, form) and every choice: Choice {
     lists(entries, form, choice) == (choice == pair.first or choice == pair.second)
   }
+}
+
+pub spec fn spells_job(entries: Map<Text, Text>, form: Form, job: [Size]) -> Bool {
+  is_on_form(entries, form)
+    and every choice: Choice { lists(entries, form, choice) == has_choice(job, choice) }
 }
 
 // This leaves out the order of the rules.

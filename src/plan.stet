@@ -1,7 +1,7 @@
 // The answer to a form: its jobs, their machine time, and what they leave untested.
 import ./allowance { Selection }
 import ./cover
-import ./form { Combination, Form, Job, Pair }
+import ./form { Choice, Combination, Form, Job, Pair }
 import ./must_run
 import ./search
 import ./terms {
@@ -98,6 +98,18 @@ pub fn Plan.coverage(self) -> Coverage {
     == (@form.dimensions.size >= 2 and not @usable.is_empty() and every pair: Pair {
       if is_usable(@form, pair) { is_tested(@jobs, pair) }
     })
+
+  claim (result is :no_job_possible)
+    == (@form.dimensions.size >= 2 and every job: List<Size> { not is_permitted(@form, job) })
+
+  prove every job: List<Size> {
+    if @form.dimensions.size >= 2 and is_permitted(@form, job) { not @usable.is_empty() }
+  } by {
+    prove is_usable(@form, Pair {
+      first: Choice { dimension: 0, value: job[0] },
+      second: Choice { dimension: 1, value: job[1] },
+    })
+  }
 
   if @form.dimensions.size < 2 { return :too_few_dimensions }
   if @usable.is_empty() { return :no_job_possible }
