@@ -1,12 +1,12 @@
 // The answer to a form: its jobs, their machine time, and what they leave untested.
 import ./allowance { Selection }
 import ./cover
-import ./form { Choice, Combination, Form, Job, Pair }
+import ./form { Choice, Combination, Form, Job, Minutes, Pair }
 import ./must_run
 import ./search
 import ./terms {
-  are_all_needed, includes_must_runs, is_must_run_job, is_permitted, is_tested, is_usable, is_valid,
-  machine_time, must_runs_take_at_least, nothing_new_fits,
+  are_all_needed, includes_must_runs, is_acceptable, is_must_run_job, is_permitted, is_tested,
+  is_usable, is_valid, machine_time, must_runs_take_at_least, nothing_new_fits,
 }
 
 pub type Plan {
@@ -14,7 +14,8 @@ pub type Plan {
   pub readonly form: Form,
   pub readonly jobs: List<Job>,
   pub readonly minutes: Int,
-  // What the list would take with no allowance.
+  // What the list would be with no allowance, and what it would take.
+  pub readonly full_jobs: List<Job>,
   pub readonly full_minutes: Int,
   pub readonly usable: List<Pair>,
   pub readonly untested: List<Pair>,
@@ -48,14 +49,19 @@ pub type Plan {
   claim if @form.allowance is some(limit) and not @was_cut_short {
     nothing_new_fits(@form, @jobs, limit - @minutes)
   }
+  // The time that's quoted for full coverage is that of a list which has it.
+  claim @full_minutes == machine_time(@form, @full_jobs) and is_acceptable(@form, @full_jobs)
+  claim every pair in @usable { is_tested(@full_jobs, pair) }
   // Only an allowance that's too small leaves a pair untested.
   claim @untested.is_empty() or (@form.allowance is some(limit) and limit < @full_minutes)
+  claim @jobs == @full_jobs or (@form.allowance is some(limit) and limit < @full_minutes)
 
 // This uses no clock and no outside randomness, so the same answers give the same plan.
 pub fn Plan.new(form: Form, search_steps: Size = allowance.search_steps) -> Plan uses nothing {
   claim result.form == form
+  claim result.full_jobs == full_list(with_allowance(form, none))
 
-  full = full_list(form)
+  full = full_list(with_allowance(form, none))
   full_minutes = form.total_minutes(full)
   Selection { jobs, was_cut_short } = if form.allowance is some(limit) and limit < full_minutes {
     allowance.fit(form, full, limit, search_steps)
@@ -69,6 +75,7 @@ pub fn Plan.new(form: Form, search_steps: Size = allowance.search_steps) -> Plan
     form,
     jobs,
     minutes: form.total_minutes(jobs),
+    full_jobs: full,
     full_minutes,
     usable,
     untested: usable.filter(pair => not cover.any_tests(jobs, pair)),
@@ -80,7 +87,23 @@ pub fn Plan.new(form: Form, search_steps: Size = allowance.search_steps) -> Plan
   }
 }
 
-// The allowance has no say in this list, so raising it to `full_minutes` does bring full coverage.
+// With the allowance that the Coverage page quotes, or more, every usable pair is tested in time.
+pub proof fn quoted_allowance_is_enough(form: Form, limit: Minutes) {
+  claim if Plan(form) returns quoted
+      and limit >= quoted.full_minutes
+      and Plan(with_allowance(form, limit)) returns raised {
+    raised.minutes <= limit and every pair: Pair {
+      if is_usable(form, pair) { is_tested(raised.jobs, pair) }
+    }
+  }
+}
+
+fn with_allowance(take form: Form, limit: Minutes?) -> Form {
+  form.allowance = limit
+  form
+}
+
+// This is given a form with no allowance, so that raising the allowance can't change the list.
 fn full_list(form: Form) -> List<Job> {
   claim every job in result { is_permitted(form, job) }
   claim includes_must_runs(form, result)
