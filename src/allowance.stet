@@ -1,13 +1,13 @@
 // Chooses the jobs to keep when the full list takes too long.
 import ./cover
-import ./form { Form, Job, Minutes }
+import ./form { Form, Job, Minutes, Pair }
 import ./must_run
 import ./quickest
 import ./regroup
 import ./tally { Tally }
 import ./terms {
   are_all_needed, is_acceptable, is_permitted, machine_time, minutes_for, must_runs_take_at_least,
-  is_tested, nothing_new_fits, pair_takes_over,
+  is_tested, is_usable, has_pair, no_candidate_fits, nothing_new_fits, pair_takes_over,
 }
 
 // How long a search for quicker jobs may go on. That's about half a second on a large form. It's a
@@ -31,21 +31,50 @@ pub fn fit(
   proved require every job in candidates { is_permitted(form, job) }
   claim is_acceptable(form, result.jobs)
   claim if machine_time(form, result.jobs) > allowance { is_least_overrun(form, result) }
+  claim no_candidate_fits(
+    form,
+    result.jobs,
+    candidates,
+    allowance - machine_time(form, result.jobs),
+  )
   claim result.was_cut_short
     or nothing_new_fits(form, result.jobs, allowance - machine_time(form, result.jobs))
 
   required = must_run_jobs(form, allowance, steps)
   if form.total_minutes(required.jobs) > allowance { return required }
-  var jobs = required.jobs, tally = Tally.new(form)
-  for job in jobs { tally.record(job) }
-  while best_value(form, candidates, tally, allowance - form.total_minutes(jobs)) is some(job) {
-    tally.record(job)
-    jobs.push(job)
-  }
-
+  var jobs = required.jobs
+  add_candidates(form, candidates, allowance, edit jobs)
   var steps_left = steps
   top_up(form, allowance, edit jobs, edit steps_left)
   Selection { jobs, was_cut_short: steps_left == 0 }
+}
+
+fn add_candidates(form: Form, candidates: [Job], allowance: Minutes, edit jobs: List<Job>) {
+  proved require every job in candidates { is_permitted(form, job) }
+  proved require is_acceptable(form, jobs) and machine_time(form, jobs) <= allowance
+  claim is_acceptable(form, jobs) and machine_time(form, jobs) <= allowance
+  claim no_candidate_fits(form, jobs, candidates, allowance - machine_time(form, jobs))
+
+  var tally = Tally.new(form)
+  for at, job in jobs {
+    invariant wants_the_untested(tally, form, jobs[..at])
+
+    tally.record(job)
+  }
+
+  while best_value(form, candidates, tally, allowance - form.total_minutes(jobs)) is some(job) {
+    invariant is_acceptable(form, jobs) and machine_time(form, jobs) <= allowance
+    invariant wants_the_untested(tally, form, jobs)
+
+    tally.record(job)
+    jobs.push(job)
+  }
+}
+
+spec fn wants_the_untested(tally: Tally, form: Form, jobs: [List<Size>]) -> Bool {
+  tally.is_for(form) and every pair: Pair {
+    if is_usable(form, pair) { tally.wants(pair) or is_tested(jobs, pair) }
+  }
 }
 
 // The candidates were built to test many pairs, so all of them can be too slow when other jobs fit.
@@ -101,14 +130,21 @@ fn must_run_jobs(form: Form, allowance: Minutes, steps: Size) -> Selection {
 fn best_value(form: Form, candidates: [Job], tally: Tally, minutes_left: Int) -> Job? {
   claim if result is some(job) {
     candidates.has(job) and minutes_for(form, job) <= minutes_left
+  } else {
+    every job in candidates {
+      minutes_for(form, job) > minutes_left
+        or every pair: Pair { not (tally.wants(pair) and has_pair(job, pair)) }
+    }
   }
 
   var best: Job? = none, best_rate = 0.0
   for job in candidates {
     minutes = form.job_minutes(job)
     if minutes > minutes_left { continue }
-    rate = F64(tally.count_new_pairs(job)) / F64(minutes)
-    if rate > best_rate { (best, best_rate) = (job, rate) }
+    new_pairs = tally.count_new_pairs(job)
+    if new_pairs == 0 { continue }
+    rate = F64(new_pairs) / F64(minutes)
+    if best is none or rate > best_rate { (best, best_rate) = (job, rate) }
   }
 
   best

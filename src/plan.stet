@@ -6,7 +6,7 @@ import ./must_run
 import ./search
 import ./terms {
   are_all_needed, includes_must_runs, is_acceptable, is_must_run_job, is_permitted, is_tested,
-  is_usable, is_valid, machine_time, must_runs_take_at_least, nothing_new_fits,
+  is_usable, is_valid, machine_time, must_runs_take_at_least, no_candidate_fits, nothing_new_fits,
 }
 
 pub type Plan {
@@ -44,6 +44,10 @@ pub type Plan {
   // search was cut short, no other list that has the must-runs is quicker.
   claim if @form.allowance is some(limit) and @minutes > limit {
     are_all_needed(@form, @jobs) and (@was_cut_short or must_runs_take_at_least(@form, @minutes))
+  }
+  // No job of the full list that tests a new pair fits in the time that's left.
+  claim if @form.allowance is some(limit) {
+    no_candidate_fits(@form, @jobs, @full_jobs, limit - @minutes)
   }
   // Unless the search was cut short, no permitted job that tests a new pair fits in the time left.
   claim if @form.allowance is some(limit) and not @was_cut_short {

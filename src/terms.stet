@@ -107,3 +107,16 @@ pub spec fn pair_takes_over(form: Form, pair: Pair, minutes: Int) -> Bool {
     if is_permitted(form, job) and has_pair(job, pair) { minutes_for(form, job) > minutes }
   }
 }
+
+// Each candidate that would test something new takes longer than this.
+pub spec fn no_candidate_fits(
+  form: Form,
+  jobs: [List<Size>],
+  candidates: [List<Size>],
+  minutes_left: Int,
+) -> Bool {
+  every job in candidates {
+    minutes_for(form, job) > minutes_left
+      or every pair: Pair { is_tested(jobs, pair) or not has_pair(job, pair) }
+  }
+}
