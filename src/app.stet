@@ -36,24 +36,38 @@ pub fn Picker.step(edit self, form: Form, steps: Int) {
   @picks[@row] = if position < count { position } else { none }
 }
 
-pub data App {
-  form: Form,
+pub type App {
+  pub readonly form: Form,
   // The earlier forms, for undo.
   history: List<Frozen<Form>> = [],
-  page: Page = :dimensions,
-  row: Size = 0,
+  pub page: Page = :dimensions,
+  pub row: Size = 0,
   // The first dimension that the jobs table shows.
-  first_column: Size = 0,
-  dialog: Dialog? = none,
+  pub first_column: Size = 0,
+  pub dialog: Dialog? = none,
   // Why the open dialog's answer was refused.
-  problem: Text = "",
+  pub problem: Text = "",
   // What the last action did, if that isn't obvious.
-  notice: Text = "",
+  pub notice: Text = "",
   // The file that the answers are saved in, and why the last save failed, if it did.
-  answers_name: Text = "",
-  save_problem: Text? = none,
-  export_name: Text = "",
-  is_confirming_export: Bool = false,
+  pub readonly answers_name: Text,
+  pub save_problem: Text? = none,
+  pub readonly export_name: Text,
+  pub is_confirming_export: Bool = false,
+}
+  // Whatever changes the answers keeps the earlier ones for undo, and nothing else is kept or lost.
+  claim every method except [undo] {
+    if @form == old @form {
+      @history == old @history
+    } else {
+      @history.size == old @history.size + 1
+        and (old @history).is_prefix_of(@history)
+        and @history[@history.size - 1].value == old @form
+    }
+  }
+
+pub fn App.new(form: Form, answers_name: Str = "", export_name: Str = "") -> App {
+  App { form, answers_name, export_name }
 }
 
 pub fn App.go_to(edit self, page: Page) {
@@ -190,6 +204,13 @@ fn App.change_to(edit self, take changed: Form) {
 }
 
 pub fn App.undo(edit self) {
+  // The answers are again exactly what they were before the last change.
+  claim if (old @history).last() is some(earlier) {
+    @form == earlier.value and @history == (old @history)[..old @history.size - 1]
+  } else {
+    @form == old @form and @history.is_empty()
+  }
+
   if @history.pop() is some(earlier) {
     @form = earlier.value
     @notice = "The last change was undone."

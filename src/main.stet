@@ -70,7 +70,7 @@ fn main() -> u8 {
   }
 
   var state = State {
-    app: App { form, answers_name: path.display(), export_name: out.display() },
+    app: App(form, answers_name: path.display(), export_name: out.display()),
     file,
     last_tried: form,
   }

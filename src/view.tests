@@ -12,7 +12,7 @@ const clear_line = "\x15"
 type Visit { app: App, session: ui.Session, search_steps: Size = allowance.search_steps }
 
 fn Visit.new(form: Form, size: (Int, Int) = (80, 24)) -> Visit {
-  Visit { app: App { form }, session: ui.Session.new(size) }
+  Visit { app: App(form), session: ui.Session.new(size) }
 }
 
 // Returns the text on the screen after these keys are typed.
@@ -186,7 +186,7 @@ test "a wide table scrolls sideways, as far as its last column" {
 }
 
 test "nothing is exported while the jobs are being worked out" {
-  var app = App { form: platforms() }, session = ui.Session.new((80, 24))
+  var app = App(platforms()), session = ui.Session.new((80, 24))
   session.send_keys("e\r")
   frame = session.render((edit provider) => with ui.View = edit provider {
     show(edit app, none, _ => panic("there's no plan to export"))
