@@ -16,6 +16,9 @@ import ./form { Form }
 import ./planner { Planner }
 import ./view
 
+// Only a save of the answers and an export can change a file.
+claim never uses files except [files.read, AnswersFile.save, export.save]
+
 // Turns a project's platforms and options into a small set of test jobs.
 data Options {
   file: cli.File?,  // where the answers are kept (default: matrix.json)

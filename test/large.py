@@ -91,7 +91,13 @@ def large_form():
     partial = export_of(sizes, forbidden, must_run, 3000)
     assert partial["coverage"] == "partial" and 2950 < partial["minutes"] <= 3000
 
-    for exported in full, partial:
+    # Sharing out fifty must-runs exactly would take far too long, so that search has to stop.
+    over = export_of(sizes, forbidden, must_run, 100)
+    assert over["coverage"] == "partial" and 100 < over["minutes"] <= 168, over["minutes"]
+    holders = [[job for job in over["jobs"] if pair.items() <= job["values"].items()] for pair in must_run]
+    assert all([job] in holders for job in over["jobs"])
+
+    for exported in full, partial, over:
         jobs = [job["values"] for job in exported["jobs"]]
         tested = set().union(*map(pairs_of, jobs))
         assert all(len(job) == 20 for job in jobs) and tested <= usable
