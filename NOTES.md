@@ -3,6 +3,8 @@
 ## Open questions about the spec
 - **What if the must-run combinations alone take more than the allowance?** The spec says that every
   valid one is included, so they stay in the list, and the form says how far over it is.
+- **How long may the search for jobs that fit the allowance go on?** An exact answer can take years,
+  so it stops after 500,000 steps, and the form says that there may be quicker jobs.
 - **May a list be exported when the allowance leaves pairs untested?** The spec says "exports the job
   list, or shows what would go untested". The form shows those pairs, and still lets the maintainer
   export the jobs that fit. The file then says that its coverage is partial, and lists the pairs.
@@ -17,16 +19,18 @@
    exactly the pairs that go untested.
 4. The list stays within my allowance, unless no list that has my must-runs would. Then it's the
    quickest such list. If the search for that is cut short, I'm told so.
-   Time isn't left over while a job that tests a new pair would fit in it, on the same terms.
+   No job that tests a new pair fits in the time that's left over, unless I'm told the same. The
+   allowance that I'm quoted for full coverage does bring it.
 5. The same answers always give me the same list.
 6. The list that I see or export is for the answers on the form now, never for earlier ones.
 7. My answers aren't lost without my being told, and a file that can't be read isn't overwritten.
+8. A rule still means the values that I picked after a rename, a delete, an undo or a reload, and the
+   export has the same jobs, minutes and coverage as the form.
 
 ## Other rules that a user would notice
 - The order of the dimensions and of their values is part of the answers, and can change the list.
 - Must-runs share a job where they can. If their jobs exceed the allowance, their open dimensions
   are filled in again with quick values, and then other ways to share them out are searched.
-- A search for quicker jobs stops after a fixed number of steps, so a form always gets an answer.
 - The rest of a small allowance goes to those jobs of the full list that test the most new pairs per
   minute, and then to the quickest job for each pair that's still untested.
 - Coverage is never called full with fewer than two dimensions, or when no job is possible.
