@@ -56,14 +56,9 @@ fn add_candidates(form: Form, candidates: [Job], allowance: Minutes, edit jobs: 
   claim no_candidate_fits(form, jobs, candidates, allowance - machine_time(form, jobs))
 
   var tally = Tally.new(form)
-  for at, job in jobs {
-    invariant wants_the_untested(tally, form, jobs[..at])
-
-    tally.record(job)
-  }
+  for job in jobs { tally.record(job) }
 
   while best_value(form, candidates, tally, allowance - form.total_minutes(jobs)) is some(job) {
-    invariant is_acceptable(form, jobs) and machine_time(form, jobs) <= allowance
     invariant wants_the_untested(tally, form, jobs)
 
     tally.record(job)
@@ -87,7 +82,6 @@ fn top_up(form: Form, allowance: Minutes, edit jobs: List<Job>, edit steps_left:
   var minutes_left = allowance - form.total_minutes(jobs)
   pairs = cover.all_pairs(form)
   for at, pair in pairs {
-    invariant is_acceptable(form, jobs) and (old jobs).is_prefix_of(jobs)
     invariant 0 <= minutes_left == allowance - machine_time(form, jobs)
     invariant machine_time(form, jobs) >= machine_time(form, old jobs)
     invariant steps_left == 0 or every done in pairs[..at] {

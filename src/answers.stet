@@ -167,10 +167,6 @@ fn with_dimensions(saved: [SavedDimension]) -> Form {
 
   var form = Form.new()
   for at, dimension in saved {
-    invariant has_dimensions(form, saved[..at])
-      and form.forbidden.is_empty()
-      and form.must_runs.is_empty()
-
     values =
       dimension.values.map(value => Value { name: value.name, extra_minutes: value.extra_minutes })
     form.add_dimension(dimension.name, values) catch e {
@@ -187,7 +183,6 @@ fn add_forbidden(edit form: Form, saved: [Map<Text, Text>]) {
   claim if succeeds { has_forbidden(form, saved) }
 
   for at, entries in saved {
-    invariant form.dimensions == old form.dimensions and form.must_runs == old form.must_runs
     invariant has_forbidden(form, saved[..at])
 
     spec earlier = form
@@ -213,7 +208,6 @@ fn add_pair(edit form: Form, entries: Map<Text, Text>, place: Str) {
 
   picks = picks_named(form, entries, place)
   form.forbid(picks) catch e { fail Invalid { place, reason: e.message } }
-  prove spells_picks(entries, form, picks)
 }
 
 fn add_must_runs(edit form: Form, saved: [Map<Text, Text>]) {
@@ -222,7 +216,6 @@ fn add_must_runs(edit form: Form, saved: [Map<Text, Text>]) {
   claim if succeeds { has_must_runs(form, saved) }
 
   for at, entries in saved {
-    invariant form.dimensions == old form.dimensions and form.forbidden == old form.forbidden
     invariant has_must_runs(form, saved[..at])
 
     place = "must_run[{at}]"
@@ -237,7 +230,6 @@ fn picks_named(form: Form, entries: Map<Text, Text>, place: Str) -> Combination 
 
   var picks = form.nothing_picked()
   for dimension_name, value_name in entries {
-    invariant form.can_pick(picks)
     invariant every choice: Choice {
       is_picked(picks, choice)
         == (lists(entries, form, choice) and not _rest.has(form.dimensions[choice.dimension].name))

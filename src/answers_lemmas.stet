@@ -7,7 +7,6 @@ proof fn copy_describes(saved: Answers, other: Answers, form: Form) {
 
   prove saved.forbidden.size == other.forbidden.size and saved.must_run.size == other.must_run.size
   prove every at, entries in saved.forbidden { entries == other.forbidden[at] }
-  prove every at, entries in saved.must_run { entries == other.must_run[at] }
   prove every at, entries in saved.forbidden {
     every pair in form.forbidden {
       spells_pair(entries, form, pair) == spells_pair(other.forbidden[at], form, pair)
@@ -19,17 +18,11 @@ proof fn copy_describes(saved: Answers, other: Answers, form: Form) {
       spells_picks(entries, form, picks) == spells_picks(other.must_run[at], form, picks)
     }
   }
-
-  prove has_dimensions(form, saved.dimensions)
-  prove has_forbidden(form, saved.forbidden)
-  prove has_must_runs(form, saved.must_run)
 }
 
 proof fn describes_one_form(saved: Answers, a: Form, b: Form) {
   require describes(saved, a) and describes(saved, b)
   claim has_same_answers(a, b)
-
-  prove a.dimensions == b.dimensions
 
   has_no_other_rules(saved, a, b)
   has_no_other_rules(saved, b, a)
@@ -40,18 +33,9 @@ proof fn has_no_other_rules(saved: Answers, a: Form, b: Form) {
   claim every pair in a.forbidden { b.forbidden.has(pair) }
   claim every picks in a.must_runs { b.must_runs.has(picks) }
 
-  prove every pair in a.forbidden {
-    every entries in saved.forbidden {
-      every other in b.forbidden {
-        if spells_pair(entries, a, pair) and spells_pair(entries, b, other) { pair == other }
-      }
-    }
-  }
-
   prove every picks in a.must_runs { b.must_runs.has(picks) } by {
     if saved.must_run.first_where(entries => spells_picks(entries, a, picks)) is some(entries) {
       if b.must_runs.first_where(other => spells_picks(entries, b, other)) is some(other) {
-        prove every choice: Choice { lists(entries, a, choice) == lists(entries, b, choice) }
         pick_the_same(picks, other)
       }
     }

@@ -125,8 +125,6 @@ proof fn the_plans_list_is_safe(list: JobList, plan: Plan) {
   claim is_safe_to_run(list, plan.form)
 
   prove avoids_forbidden_pairs(list.jobs, plan.form)
-  prove has_must_runs(list.jobs, plan.form)
-  prove list.coverage is not :full or has_usable_pairs(list.jobs, plan.form)
   prove list.jobs.map(job => job.minutes) == plan.jobs.map(job => minutes_for(plan.form, job))
 }
 

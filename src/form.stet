@@ -132,11 +132,6 @@ pub fn choices_in(combination: Combination) -> List<Choice> {
 
   var choices = List<Choice>()
   for dimension, pick in combination {
-    invariant every choice: Choice {
-      choices.has(choice)
-        == (choice.dimension < dimension and combination[choice.dimension] == choice.value)
-    }
-
     if pick is some(value) { choices.push(Choice { dimension, value }) }
   }
 
@@ -394,9 +389,6 @@ pub fn Form.remove_dimension(edit self, removed: Size) {
   })
 
   @must_runs = without_dimension(@must_runs, removed)
-  prove every earlier in old @must_runs {
-    means_the_rest(self, earlier.without(removed), old self, earlier, removed)
-  }
 }
 
 // Drops each must-run that picks nothing else, and lists those that become alike once.

@@ -39,7 +39,6 @@ pub fn drop_spare_jobs(form: Form, edit built: List<Job>) {
   claim machine_time(form, built) <= machine_time(form, old built)
 
   while find_spare_job(form, built) is some(at) {
-    invariant is_acceptable(form, built)
     invariant machine_time(form, built) <= machine_time(form, old built)
 
     _ = built.remove(at)
@@ -54,8 +53,6 @@ fn find_spare_job(form: Form, built: [Job]) -> Size? {
   }
 
   for at in 0..built.size {
-    invariant every earlier in 0..at { is_needed(form, built, earlier) }
-
     if not has_own_must_run(form, built, at) { return at }
   }
 

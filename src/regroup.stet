@@ -62,8 +62,6 @@ fn grow(
     if is_acceptable(form, rival) and follows(rival, groups) {
       machine_time(form, rival) >= minutes
     }
-  } by {
-    no_quicker_than_groups(form, groups, jobs, rival)
   }
 
   if minutes >= form.total_minutes(best) { return }
@@ -73,8 +71,6 @@ fn grow(
   }
 
   for at in 0..groups.size + 1 {
-    invariant is_acceptable(form, best) and machine_time(form, best) <= machine_time(form, old best)
-    invariant steps_left <= old steps_left
     invariant steps_left == 0 or every tried in 0..at {
       is_no_quicker_in(form, groups, next, tried, machine_time(form, best))
     }
@@ -166,20 +162,6 @@ spec fn is_no_quicker_in(
   }
 }
 
-proof fn no_quicker_than_groups(
-  form: Form,
-  groups: [List<Size?>],
-  jobs: [List<Size>],
-  rival: List<List<Size>>,
-) {
-  require are_quickest(form, jobs, groups) and is_acceptable(form, rival) and follows(rival, groups)
-  claim machine_time(form, rival) >= machine_time(form, jobs)
-
-  prove every at in 0..jobs.size { minutes_for(form, jobs[at]) <= minutes_for(form, rival[at]) }
-
-  adds_up(form, jobs, rival)
-}
-
 proof fn no_quicker_with(
   form: Form,
   groups: [List<Size?>],
@@ -191,8 +173,6 @@ proof fn no_quicker_with(
   require 0 <= at <= jobs.size and at < rival.size
   claim machine_time(form, rival) - minutes_for(form, rival[at])
     >= machine_time(form, jobs) - if at < jobs.size { minutes_for(form, jobs[at]) } else { 0 }
-
-  prove every i in 0..jobs.size { minutes_for(form, jobs[i]) <= minutes_for(form, rival[i]) }
 
   adds_up(
     form,
@@ -225,11 +205,11 @@ proof fn is_in_some_group(
   if rival.find_where(job => has_combination(job, next)) is some(at) {
     if at > groups.size {
       moved = rival.with_item_at(groups.size, rival[at]).with_item_at(at, rival[groups.size])
+
+      // Swapping two jobs leaves a list that's as good, and that one of the branches covers.
+      prove is_acceptable(form, moved) and follows(moved, groups)
       prove machine_time(form, moved) == machine_time(form, rival)
-      prove is_acceptable(form, moved)
-      prove follows(moved, groups)
       prove is_no_quicker_in(form, groups, next, groups.size, minutes)
-      prove machine_time(form, moved) >= minutes
     } else {
       prove is_no_quicker_in(form, groups, next, at, minutes)
     }

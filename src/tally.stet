@@ -100,10 +100,6 @@ pub fn Tally.count_new_pairs(self, job: Job) -> Int {
 
   var count = 0
   for dimension, value in job {
-    invariant count >= 0 and every pair: Pair {
-      if @wants(pair) and has_pair(job, pair) and pair.second.dimension < dimension { count > 0 }
-    }
-
     is_wanted = @is_wanted[@number(Choice { dimension, value })]
     for other in 0..dimension {
       invariant count >= 0 and every pair: Pair {
