@@ -131,3 +131,45 @@ test "an export that fails says so" {
   _ = main()
   expect Stdout.out.contains("Not exported") and not Stdout.out.contains("Exported 4")
 }
+
+// What something else can do to the answers' file while the form is open.
+type Meddling = delete | overwrite
+
+fn meddle(meddling: Meddling) {
+  match meddling {
+    :delete => io.remove("matrix.json")
+    :overwrite => io.save("matrix.json", "theirs")
+  }
+}
+
+// Runs main, and meddles at each of these times from its start.
+fn run_meddled(events: [(Duration, Meddling)]) -> u8 {
+  start = Clock.monotonic()
+  (exit_code, _) = tasks.all(
+    () => main(),
+    () => {
+      for (time, meddling) in events {
+        _ = tasks.sleep(start + time - Clock.monotonic())
+        meddle(meddling)
+      }
+    },
+  )
+
+  exit_code
+}
+
+test "answers whose file is deleted after their last save are saved again at the end" {
+  run_as_written()
+  Stdin.after(1s, two_dimensions)
+  Stdin.after(3s, "q")
+  expect run_meddled([(2s, :delete)]) == 0
+  expect Fs.files.has("matrix.json") and saved_dimensions("matrix.json") == ["os", "cpu"]
+}
+
+test "answers whose file is overwritten after their last save are printed at the end" {
+  run_as_written()
+  Stdin.after(1s, two_dimensions)
+  Stdin.after(3s, "q")
+  expect run_meddled([(2s, :overwrite)]) == 1
+  expect Fs.files["matrix.json"] == "theirs" and Stdout.out.contains(`"name": "cpu"`)
+}
