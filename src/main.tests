@@ -173,3 +173,49 @@ test "answers whose file is overwritten after their last save are printed at the
   expect run_meddled([(2s, :overwrite)]) == 1
   expect Fs.files["matrix.json"] == "theirs" and Stdout.out.contains(`"name": "cpu"`)
 }
+
+type Event = add_dimension | undo | meddle(Meddling)
+type Events = List<Event> where it.size <= 6
+
+test "whatever happens to the file, what was entered ends up in it or is printed" (
+  has_file: Bool,
+  events: Events,
+  is_interrupted: Bool,
+) {
+  run_as_written()
+  if has_file {
+    Fs.files["matrix.json"] = copy `{"dimensions":[],"base_minutes":10}`.bytes
+  }
+
+  var entered = List<Text>(), was_edited = false, meddlings = List<(Duration, Meddling)>()
+  for at, event in events {
+    time = 1s * (at + 1)
+    match event {
+      :add_dimension => {
+        Stdin.after(time, "ad{at}: x\r")
+        entered.push("d{at}")
+        was_edited = true
+      }
+      :undo => {
+        Stdin.after(time, "u")
+        _ = entered.pop()
+      }
+      :meddle(meddling) => meddlings.push((time, meddling))
+    }
+  }
+
+  Stdin.after(10s, if is_interrupted { "\x03" } else { "q" })
+  exit_code = run_meddled(meddlings)
+  is_theirs = meddlings.last()?.1 == :overwrite
+  if is_theirs { expect Fs.files["matrix.json"] == "theirs" }
+  if was_edited and is_theirs {
+    printed = Stdout.out.cut_bytes("\{\n").1 else panic("nothing was printed")
+    expect answers.decode(concat(["\{", printed])).dimensions.map(entry => entry.name) == entered
+    expect exit_code == 1
+  } else {
+    expect exit_code == if is_interrupted { 130 } else { 0 }
+    expect Fs.files.has("matrix.json")
+      == (was_edited or is_theirs or (has_file and meddlings == []))
+    if was_edited { expect saved_dimensions("matrix.json") == entered }
+  }
+}
