@@ -45,5 +45,7 @@
 - If something else changes the answers file while the form is open, it isn't overwritten. A save
   that fails is flagged and retried. If it still fails at the end, the answers are printed and the
   exit code is 1. Ctrl-C otherwise exits with 130.
+- Answers that were changed in this run are saved once more at the end. So a file that was deleted
+  meanwhile comes back, and one that was replaced counts as a save that failed.
 - An export asks first, and replaces any file of its name except the answers. It's refused when there
   are no jobs, or while they're being worked out.

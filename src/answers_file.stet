@@ -8,8 +8,8 @@ const turn_wait = 1s
 
 pub type AnswersFile {
   pub readonly path: Path,
-  // The answers that the file is known to hold.
-  saved: Form?,
+  // The answers as they were opened, until they're first changed.
+  untouched: Form?,
   // What the file may hold if nobody else has changed it. There can be several, because a save that
   // reports a failure may still have replaced the file.
   own_versions: List<List<u8>>,
@@ -24,17 +24,21 @@ ChangedElsewhere is Shown {
 // A file that doesn't exist gives an empty form, and isn't created until that's changed.
 pub fn open(path: Path) -> (AnswersFile, Form) {
   bytes = io.read(path) catch io.Error { reason: :missing, .. } {
-    return (AnswersFile { path, saved: Form.new(), own_versions: [] }, Form.new())
+    return (AnswersFile { path, untouched: Form.new(), own_versions: [] }, Form.new())
   }
 
   form = answers.decode(bytes)
-  (AnswersFile { path, saved: form, own_versions: [bytes] }, form)
+  (AnswersFile { path, untouched: form, own_versions: [bytes] }, form)
 }
 
+// Once the answers have been changed, every call looks at the file, since something else may have
+// deleted or replaced it after the last save.
 pub fn AnswersFile.save(edit self, form: Form) {
-  if @saved == form { return }
+  claim if succeeds and old @untouched != form { io.update returned _ and @untouched is none }
+
+  if @untouched == form { return }
   bytes = answers.encode(form).into_bytes()
-  @saved = none
+  @untouched = none
   @own_versions.push_unique(bytes)
   io.update(@path, wait: turn_wait, f: current => {
     if current is some(found) and not @own_versions.any(version => version == found) {
@@ -44,6 +48,5 @@ pub fn AnswersFile.save(edit self, form: Form) {
     bytes
   })
 
-  @saved = form
   @own_versions = [bytes]
 }
