@@ -174,6 +174,16 @@ test "answers whose file is overwritten after their last save are printed at the
   expect Fs.files["matrix.json"] == "theirs" and Stdout.out.contains(`"name": "cpu"`)
 }
 
+test "the export can't take the answers' name while their file is missing" {
+  run_as_written()
+  Env.arguments = ["--out", each("matrix.json", "./matrix.json", "/here/matrix.json")]
+  Stdin.after(1s, two_dimensions)
+  Stdin.after(3s, "e\r")
+  Stdin.after(4s, "\x03")
+  expect run_meddled([(2s, :delete)]) == 130 and Stdout.out.contains("holds the answers")
+  expect saved_dimensions("matrix.json") == ["os", "cpu"]
+}
+
 type Event = add_dimension | undo | meddle(Meddling)
 type Events = List<Event> where it.size <= 6
 
