@@ -133,7 +133,10 @@ pub data NotExported { reason: Text }
 pub fn save(plan: Plan, out: Path, answers_path: Path) {
   // All that's written is the plan's list, and only to a file that isn't the answers.
   claim before io.save(path, text, _) {
-    path == out and reports(text, plan) and io.is_same_file(out, answers_path) returned false
+    path == out
+      and reports(text, plan)
+      and io.is_same_file(out, answers_path) returned false
+      and io.is_within(out, answers_path) returned false
   }
 
   claim never uses files except [files.read, io.save]
@@ -141,7 +144,8 @@ pub fn save(plan: Plan, out: Path, answers_path: Path) {
 
   if plan.jobs.is_empty() { fail NotExported { reason: "there are no jobs." } }
   {
-    if io.is_same_file(out, answers_path) {
+    // The first sees through a hard link, and the second works even if the file is missing.
+    if io.is_same_file(out, answers_path) or io.is_within(out, answers_path) {
       fail NotExported { reason: "that file holds the answers. Name another with --out." }
     }
 
