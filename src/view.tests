@@ -1,6 +1,6 @@
 // A Session runs the view with no terminal.
 import ./allowance
-import ./form { Form }
+import ./form { Form, Value }
 import ./samples { picks, plain_form, platforms, with_slow_oracle }
 
 const down = "\x1b[B"
@@ -66,6 +66,31 @@ test "the times are edited on their own page" {
   visit.press("{clear_line}25\r{down}\r1200\r")
   expect visit.app.form.base_minutes == 25 and visit.app.form.allowance == 1200
   expect visit.press("\r{clear_line}\r").contains("no limit")
+}
+
+test "a value's time can be typed as the list shows it" {
+  var visit = Visit(Form.new())
+  visit.press("aos: macos +15 min\r")
+  expect visit.app.form.dimensions[0].values == [Value { name: "macos", extra_minutes: 15 }]
+}
+
+// Returns what the screen has between two pieces of text.
+fn between(screen: Str, before: Str, after: Str) -> Text? {
+  (try screen.cut_text(before).1).cut_text(after).0.trim()
+}
+
+// Follows the Coverage page's advice, and returns the screen.
+fn Visit.ask_for_full_coverage(edit self) -> Text {
+  quote = between(@press("6"), "An allowance of", "would") else ""
+  @press("4{down}\r{clear_line}{quote}\r")
+}
+
+test "the allowance that's quoted can be entered, however large the times" {
+  var form = plain_form([2, 2])
+  form.base_minutes = each(300, 300_000_000)
+  form.allowance = 0
+  var visit = Visit(form)
+  expect visit.ask_for_full_coverage().contains("Full coverage")
 }
 
 test "Left and Right go round the pages" {
