@@ -17,6 +17,16 @@ test "a time that can't be read is refused" {
   expect allowance(each("-1", "2h", "1000000001")) fails :bad_allowance
 }
 
+test "a word that starts like a time is never taken for part of the name" (
+  extra_minutes: Minutes,
+  rest: Text,
+) {
+  found = value("macos{each(" ", "\u{a0}")}+{extra_minutes} {rest}") catch :bad_extra { return }
+
+  // It can only stay in the name if a later word gives the time.
+  expect (found.name, found.extra_minutes) == ("macos", extra_minutes) or rest.contains("+")
+}
+
 test "times are read up to their bounds" {
   expect base_minutes(" 1 ") == 1 and base_minutes("1000000000") == 1_000_000_000
   expect allowance("0") == 0 and allowance(" ") is none

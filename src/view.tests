@@ -1,7 +1,7 @@
 // A Session runs the view with no terminal.
 import ./allowance
-import ./form { Form, Value }
-import ./samples { picks, plain_form, platforms, with_slow_oracle }
+import ./form { BaseMinutes, Form, Minutes, Value }
+import ./samples { picks, plain_form, platforms, values, with_slow_oracle }
 
 const down = "\x1b[B"
 const right = "\x1b[C"
@@ -91,6 +91,25 @@ test "the allowance that's quoted can be entered, however large the times" {
   form.allowance = 0
   var visit = Visit(form)
   expect visit.ask_for_full_coverage().contains("Full coverage")
+}
+
+test "any time that the form shows means the same when it's typed back" (
+  base_minutes: BaseMinutes,
+  extra_minutes: BaseMinutes,
+  limit: Minutes,
+) {
+  var form = Form.new()
+  form.add_dimension("os", [Value { name: "macos", extra_minutes }])
+  form.add_dimension("cpu", values("x86 arm"))
+  form.base_minutes = base_minutes
+  form.allowance = limit
+  var shown = Visit(form), retyped = Visit(Form.new())
+  extra = between(shown.press(""), "macos", "│") else panic("the value isn't shown")
+  base = between(shown.press("4"), "Each job takes", "│") else panic("the time isn't shown")
+  allowed = between(shown.press(""), "Allowance", "│") else panic("the allowance isn't shown")
+  retyped.press("aos: macos {extra}\racpu: x86, arm\r4\r{clear_line}{base}\r{down}\r{allowed}\r")
+  expect retyped.app.form == form
+  expect shown.ask_for_full_coverage().contains("Full coverage") and shown.app.dialog is none
 }
 
 test "Left and Right go round the pages" {
