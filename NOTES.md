@@ -38,7 +38,10 @@
   values of one dimension, can't differ only in case.
 - A colon ends a new dimension's name, and commas separate new values. Edit a name to put one in it.
 - Times are whole minutes, up to 1,000,000,000 so that totals can't overflow. A job takes at least 1,
-  and 10 unless that's changed.
+  and 10 unless that's changed. They're shown without commas, and can be typed with or without "min".
+  If full coverage takes longer than an allowance can be, the form says to clear the allowance.
+- A later word of a value that starts with a plus and a digit is its time, and is refused if it
+  isn't one. To keep such a word in a name, add `+0` after it.
 - A dimension's last value can't be deleted. Deleting a value deletes the rules that name it.
   Deleting a dimension deletes its forbidden pairs, and a must-run keeps its other values.
 - Undo goes back as far as the start of this run.

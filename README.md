@@ -46,7 +46,7 @@ src/plan.stet, and the words that they use are defined in src/terms.stet.
 - No job of the full list is left out if it would fit in the time that's left and test a new pair.
   *Nor is any other permitted job.*
 - With the allowance that's quoted for full coverage, or a larger one, the same answers get every
-  usable pair tested within it. (A quote of over 1,000,000,000 minutes can't be entered.)
+  usable pair tested within it.
 - The background planner only hands out a plan for the very answers that it's asked about.
 
 The two parts in italics take a search that has a fixed number of steps. They're proved unless the

@@ -84,17 +84,12 @@ fn field_row(app: App, field: Field) {
     :name_of(dimension) => ui.label(app.form.dimensions[dimension].name, style: styles.heading)
     :value(choice) => {
       value = app.form.value(choice)
-      extra = if value.extra_minutes > 0 {
-        "  +{value.extra_minutes.with_commas()} min"
-      } else {
-        ""
-      }
-
+      extra = if value.extra_minutes > 0 { "  +{value.extra_minutes} min" } else { "" }
       ui.label("    {value.name}{extra}")
     }
-    :base_minutes => ui.label("Each job takes    {app.form.base_minutes.with_commas()} min")
+    :base_minutes => ui.label("Each job takes    {app.form.base_minutes} min")
     :allowance => {
-      limit = app.form.allowance.map(minutes => "{minutes.with_commas()} min") else "no limit"
+      limit = app.form.allowance.map(minutes => "{minutes} min") else "no limit"
       ui.label("Allowance         {limit}")
     }
     :new_dimension | :new_values(_) => panic("only a dialog shows what isn't on the form yet")

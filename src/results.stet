@@ -2,7 +2,7 @@
 import unicode
 import extra/term_ui as ui
 import ./app { App }
-import ./form { Dimension, Pair }
+import ./form { Dimension, Pair, max_minutes }
 import ./plan { Plan }
 import ./styles
 
@@ -11,7 +11,7 @@ pub fn status(plan: Frozen<Plan>?) {
 }
 
 fn summary(plan: Plan) {
-  size = "{plan.jobs.size.with_noun("job", "jobs")}, {plan.minutes.with_commas()} min."
+  size = "{plan.jobs.size.with_noun("job", "jobs")}, {plan.minutes} min."
   usable = plan.usable.size.with_noun("usable pair", "usable pairs")
   match plan.coverage() {
     :too_few_dimensions =>
@@ -26,10 +26,7 @@ fn summary(plan: Plan) {
   }
 
   if plan.minutes_over_allowance() is some(over) {
-    ui.text(
-      "The must-run jobs alone are {over.with_commas()} min over the allowance.",
-      style: styles.bad,
-    )
+    ui.text("The must-run jobs alone are {over} min over the allowance.", style: styles.bad)
   }
 
   if plan.was_cut_short {
@@ -59,7 +56,7 @@ pub fn jobs(edit app: App, plan: Plan) {
     ui.label(header, style: styles.heading)
     app.row = ui.list("jobs", plan.jobs.size, app.row, at => {
       job = plan.jobs[at]
-      minutes = plan.form.job_minutes(job).with_commas()
+      minutes = "{plan.form.job_minutes(job)}"
       mark = if plan.is_must_run(job) { "*" } else { "" }
       ui.label(table_line(plan, first, "{at + 1}", minutes, mark, dimension => {
         plan.form.dimensions[dimension].values[job[dimension]].name
@@ -91,7 +88,7 @@ fn table_line(
   cell: fn(Size) -> Text,
 ) -> Text {
   number_width = max("{plan.jobs.size}".size, 3)
-  minutes_width = max(plan.minutes.with_commas().size, 3)
+  minutes_width = max("{plan.minutes}".size, 3)
   var line = "{number.pad_start(number_width)}{mark.pad_end(1)} {minutes.pad_start(minutes_width)}"
   for at in first..plan.form.dimensions.size {
     line.add("  {unicode.pad_end(cell(at), column_width(plan.form.dimensions[at]))}")
@@ -110,8 +107,9 @@ pub fn coverage(plan: Plan) {
   match plan.coverage() {
     :too_few_dimensions | :no_job_possible => return ui.text("There are no pairs to test.")
     :full => ui.text("Every usable pair is in a job.")
-    :partial =>
-      ui.text("An allowance of {plan.full_minutes.with_commas()} min would test every usable pair.")
+    :partial if plan.full_minutes > max_minutes =>
+      ui.text("Clear the allowance to test every usable pair, in {plan.full_minutes} min.")
+    :partial => ui.text("An allowance of {plan.full_minutes} min would test every usable pair.")
   }
 
   untested_rows = section_size(plan.untested)

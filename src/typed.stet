@@ -19,13 +19,16 @@ pub fn values(line: Str) -> List<Value> {
   line.split(',').filter(part => not part.is_blank()).map(part => value(part))
 }
 
-// The extra time has to be a word of its own, so that "c++17" is just a name.
+// The extra time is all from the last word that starts with a plus and a digit. So "c++17" is just
+// a name, and "macos +2 hours" is refused.
 pub fn value(line: Str) -> Value {
-  (name, last_word) = unicode.trim(line).cut_last(' ')
-  if last_word?.strip_prefix("+") is some(digits)
-      and digits.get(0) is some(first)
-      and first.is_digit() {
-    return Value { name, extra_minutes: minutes(digits) else fail Mistake.bad_extra }
+  for at in reverse 0..line.size {
+    if line[at] == '+' and line.get(at + 1) is some(next) and next.is_digit() {
+      before = line[..at]
+      name = unicode.trim(before)
+      if name.is_empty() or before.ends_with(name) { continue }
+      return Value { name, extra_minutes: minutes(line[at + 1..]) else fail Mistake.bad_extra }
+    }
   }
 
   Value { name: unicode.trim(line) }
@@ -46,4 +49,7 @@ pub fn allowance(line: Str) -> Minutes? {
   limit
 }
 
-fn minutes(line: Str) -> Minutes? { Minutes.of(try line.trim().parse_digits(10)) }
+// Reads "15", or "15 min" as the form shows it. A comma would separate values, so no time has one.
+fn minutes(line: Str) -> Minutes? {
+  Minutes.of(try unicode.trim(unicode.trim(line).trim_suffix("min")).parse_digits(10))
+}

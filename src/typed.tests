@@ -11,7 +11,7 @@ test "a plus that doesn't give a time is part of the name" {
 
 test "a time that can't be read is refused" {
   expect value(
-    each("a +5m", "a +1.5", "a +1000000001", "a +99999999999999999999999")
+    each("a +5m", "a +2 hours", "a +1.5", "a +1000000001", "a +99999999999999999999999")
   ) fails :bad_extra
   expect base_minutes(each("", "0", "-1", "ten", "1000000001")) fails :bad_base
   expect allowance(each("-1", "2h", "1000000001")) fails :bad_allowance
