@@ -133,6 +133,16 @@ test "a pick goes back to any after the last value" {
   expect visit.app.form.must_runs == [picks(platforms(), "mysql")]
 }
 
+test "long values that start alike can be told apart while one is picked" {
+  var form = Form.new()
+  form.add_dimension("image", values("registry.example.org/foundation/ci/ubuntu-22.04"))
+  form.add_values(0, values("registry.example.org/foundation/ci/ubuntu-24.04"))
+  form.add_dimension("cpu", values("x86 arm"))
+  var visit = Visit(form)
+  first = visit.press("{each("2", "3")}a{right}")
+  expect first.contains("22.04") and visit.press(right).contains("24.04")
+}
+
 test "a new rule is selected, and d deletes the selected one" {
   var visit = Visit(platforms())
   screen = visit.press("{each("2", "3")}a {down} \ra  {down} \rd")
