@@ -143,6 +143,40 @@ test "long values that start alike can be told apart while one is picked" {
   expect first.contains("22.04") and visit.press(right).contains("24.04")
 }
 
+type NameLength = Int where 1 <= it <= 100
+type Columns = Int where 40 <= it <= 120
+
+// Only the long names have an X or a Z, so these count what's shown of them however they're
+// wrapped.
+test "names of any length are shown whole on every page" (
+  dimension_length: NameLength,
+  value_length: NameLength,
+  columns: Columns,
+) {
+  var form = Form.new()
+  form.add_dimension("X".repeat(dimension_length), [
+    Value { name: "Z".repeat(value_length), extra_minutes: 987 },
+    Value { name: "other" },
+  ])
+  form.add_dimension("cpu", values("x86 arm"))
+  var visit = Visit(form, (columns, 40))
+  expect visit.press("").contains("+987")
+
+  // Some keys, and how many times the screen then has the dimension and the value.
+  (keys, dimensions, slow_values) = each(
+    ("1", 1, 1),
+    ("2a ", 1, 1),
+    ("2a {down} \r", 1, 1),
+    ("3a ", 1, 1),
+    ("3a \r", 1, 1),
+    ("5", 1, 2),
+    ("4{down}\r0\r6", 4, 2),
+  )
+  screen = visit.press(keys)
+  expect screen.count("X") == dimensions * dimension_length
+  expect screen.count("Z") == slow_values * value_length
+}
+
 test "a new rule is selected, and d deletes the selected one" {
   var visit = Visit(platforms())
   screen = visit.press("{each("2", "3")}a {down} \ra  {down} \rd")
