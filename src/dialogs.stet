@@ -36,7 +36,7 @@ pub fn show(edit app: App) {
 
 fn pick_values(edit picker: Picker, form: Form) {
   columns = [
-    ui.TableColumn { title: "Dimension", width: :at_most(30) },
+    ui.TableColumn { title: "Dimension", width: :at_most(20) },
     ui.TableColumn { title: "Value" },
   ]
   count = form.dimensions.size
@@ -48,9 +48,9 @@ fn pick_values(edit picker: Picker, form: Form) {
     height: :at_most(11),
     cell: (row, column) => {
       dimension = form.dimensions[row]
-      if column == 0 { return ui.label(dimension.name) }
+      if column == 0 { return ui.text(dimension.name) }
       if picker.picks[row] is some(value) {
-        ui.label("‹ {dimension.values[value].name} ›", style: styles.heading)
+        ui.text("‹ {dimension.values[value].name} ›", style: styles.heading)
       } else {
         ui.label("‹ (any) ›", style: styles.hint)
       }

@@ -81,11 +81,11 @@ pub fn time(edit app: App) {
 
 fn field_row(app: App, field: Field) {
   match field {
-    :name_of(dimension) => ui.label(app.form.dimensions[dimension].name, style: styles.heading)
+    :name_of(dimension) => ui.text(app.form.dimensions[dimension].name, style: styles.heading)
     :value(choice) => {
       value = app.form.value(choice)
       extra = if value.extra_minutes > 0 { "  +{value.extra_minutes} min" } else { "" }
-      ui.label("    {value.name}{extra}")
+      ui.column(padding: (4, 0), children: () => ui.text("{value.name}{extra}"))
     }
     :base_minutes => ui.label("Each job takes    {app.form.base_minutes} min")
     :allowance => {

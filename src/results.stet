@@ -1,6 +1,7 @@
 // What the form has worked out: a summary, the jobs, and the pairs that they leave out.
 import unicode
 import extra/term_ui as ui
+import extra/tui { Style }
 import ./app { App }
 import ./form { Dimension, Pair, max_minutes }
 import ./plan { Plan }
@@ -52,15 +53,15 @@ pub fn jobs(edit app: App, plan: Plan) {
 
   ui.with_size((columns, _) => {
     first = min(app.first_column, plan.form.dimensions.size - 1)
-    header = table_line(plan, first, "Job", "Min", "", at => plan.form.dimensions[at].name)
-    ui.label(header, style: styles.heading)
-    app.row = ui.list("jobs", plan.jobs.size, app.row, at => {
-      job = plan.jobs[at]
-      minutes = "{plan.form.job_minutes(job)}"
+    shown = plan.form.dimensions[first..]
+    header = row_start(plan, "Job", "Min", "")
+    room = columns - header.size
+    table_row(header, shown, room, styles.heading, at => shown[at].name)
+    app.row = ui.list("jobs", plan.jobs.size, app.row, row => {
+      job = plan.jobs[row]
       mark = if plan.is_must_run(job) { "*" } else { "" }
-      ui.label(table_line(plan, first, "{at + 1}", minutes, mark, dimension => {
-        plan.form.dimensions[dimension].values[job[dimension]].name
-      }))
+      start = row_start(plan, "{row + 1}", "{plan.form.job_minutes(job)}", mark)
+      table_row(start, shown, room, Style {}, at => shown[at].values[job[first + at]].name)
     })
 
     if plan.jobs.any(job => plan.is_must_run(job)) {
@@ -71,30 +72,35 @@ pub fn jobs(edit app: App, plan: Plan) {
       app.first_column = first - 1
     }
 
-    is_cut_off = unicode.display_width(header) >= columns and first + 1 < plan.form.dimensions.size
+    is_cut_off = shown.size > 1 and unicode.display_width(cells(shown, _ => "")) >= room
     if is_cut_off and ui.is_pressed(:char('>'), help: "later columns") {
       app.first_column = first + 1
     }
   })
 }
 
-// Lays out a line of the jobs table, with a cell for each dimension from `first` on.
-fn table_line(
-  plan: Plan,
-  first: Size,
-  number: Str,
-  minutes: Str,
-  mark: Str,
-  cell: fn(Size) -> Text,
-) -> Text {
+// Lays out the part of a row that doesn't scroll sideways.
+fn row_start(plan: Plan, number: Str, minutes: Str, mark: Str) -> Text {
   number_width = max("{plan.jobs.size}".size, 3)
   minutes_width = max("{plan.minutes}".size, 3)
-  var line = "{number.pad_start(number_width)}{mark.pad_end(1)} {minutes.pad_start(minutes_width)}"
-  for at in first..plan.form.dimensions.size {
-    line.add("  {unicode.pad_end(cell(at), column_width(plan.form.dimensions[at]))}")
-  }
+  "{number.pad_start(number_width)}{mark.pad_end(1)} {minutes.pad_start(minutes_width)}  "
+}
 
-  line
+// Draws a row with a cell for each of the dimensions. If the first leaves no room for the scroll
+// bar and an ellipsis, scrolling could never show all of it, so it's wrapped and shown alone.
+fn table_row(start: Str, shown: [Dimension], room: Int, style: Style, cell: fn(Size) -> Text) {
+  ui.row(() => {
+    ui.label(start, style, width: :fixed(start.size))
+    if column_width(shown[0]) + 2 > room {
+      ui.text(cell(0), style, width: :fill)
+    } else {
+      ui.label(cells(shown, cell), style, width: :fill)
+    }
+  })
+}
+
+fn cells(shown: [Dimension], cell: fn(Size) -> Text) -> Text {
+  List.filled_by(shown.size, at => unicode.pad_end(cell(at), column_width(shown[at]))).join("  ")
 }
 
 fn column_width(dimension: Dimension) -> Int {
