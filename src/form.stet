@@ -1,7 +1,10 @@
 // The maintainer's answers, and the ways to change them. A rule refers to values by position, so it
 // survives a rename, and is renumbered when something before it is removed.
 import unicode
-import ./names { Name, forbids, keeps_names, keeps_rules, means_the_rest, means_the_same, name_of }
+import ./names {
+  Name, forbids, keeps_all_but_values, keeps_names, keeps_rules, keeps_times, means_the_rest,
+  means_the_same, name_of,
+}
 import ./terms { machine_time, minutes_for }
 
 // The bound only keeps totals from overflowing. It's about 1,900 years.
@@ -184,7 +187,7 @@ pub spec fn is_as_typed(dimension: Dimension, name: Str, values: [Value]) -> Boo
 }
 
 pub fn Form.add_dimension(edit self, typed_name: Str, typed_values: [Value]) {
-  claim @base_minutes == old @base_minutes and @allowance == old @allowance
+  claim keeps_times(self, old self)
   claim if succeeds {
     @dimensions.size == old @dimensions.size + 1
       and (old @dimensions).is_prefix_of(@dimensions)
@@ -206,6 +209,8 @@ pub fn Form.add_dimension(edit self, typed_name: Str, typed_values: [Value]) {
 }
 
 pub fn Form.rename_dimension(edit self, dimension: Size, typed_name: Str) {
+  claim keeps_times(self, old self)
+
   // The rules follow the new name, and nothing else is renamed.
   claim keeps_rules(self, old self) and @dimensions.size == old @dimensions.size
   claim every at, entry in old @dimensions {
@@ -222,8 +227,20 @@ pub fn Form.rename_dimension(edit self, dimension: Size, typed_name: Str) {
   @dimensions[dimension].name = name
 }
 
+spec fn is_extended(earlier: [Value], values: [Value], added: [Value]) -> Bool {
+  earlier.is_prefix_of(values)
+    and values.size == earlier.size + added.size
+    and every at, value in added { values[earlier.size + at] == trimmed(value) }
+}
+
+spec fn trimmed(typed: Value) -> Value { Value { ..typed, name: unicode.trim(typed.name) } }
+
 pub fn Form.add_values(edit self, dimension: Size, added: [Value]) {
   claim keeps_rules(self, old self) and keeps_names(self, old self)
+  claim keeps_times(self, old self) and keeps_all_but_values(self, old self, dimension)
+  claim if succeeds {
+    is_extended((old @dimensions)[dimension].values, @dimensions[dimension].values, added)
+  }
 
   values = copy @dimensions[dimension].values + clean_values(added)
   refuse_repeats(values)
@@ -231,6 +248,13 @@ pub fn Form.add_values(edit self, dimension: Size, added: [Value]) {
 }
 
 pub fn Form.change_value(edit self, choice: Choice, value: Value) {
+  // The value takes the time that was typed, and no other time changes.
+  claim keeps_times(self, old self) and keeps_all_but_values(self, old self, choice.dimension)
+  claim if succeeds {
+    @dimensions[choice.dimension].values
+      == (old @dimensions)[choice.dimension].values.with_item_at(choice.value, trimmed(value))
+  }
+
   // The rules follow the new name, and nothing else is renamed.
   claim keeps_rules(self, old self)
   claim every other: Choice {
@@ -248,6 +272,8 @@ pub fn Form.change_value(edit self, choice: Choice, value: Value) {
 }
 
 pub fn Form.can_pick(self, combination: Combination) -> Bool {
+  claim result == has_values(@dimensions, combination)
+
   if combination.size != @dimensions.size { return false }
   for dimension, pick in combination {
     if pick is some(value) and value >= @dimensions[dimension].values.size { return false }
@@ -296,14 +322,14 @@ pub fn Form.add_must_run(edit self, picks: Combination) {
 
 pub fn Form.remove_forbidden(edit self, at: Size) {
   claim @forbidden == (old @forbidden).without(at)
-  claim @dimensions == old @dimensions and @must_runs == old @must_runs
+  claim self == Form { ..old self, forbidden: @forbidden }
 
   _ = @forbidden.remove(at)
 }
 
 pub fn Form.remove_must_run(edit self, at: Size) {
   claim @must_runs == (old @must_runs).without(at)
-  claim @dimensions == old @dimensions and @forbidden == old @forbidden
+  claim self == Form { ..old self, must_runs: @must_runs }
 
   _ = @must_runs.remove(at)
 }
@@ -321,6 +347,13 @@ pub fn Form.remove_value(edit self, removed: Choice) {
   } else {
     name_of(old self, removed) is some(gone)
       and every choice: Choice { name_of(self, choice) != gone }
+  }
+
+  // No other value is lost, and no time changes.
+  claim keeps_times(self, old self) and keeps_all_but_values(self, old self, removed.dimension)
+  claim if succeeds {
+    @dimensions[removed.dimension].values
+      == (old @dimensions)[removed.dimension].values.without(removed.value)
   }
 
   // The forbidden pairs are the earlier ones, by name, apart from those that had this value.
@@ -361,7 +394,7 @@ pub fn Form.remove_value(edit self, removed: Choice) {
 
 // Removes the dimension and its forbidden pairs. A must-run keeps the values that it has in others.
 pub fn Form.remove_dimension(edit self, removed: Size) {
-  claim @dimensions == (old @dimensions).without(removed)
+  claim @dimensions == (old @dimensions).without(removed) and keeps_times(self, old self)
 
   // The forbidden pairs are the earlier ones, by name, apart from those that had this dimension.
   claim every names: (Name, Name) {

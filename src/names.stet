@@ -63,6 +63,18 @@ pub spec fn keeps_rules(form: Form, earlier: Form) -> Bool {
   form.forbidden == earlier.forbidden and form.must_runs == earlier.must_runs
 }
 
+pub spec fn keeps_times(form: Form, earlier: Form) -> Bool {
+  form.base_minutes == earlier.base_minutes and form.allowance == earlier.allowance
+}
+
+// The dimensions are as they were, apart from the values of this one.
+pub spec fn keeps_all_but_values(form: Form, earlier: Form, dimension: Size) -> Bool {
+  form.dimensions.size == earlier.dimensions.size and every at, entry in earlier.dimensions {
+    form.dimensions[at].name == entry.name
+      and (at == dimension or form.dimensions[at].values == entry.values)
+  }
+}
+
 // Each value of the earlier form is where it was, under the same name.
 pub spec fn keeps_names(form: Form, earlier: Form) -> Bool {
   every choice: Choice {
