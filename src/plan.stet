@@ -3,6 +3,7 @@ import ./allowance { Selection }
 import ./cover
 import ./form { Choice, Combination, Form, Job, Minutes, Pair }
 import ./must_run
+import ./names { keeps_rules }
 import ./search
 import ./terms {
   are_all_needed, includes_must_runs, is_acceptable, is_must_run_job, is_permitted, is_tested,
@@ -29,8 +30,8 @@ pub type Plan {
   claim every job in @jobs { is_permitted(@form, job) }
   // Every valid must-run is included, and exactly the others are reported.
   claim includes_must_runs(@form, @jobs)
-  claim every must_run in @form.must_runs {
-    @invalid_must_runs.has(must_run) == not is_valid(@form, must_run)
+  claim every picks: Combination {
+    @invalid_must_runs.has(picks) == (@form.must_runs.has(picks) and not is_valid(@form, picks))
   }
   // The report of what's usable, and of what goes untested, is exact.
   claim every pair: Pair { @usable.has(pair) == is_usable(@form, pair) }
@@ -39,6 +40,12 @@ pub type Plan {
   }
   // No pair is written off as impossible when some job could have tested it.
   claim every pair in @ruled_out { not is_usable(@form, pair) }
+  // Nor does one drop out of the coverage unreported.
+  claim every pair: Pair {
+    if @form.offers(pair.first) and @form.offers(pair.second) {
+      @usable.has(pair) or @form.forbidden.has(pair) or @ruled_out.has(pair)
+    }
+  }
   claim @minutes == machine_time(@form, @jobs)
   // A list that's over its allowance would lose a must-run if any job were dropped. Unless the
   // search was cut short, no other list that has the must-runs is quicker.
@@ -103,6 +110,9 @@ pub proof fn quoted_allowance_is_enough(form: Form, limit: Minutes) {
 }
 
 fn with_allowance(take form: Form, limit: Minutes?) -> Form {
+  claim result.allowance == limit and keeps_rules(result, old form)
+  claim result.dimensions == old form.dimensions and result.base_minutes == old form.base_minutes
+
   form.allowance = limit
   form
 }
@@ -128,6 +138,10 @@ pub fn Plan.coverage(self) -> Coverage {
 
   claim (result is :no_job_possible)
     == (@form.dimensions.size >= 2 and every job: List<Size> { not is_permitted(@form, job) })
+
+  // So a list that misses a usable pair is always called partial, and the form shows what it
+  // misses.
+  claim (result is :too_few_dimensions) == (@form.dimensions.size < 2)
 
   prove every job: List<Size> {
     if @form.dimensions.size >= 2 and is_permitted(@form, job) { not @usable.is_empty() }
