@@ -78,9 +78,9 @@ fn is_only_in(must_run: Combination, built: [Job], at: Size) -> Bool {
 }
 
 pub fn is_in(combination: Combination, job: Job) -> Bool {
+  require combination.size == job.size
   claim result == has_combination(job, combination)
 
-  if combination.size != job.size { return false }
   for dimension, pick in combination {
     if pick is some(value) and value != job[dimension] { return false }
   }

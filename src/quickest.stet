@@ -8,6 +8,7 @@ type Options = List<List<Size>>
 
 // Returns the quickest permitted job that has the picks, if it takes less than `ceiling`.
 pub fn job(form: Form, picks: Combination, ceiling: Int, edit steps_left: Size) -> Job? {
+  require form.can_pick(picks)
   claim steps_left <= old steps_left
   claim if result is some(found) {
     is_permitted(form, found)
@@ -19,7 +20,6 @@ pub fn job(form: Form, picks: Combination, ceiling: Int, edit steps_left: Size) 
     takes_at_least(form, picks, time_to_beat(form, result, ceiling))
   }
 
-  if not form.can_pick(picks) { return none }
   quickest_among(form, options_for(form, picks), ceiling, edit steps_left)
 }
 

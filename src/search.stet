@@ -5,10 +5,10 @@ import ./terms { has_combination, is_permitted, is_valid }
 
 // Returns a permitted job that has these picks, or none if there isn't one.
 pub fn complete(form: Form, picks: Combination) -> Job? {
+  require form.can_pick(picks)
   claim if result is some(job) { is_permitted(form, job) and has_combination(job, picks) }
   claim (result is not none) == is_valid(form, picks)
 
-  if not form.can_pick(picks) { return none }
   var dead_ends = List.filled(picks.size, 0)
   backtrack(form, picks, edit dead_ends)
 }
