@@ -53,17 +53,18 @@ pub fn least_must_run_minutes(form: Form) -> Int {
   least_minutes(form, permitted, valid, edit known)
 }
 
-// Tries every job for the first must-run, and goes on with those that the job doesn't have.
+// Tries every job for one must-run, and goes on with those that the job doesn't have. Any must-run
+// would do, but the fullest has the fewest jobs to try.
 fn least_minutes(
   form: Form,
   permitted: [List<Size>],
   waiting: List<List<Size?>>,
   edit known: Map<List<List<Size?>>, Int>,
 ) -> Int {
-  first = waiting.first() else return 0
+  fullest = waiting.max_by(picks => picks.count(pick => pick is not none)) else return 0
   if known.get(waiting) is some(least) { return least }
   var least = Int.max_value()
-  for job in permitted.filter(job => agrees(job, first)) {
+  for job in permitted.filter(job => agrees(job, fullest)) {
     rest = waiting.filter(picks => not agrees(job, picks))
     least = min(least, minutes(form, [job]) + least_minutes(form, permitted, rest, edit known))
   }
