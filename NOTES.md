@@ -5,6 +5,14 @@
   valid one is included, so they stay in the list, and the form says how far over it is.
 - **How long may the search for jobs that fit the allowance go on?** An exact answer can take years,
   so it stops after 500,000 steps, and the form says that there may be quicker jobs.
+- **Should the export carry that warning?** It's on the screen and in the export's dialog, but not in
+  the file, which never says that its list is the quickest. It could be one more field.
+- **May a larger allowance test fewer pairs?** Now and then it does, since the choice is greedy, and
+  must-run jobs take slow values as soon as those fit. With 3 systems, 2 processors (one at +30), 3
+  databases and two must-runs on one system, 49 minutes leave 11 pairs untested and 50 leave 15.
+  Trying quick must-run jobs as well would mend that case, but not every one, and would change lists.
+- **Is coverage full when the rules leave some value in no job at all?** Here it is, since that value
+  has no usable pair. Only the Coverage page lists its pairs. The summary and the export could too.
 - **May a list be exported when the allowance leaves pairs untested?** The spec says "exports the job
   list, or shows what would go untested". The form shows those pairs, and still lets the maintainer
   export the jobs that fit. The file then says that its coverage is partial, and lists the pairs.

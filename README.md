@@ -37,10 +37,12 @@ looks like this:
 **The plan.** These hold for every plan that's worked out, whatever the answers. The claims are in
 src/plan.stet, and the words that they use are defined in src/terms.stet.
 - Every job has one value for each dimension, and no forbidden pair.
-- Every must-run that any permitted job could hold is in a job. The others are reported as invalid.
+- Every must-run that any permitted job could hold is in a job. Just the others are reported as
+  invalid.
 - Coverage is called full only when every usable pair is in a job, and the pairs that are reported as
   untested are exactly the usable ones that aren't. Without an allowance, there are none. "No job is
-  possible" is the verdict exactly when that's so, with two or more dimensions.
+  possible" is the verdict exactly when that's so, with two or more dimensions. A list that misses
+  a usable pair is called partial, and every pair that's neither usable nor forbidden is reported.
 - The estimate is the sum of the jobs' times. If it's over the allowance, each job has a must-run
   that no other job has, and *no list with the must-runs is quicker*.
 - No job of the full list is left out if it would fit in the time that's left and test a new pair.
@@ -59,13 +61,15 @@ are defined in names.stet.
 - Adding a dimension or a value changes no rule's meaning. After a rename, the rules that had the old
   name have the new one. After a delete, the rules that are left name the same values as before, and
   none is lost that didn't name what was deleted.
+- Adding, renaming or deleting a dimension, a value or a rule leaves the other values, their times, a
+  job's time and the allowance as they were.
 - Undo brings back exactly the answers before the last change.
 - If saved answers load, they have the same dimensions, values, rules and times. A file that's written
   by hand loads as just what it says, with its dimensions' and values' names trimmed.
 - The text that's exported is JSON for the plan's jobs, minutes, coverage, untested pairs and invalid
   must-runs. By the file's own names, no job has a forbidden pair, every valid must-run is in a job,
-  and "full" means that every usable pair is. It's only written after a check that the file isn't
-  the answers.
+  and "full" means that every usable pair is. It's only written after checks that it's neither
+  the answers' file nor their path.
 
 The compiler also checks that planning uses no clock, file or outside randomness, so the same answers
 give the same list, and that only a save of the answers or an export can change a file.
@@ -73,15 +77,19 @@ give the same list, and that only a save of the answers or an export can change 
 ## What's only tested
 - That planning finishes, and that its lists are short. They're built greedily, so they aren't
   always the shortest, nor the best use of an allowance. Twenty dimensions of ten values, with 500
-  forbidden pairs, take about a second, and with 3,000 about a minute. Rules that are built to be
-  hard can take far longer, but the form still responds meanwhile.
-- That the search isn't cut short on small forms. On large ones with slow values it can be, from
-  about 15 must-runs that don't fit the allowance. It then takes up to about a second more.
+  forbidden pairs, take about a second, and with 3,000 one or two minutes. Rules that are built to
+  be hard can take far longer, but the form still responds meanwhile.
+- That the search isn't cut short on small forms. With slow values it can be, when the must-runs
+  don't fit the allowance: from about 15 of them on eight dimensions, or 30 on six. It then takes up
+  to about a second more.
+- That no pair is counted twice in the totals on the screen.
 - That the order in which rules were entered makes no difference, and that a reload keeps their order.
 - That fair edits are accepted, and that a file which the form saved does load.
 - That each key makes the right edit, that the screens show what the plan says, and that the plan
   which is shown or exported is the one for the answers on the form now.
-- That the answers reach their file, survive a crash or a failed save, and never overwrite what
-  someone else put there.
+- That a time means the same when it's typed as it's shown, and that long names are shown whole on
+  a screen of 40 columns or more.
+- That the answers reach their file or are printed at the end, survive a crash or a failed save, and
+  never overwrite what someone else put there.
 
 Indexes and sums are checked at run time wherever the compiler hasn't shown them to be safe.
