@@ -1,10 +1,6 @@
 # Notes
 
 ## Open questions about the spec
-- **What if the must-run combinations alone take more than the allowance?** The spec says that every
-  valid one is included, so they stay in the list, and the form says how far over it is.
-- **How long may the search for jobs that fit the allowance go on?** An exact answer can take years,
-  so it stops after 500,000 steps, and the form says that there may be quicker jobs.
 - **Should the export carry that warning?** It's on the screen and in the export's dialog, but not in
   the file, which never says that its list is the quickest. It could be one more field.
 - **May a larger allowance test fewer pairs?** Now and then it does, since the choice is greedy, and
@@ -13,12 +9,6 @@
   Trying quick must-run jobs as well would mend that case, but not every one, and would change lists.
 - **Is coverage full when the rules leave some value in no job at all?** Here it is, since that value
   has no usable pair. Only the Coverage page lists its pairs. The summary and the export could too.
-- **May a list be exported when the allowance leaves pairs untested?** The spec says "exports the job
-  list, or shows what would go untested". The form shows those pairs, and still lets the maintainer
-  export the jobs that fit. The file then says that its coverage is partial, and lists the pairs.
-- **What is a usable pair?** Here it's two values, of different dimensions, that some whole job can
-  hold without holding a forbidden pair. So other rules can make a pair unusable although nobody
-  forbade it. A must-run combination is valid on the same terms, and may leave dimensions open.
 
 ## Rules that must always hold
 1. No job contains a pair that I forbade, and every job has one value for each dimension.
@@ -36,6 +26,13 @@
    export has the same jobs, minutes and coverage as the form.
 
 ## Other rules that a user would notice
+- A usable pair is two values, of different dimensions, that some whole permitted job has. So other
+  rules can make a pair unusable although nobody forbade it. A must-run is valid on the same terms,
+  and may leave dimensions open.
+- Must-runs stay in the list when they alone exceed the allowance, and the form says by how much.
+- A search for jobs that fit the allowance stops after 500,000 steps, and the form then says that
+  there may be quicker jobs.
+- A list that leaves pairs untested may be exported. The file calls it partial, and lists the pairs.
 - The order of the dimensions and of their values is part of the answers, and can change the list.
 - Must-runs share a job where they can. If their jobs exceed the allowance, their open dimensions
   are filled in again with quick values, and then other ways to share them out are searched.
