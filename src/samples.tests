@@ -32,6 +32,15 @@ pub fn with_slow_oracle() -> Form {
   form
 }
 
+// Every system is forbidden to s390x.
+pub fn with_stranded_s390x() -> Form {
+  var form = Form.new()
+  form.add_dimension("os", values("linux windows") + [Value { name: "macos", extra_minutes: 15 }])
+  form.add_dimension("cpu", values("x86 arm") + [Value { name: "s390x", extra_minutes: 60 }])
+  for system in ["linux", "windows", "macos"] { form.forbid(picks(form, "{system} s390x")) }
+  form
+}
+
 // Returns a form with no rules, whose dimensions have so many values each.
 pub fn plain_form(sizes: [Int]) -> Form {
   var form = Form.new()

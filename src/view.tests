@@ -1,7 +1,8 @@
 // A Session runs the view with no terminal.
+import json { Json }
 import ./allowance
 import ./form { BaseMinutes, Form, Minutes, Value }
-import ./samples { picks, plain_form, platforms, values, with_slow_oracle }
+import ./samples { picks, plain_form, platforms, values, with_slow_oracle, with_stranded_s390x }
 
 const down = "\x1b[B"
 const right = "\x1b[C"
@@ -281,4 +282,81 @@ test "nothing is exported while the jobs are being worked out" {
   })
 
   expect frame.text().contains("Working out the jobs") and frame.text().contains("Not exported")
+}
+
+// The parts of the export that warn of something, as a build system would read them.
+data Warnings is Json {
+  impossible_values: List<Map<Text, Text>>,
+  untested_values: List<Map<Text, Text>>,
+}
+
+fn Visit.exported(self) -> Warnings {
+  json.decode<Warnings>(export.encode(Plan(@app.form, @search_steps)))
+}
+
+// Writes an export's entries as the screen does, such as "cpu=s390x".
+fn spelled(entries: [Map<Text, Text>]) -> List<Text> {
+  entries.map(entry => entry.map((dimension, value) => "{dimension}={value}").join(", "))
+}
+
+// Returns the rows that the Coverage page has under a heading.
+fn section(screen: Str, heading: Str) -> List<Text> {
+  rest = screen.cut_text(heading).1 else return []
+  var rows = List<Text>()
+  for line in rest.lines()[1..] {
+    row = line.replace("│", "")
+    if row.is_blank() { break }
+    rows.push(row.trim())
+  }
+
+  rows
+}
+
+// The Coverage page and the export both have just these values, in this order.
+fn Visit.expect_named(edit self, impossible: [Text], untested: [Text]) {
+  screen = @press("6")
+  expect section(screen, "Impossible values") == impossible
+  expect section(screen, "Untested values") == untested
+  exported = @exported()
+  expect spelled(exported.impossible_values) == impossible
+  expect spelled(exported.untested_values) == untested
+}
+
+test "a value that's forbidden with every system is named, though coverage is full" {
+  var visit = Visit(with_stranded_s390x())
+  screen = visit.press(each("1", "2", "3", "4", "5", "6"))
+  expect screen.contains("6 jobs, 90 min. Full coverage of 6 usable pairs.")
+  expect screen.contains("1 value in no job: cpu=s390x (impossible)")
+  visit.expect_named(impossible: ["cpu=s390x"], untested: [])
+
+  expect visit.press("2d").contains("7 jobs, 160 min. Full")
+  expect not visit.press("").contains("in no job")
+  visit.expect_named(impossible: [], untested: [])
+}
+
+test "a value is impossible even if no one dimension is wholly forbidden to it" {
+  var visit = Visit(Form.new())
+  visit.press("aos: linux, windows\racpu: x86, s390x\radb: pg, mssql\r")
+  var form = visit.app.form
+  for names in ["windows s390x", "s390x pg", "linux mssql"] { form.forbid(picks(form, names)) }
+  visit = Visit(form)
+  expect visit.press("").contains("3 jobs, 30 min. Full coverage of 7 usable pairs.")
+  visit.expect_named(impossible: ["cpu=s390x"], untested: [])
+}
+
+test "a value that the allowance leaves out is named as untested" {
+  var visit = Visit(with_stranded_s390x())
+  var screen = visit.press("4{down}\r40\r")
+  expect Plan(visit.app.form).jobs.sorted() == [[0, 0], [0, 1], [1, 0], [1, 1]]
+  expect screen.contains("2 of 6 usable pairs untested")
+  warning = "2 values in no job: cpu=s390x (impossible), os=macos (untested)"
+  expect screen.contains(warning) and visit.press("e").contains("│ {warning}")
+  visit.press(escape)
+  visit.expect_named(impossible: ["cpu=s390x"], untested: ["os=macos"])
+
+  screen = visit.press("4{down}\r{clear_line}5\r")
+  expect screen.contains("0 jobs") and screen.contains("6 values in no job")
+  visit.expect_named(impossible: ["cpu=s390x"], untested: [
+    "os=linux", "os=windows", "os=macos", "cpu=x86", "cpu=arm",
+  ])
 }
