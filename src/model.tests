@@ -72,3 +72,15 @@ fn least_minutes(
   known[waiting] = least
   least
 }
+
+// Returns the values that none of the jobs has, in the form's order and as in "cpu=s390x".
+pub fn values_missing_from(form: Form, jobs: [List<Size>]) -> List<Text> {
+  var missing = List<Text>()
+  for at, dimension in form.dimensions {
+    for position, value in dimension.values {
+      if jobs.all(job => job[at] != position) { missing.push("{dimension.name}={value.name}") }
+    }
+  }
+
+  missing
+}

@@ -2,7 +2,10 @@
 import json { Json }
 import ./allowance
 import ./form { BaseMinutes, Form, Minutes, Value }
-import ./samples { picks, plain_form, platforms, values, with_slow_oracle, with_stranded_s390x }
+import ./model
+import ./samples {
+  Sketch, picks, plain_form, platforms, values, with_slow_oracle, with_stranded_s390x,
+}
 
 const down = "\x1b[B"
 const right = "\x1b[C"
@@ -359,4 +362,33 @@ test "a value that the allowance leaves out is named as untested" {
   visit.expect_named(impossible: ["cpu=s390x"], untested: [
     "os=linux", "os=windows", "os=macos", "cpu=x86", "cpu=arm",
   ])
+}
+
+test "each value is in a job or is named with the right reason, on the screen and in the export" (
+  sketch: Sketch,
+  columns: Columns,
+) {
+  form = sketch.form()
+  permitted = model.permitted_jobs(form)
+  var missing = List<Text>(), impossible = List<Text>()
+  if form.dimensions.size >= 2 and permitted != [] {
+    missing = model.values_missing_from(form, Plan(form).jobs)
+    impossible = model.values_missing_from(form, permitted)
+  }
+
+  var visit = Visit(form, (100, 50))
+  visit.expect_named(impossible, untested: missing.filter(name => not impossible.has(name)))
+
+  visit = Visit(form, (columns, 50))
+  screen = visit.press("5")
+  warnings = screen.lines().filter(line => line.contains(" in no job: "))
+  expect warnings.size == min(missing.size, 1)
+  for warning in warnings {
+    expect warning.starts_with("{missing.size} value")
+    named = warning.words().filter(word => word.contains("=")).map(word => word.trim_suffix(","))
+    expect named.all(name => missing.has(name))
+    for name in missing {
+      expect named.has(name) or "{warning}, {name}".char_count() > columns
+    }
+  }
 }
