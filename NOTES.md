@@ -7,8 +7,6 @@
   must-run jobs take slow values as soon as those fit. With 3 systems, 2 processors (one at +30), 3
   databases and two must-runs on one system, 49 minutes leave 11 pairs untested and 50 leave 15.
   Trying quick must-run jobs as well would mend that case, but not every one, and would change lists.
-- **Is coverage full when the rules leave some value in no job at all?** Here it is, since that value
-  has no usable pair. Only the Coverage page lists its pairs. The summary and the export could too.
 
 ## Rules that must always hold
 1. No job contains a pair that I forbade, and every job has one value for each dimension.
@@ -24,6 +22,9 @@
 7. My answers aren't lost without my being told, and a file that can't be read isn't overwritten.
 8. A rule still means the values that I picked after a rename, a delete, an undo or a reload, and the
    export has the same jobs, minutes and coverage as the form.
+9. With two or more dimensions and a possible job, each value is in a job or is named to me, never
+   both. It's called impossible if no permitted job could have it, and otherwise untested. The screen
+   and the export agree.
 
 ## Other rules that a user would notice
 - A usable pair is two values, of different dimensions, that some whole permitted job has. So other
@@ -38,7 +39,10 @@
   are filled in again with quick values, and then other ways to share them out are searched.
 - The rest of a small allowance goes to those jobs of the full list that test the most new pairs per
   minute, and then to the quickest job for each pair that's still untested.
-- Coverage is never called full with fewer than two dimensions, or when no job is possible.
+- Coverage is never called full with fewer than two dimensions, or when no job is possible, and no
+  value is then named as missing. An impossible value has no usable pair, so coverage can be full.
+- The summary's warning names the impossible values first. It passes over a name that doesn't fit
+  whole, and gives each one's reason only if all of them fit on the line that way.
 - Names are trimmed. They can't be blank or hold control characters, and two dimensions, or two
   values of one dimension, can't differ only in case.
 - A colon ends a new dimension's name, and commas separate new values. Edit a name to put one in it.

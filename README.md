@@ -22,14 +22,19 @@ the jobs, and `e` and Enter to export them.
 | 3 Must run | Combinations that have to be on the list, whole or partial | `a` add, `d` delete |
 | 4 Time | The minutes that each job takes, and the allowance for all of them | Enter edit |
 | 5 Jobs | The list | `<` and `>` scroll a wide table |
-| 6 Coverage | Pairs that go untested, and pairs that the rules make impossible | |
+| 6 Coverage | Values that are in no job, and pairs that go untested or that the rules make impossible | |
 
 The number keys, Left and Right change the page, and Up and Down move within it. `u` undoes, `e`
 exports and `q` quits.
 
+A value that's in no job is *impossible* if no permitted job could have it, and otherwise *untested*,
+for want of allowance. The summary warns of such values, and page 6 names them all. Coverage can be
+full although a value is impossible.
+
 The export is JSON. It has `coverage` (such as `"full"` or `"partial"`), `minutes`,
-`allowance_minutes` if there's an allowance, `jobs`, `untested_pairs` and `invalid_must_runs`. A job
-looks like this:
+`allowance_minutes` if there's an allowance, `jobs`, `impossible_values`, `untested_values`,
+`untested_pairs` and `invalid_must_runs`. The two lists of values have entries such as
+`{"cpu": "s390x"}`, in the form's order. A job looks like this:
 
     {"values": {"os": "macos", "cpu": "x86"}, "minutes": 25, "must_run": false}
 
@@ -43,6 +48,9 @@ src/plan.stet, and the words that they use are defined in src/terms.stet.
   untested are exactly the usable ones that aren't. Without an allowance, there are none. "No job is
   possible" is the verdict exactly when that's so, with two or more dimensions. A list that misses
   a usable pair is called partial, and every pair that's neither usable nor forbidden is reported.
+- With two or more dimensions and a possible job, the values that are reported as impossible are
+  exactly those that no permitted job has, and the untested ones are exactly the others that are in
+  no job. Otherwise none is reported.
 - The estimate is the sum of the jobs' times. If it's over the allowance, each job has a must-run
   that no other job has, and *no list with the must-runs is quicker*.
 - No job of the full list is left out if it would fit in the time that's left and test a new pair.
@@ -66,10 +74,11 @@ are defined in names.stet.
 - Undo brings back exactly the answers before the last change.
 - If saved answers load, they have the same dimensions, values, rules and times. A file that's written
   by hand loads as just what it says, with its dimensions' and values' names trimmed.
-- The text that's exported is JSON for the plan's jobs, minutes, coverage, untested pairs and invalid
-  must-runs. By the file's own names, no job has a forbidden pair, every valid must-run is in a job,
-  and "full" means that every usable pair is. It's only written after checks that it's neither
-  the answers' file nor their path.
+- The text that's exported is JSON for the plan's jobs, minutes, coverage, missing values, untested pairs
+  and invalid must-runs. By the file's own names, no job has a forbidden pair, every valid must-run
+  is in a job, and "full" means that every usable pair is. With two or more dimensions and a possible
+  job, each value is in a job or is named as missing, and never both. The file is only written after
+  checks that it's neither the answers' file nor their path.
 
 The compiler also checks that planning uses no clock, file or outside randomness, so the same answers
 give the same list, and that only a save of the answers or an export can change a file.
@@ -82,7 +91,7 @@ give the same list, and that only a save of the answers or an export can change 
 - That the search isn't cut short on small forms. With slow values it can be, when the must-runs
   don't fit the allowance: from about 15 of them on eight dimensions, or 30 on six. It then takes up
   to about a second more.
-- That no pair is counted twice in the totals on the screen.
+- That no pair or value is counted twice on the screen, and that missing values keep the form's order.
 - That the order in which rules were entered makes no difference, and that a reload keeps their order.
 - That fair edits are accepted, and that a file which the form saved does load.
 - That each key makes the right edit, that the screens show what the plan says, and that the plan

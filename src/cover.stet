@@ -2,7 +2,7 @@
 import ./form { Choice, Form, Job, Pair }
 import ./greedy
 import ./tally { Tally }
-import ./terms { has_combination, has_pair, is_permitted, is_tested, is_usable }
+import ./terms { has_combination, has_pair, is_built, is_permitted, is_tested, is_usable }
 
 // Returns every pair of values from different dimensions, whether or not it's usable.
 pub fn all_pairs(form: Form) -> List<Pair> {
@@ -25,10 +25,9 @@ pub fn all_pairs(form: Form) -> List<Pair> {
   pairs
 }
 
-fn all_choices(form: Form) -> List<Choice> {
-  claim every choice: Choice {
-    if form.offers(choice) { result.has(choice) }
-  }
+// Returns every value, in the form's order.
+pub fn all_choices(form: Form) -> List<Choice> {
+  claim every choice: Choice { result.has(choice) == form.offers(choice) }
 
   var choices = List<Choice>()
   for dimension, entry in form.dimensions {
@@ -50,6 +49,12 @@ pub fn any_tests(jobs: [Job], pair: Pair) -> Bool {
   claim result == is_tested(jobs, pair)
 
   jobs.any(job => pair.is_in(job))
+}
+
+pub fn any_builds(jobs: [Job], choice: Choice) -> Bool {
+  claim result == is_built(jobs, choice)
+
+  jobs.any(job => job[choice.dimension] == choice.value)
 }
 
 // Returns the jobs to add to `given`, so that together they test every usable pair.

@@ -3,9 +3,9 @@ import io
 import json { Json }
 import ./answers { by_name, pair_by_name, picks_by_name }
 import ./form { Choice, Form, Job, Pair, is_picked }
-import ./names { lists, spells_job, spells_pair, spells_picks }
+import ./names { lists, spells_job, spells_pair, spells_picks, spells_value }
 import ./plan { Coverage, Plan }
-import ./terms { is_must_run_job, is_usable, is_valid, minutes_for }
+import ./terms { has_pairs_to_test, is_must_run_job, is_usable, is_valid, minutes_for }
 
 data ExportedJob { values: Map<Text, Text>, minutes: Int, must_run: Bool }
 
@@ -15,6 +15,8 @@ data JobList {
   minutes: Int,
   allowance_minutes: Int?,
   jobs: List<ExportedJob>,
+  impossible_values: List<Map<Text, Text>>,
+  untested_values: List<Map<Text, Text>>,
   untested_pairs: List<Map<Text, Text>>,
   invalid_must_runs: List<Map<Text, Text>>,
 }
@@ -34,12 +36,19 @@ spec fn is_the_plans(list: JobList, plan: Plan) -> Bool {
     and list.allowance_minutes == plan.form.allowance
     and list.jobs.size == plan.jobs.size
     and (every at, job in plan.jobs { describes(list.jobs[at], plan.form, job) })
+    and spells_values(list.impossible_values, plan.form, plan.impossible_values)
+    and spells_values(list.untested_values, plan.form, plan.untested_values)
     and list.untested_pairs.size == plan.untested.size
     and (every at, pair in plan.untested { spells_pair(list.untested_pairs[at], plan.form, pair) })
     and list.invalid_must_runs.size == plan.invalid_must_runs.size
     and every at, picks in plan.invalid_must_runs {
       spells_picks(list.invalid_must_runs[at], plan.form, picks)
     }
+}
+
+spec fn spells_values(entries: [Map<Text, Text>], form: Form, choices: [Choice]) -> Bool {
+  entries.size == choices.size
+    and every at, choice in choices { spells_value(entries[at], form, choice) }
 }
 
 spec fn describes(exported: ExportedJob, form: Form, job: [Size]) -> Bool {
@@ -53,6 +62,7 @@ spec fn is_safe_to_run(list: JobList, form: Form) -> Bool {
   avoids_forbidden_pairs(list.jobs, form)
     and has_must_runs(list.jobs, form)
     and (list.coverage is not :full or has_usable_pairs(list.jobs, form))
+    and (not has_pairs_to_test(form) or accounts_for_each_value(list, form))
     and list.minutes == list.jobs.sum(job => job.minutes)
 }
 
@@ -88,6 +98,21 @@ spec fn has_usable_pairs(jobs: [ExportedJob], form: Form) -> Bool {
   }
 }
 
+// Each value is in a job or is named as missing, and never both.
+spec fn accounts_for_each_value(list: JobList, form: Form) -> Bool {
+  every choice: Choice {
+    if form.offers(choice) {
+      (any job in list.jobs { lists(job.values, form, choice) })
+        != (names_value(list.impossible_values, form, choice)
+          or names_value(list.untested_values, form, choice))
+    }
+  }
+}
+
+spec fn names_value(entries: [Map<Text, Text>], form: Form, choice: Choice) -> Bool {
+  any entry in entries { lists(entry, form, choice) }
+}
+
 pub fn encode(plan: Plan) -> Text {
   claim reports(result, plan)
 
@@ -104,6 +129,8 @@ fn job_list(plan: Plan) -> JobList {
     minutes: plan.minutes,
     allowance_minutes: plan.form.allowance,
     jobs: plan.jobs.map(job => exported(plan, job)),
+    impossible_values: plan.impossible_values.map(choice => by_name(plan.form, [choice])),
+    untested_values: plan.untested_values.map(choice => by_name(plan.form, [choice])),
     untested_pairs: plan.untested.map(pair => pair_by_name(plan.form, pair)),
     invalid_must_runs: plan.invalid_must_runs.map(picks => picks_by_name(plan.form, picks)),
   }

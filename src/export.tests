@@ -12,6 +12,7 @@ test "a partial list says what it leaves out" {
       `{"coverage":"partial","minutes":25,"allowance_minutes":30,"jobs":[`,
       `{"values":{"d0":"slow","d1":"v1.1"},"minutes":15,"must_run":true},`,
       `{"values":{"d0":"v0.0","d1":"v1.1"},"minutes":10,"must_run":false}],`,
+      `"impossible_values":[],"untested_values":[{"d1":"v1.0"}],`,
       `"untested_pairs":[{"d0":"slow","d1":"v1.0"}],`,
       `"invalid_must_runs":[{"d0":"v0.0","d1":"v1.0"}]}`,
     ].join("")

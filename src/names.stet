@@ -99,6 +99,11 @@ pub spec fn spells_picks(entries: Map<Text, Text>, form: Form, picks: [Size?]) -
     and every choice: Choice { lists(entries, form, choice) == is_picked(picks, choice) }
 }
 
+pub spec fn spells_value(entries: Map<Text, Text>, form: Form, value: Choice) -> Bool {
+  is_on_form(entries, form)
+    and every choice: Choice { lists(entries, form, choice) == (choice == value) }
+}
+
 pub spec fn spells_pair(entries: Map<Text, Text>, form: Form, pair: Pair) -> Bool {
   is_on_form(entries, form) and every choice: Choice {
     lists(entries, form, choice) == (choice == pair.first or choice == pair.second)

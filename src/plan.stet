@@ -6,8 +6,9 @@ import ./must_run
 import ./names { keeps_rules }
 import ./search
 import ./terms {
-  are_all_needed, includes_must_runs, is_acceptable, is_must_run_job, is_permitted, is_tested,
-  is_usable, is_valid, machine_time, must_runs_take_at_least, no_candidate_fits, nothing_new_fits,
+  are_all_needed, has_pairs_to_test, includes_must_runs, is_acceptable, is_built, is_must_run_job,
+  is_permitted, is_possible, is_tested, is_usable, is_valid, machine_time, must_runs_take_at_least,
+  no_candidate_fits, nothing_new_fits,
 }
 
 pub type Plan {
@@ -22,6 +23,9 @@ pub type Plan {
   pub readonly untested: List<Pair>,
   // Pairs that nobody forbade, but that the other rules leave no job for.
   pub readonly ruled_out: List<Pair>,
+  // The values that are in no job, in the form's order.
+  pub readonly impossible_values: List<Choice>,
+  pub readonly untested_values: List<Choice>,
   pub readonly invalid_must_runs: List<Combination>,
   // The search for jobs that fit the allowance ran out of steps, so it may have missed some.
   pub readonly was_cut_short: Bool,
@@ -45,6 +49,15 @@ pub type Plan {
     if @form.offers(pair.first) and @form.offers(pair.second) {
       @usable.has(pair) or @form.forbidden.has(pair) or @ruled_out.has(pair)
     }
+  }
+  // A value is impossible if no permitted job could have it, and untested if it's just left out.
+  claim every choice: Choice {
+    @impossible_values.has(choice)
+      == (has_pairs_to_test(@form) and @form.offers(choice) and not is_possible(@form, choice))
+  }
+  claim every choice: Choice {
+    @untested_values.has(choice)
+      == (has_pairs_to_test(@form) and is_possible(@form, choice) and not is_built(@jobs, choice))
   }
   claim @minutes == machine_time(@form, @jobs)
   // A list that's over its allowance would lose a must-run if any job were dropped. Unless the
@@ -82,6 +95,10 @@ pub fn Plan.new(form: Form, search_steps: Size = allowance.search_steps) -> Plan
 
   pairs = cover.all_pairs(form)
   usable = pairs.filter(pair => cover.any_tests(full, pair))
+
+  proof pairs_stand_for_values(form, full, usable)
+  values = if usable.is_empty() { List<Choice>() } else { cover.all_choices(form) }
+  missing = values.filter(choice => not cover.any_builds(jobs, choice))
   Plan {
     form,
     jobs,
@@ -93,8 +110,41 @@ pub fn Plan.new(form: Form, search_steps: Size = allowance.search_steps) -> Plan
     ruled_out: pairs.filter(
       pair => not cover.any_tests(full, pair) and not form.forbidden.has(pair)
     ),
+    impossible_values: missing.filter(choice => not cover.any_builds(full, choice)),
+    untested_values: missing.filter(choice => cover.any_builds(full, choice)),
     invalid_must_runs: form.must_runs.filter(picks => search.complete(form, picks) is none),
     was_cut_short,
+  }
+}
+
+// Each value of a permitted job is in a usable pair, so a list that tests those has the value too.
+proof fn pairs_stand_for_values(form: Form, full: [List<Size>], usable: [Pair]) {
+  require every job in full { is_permitted(form, job) }
+  require every pair: Pair { is_tested(full, pair) == is_usable(form, pair) }
+  require every pair: Pair { usable.has(pair) == is_usable(form, pair) }
+  claim usable.is_empty() != has_pairs_to_test(form)
+  claim every choice: Choice {
+    if form.dimensions.size >= 2 { is_built(full, choice) == is_possible(form, choice) }
+  }
+
+  if not usable.is_empty() { prove is_usable(form, usable[0]) }
+  prove every job: List<Size> {
+    if form.dimensions.size >= 2 and is_permitted(form, job) {
+      not usable.is_empty()
+        and every at in 0..job.size { is_built(full, Choice { dimension: at, value: job[at] }) }
+    }
+  } by {
+    prove is_usable(form, Pair {
+      first: Choice { dimension: 0, value: job[0] },
+      second: Choice { dimension: 1, value: job[1] },
+    })
+
+    prove every at in 1..job.size {
+      is_tested(full, Pair {
+        first: Choice { dimension: 0, value: job[0] },
+        second: Choice { dimension: at, value: job[at] },
+      })
+    }
   }
 }
 

@@ -1,9 +1,9 @@
-// What the form has worked out: a summary, the jobs, and the pairs that they leave out.
+// What the form has worked out: a summary, the jobs, and what they leave out.
 import unicode
 import extra/term_ui as ui
 import extra/tui { Style }
 import ./app { App }
-import ./form { Dimension, Pair, max_minutes }
+import ./form { Dimension, max_minutes }
 import ./plan { Plan }
 import ./styles
 
@@ -26,6 +26,12 @@ fn summary(plan: Plan) {
     )
   }
 
+  if not (plan.impossible_values.is_empty() and plan.untested_values.is_empty()) {
+    ui.with_size(height: :fixed(1), children: (columns, _) => {
+      ui.label(missing_values_warning(plan, columns), style: styles.caution)
+    })
+  }
+
   if plan.minutes_over_allowance() is some(over) {
     ui.text("The must-run jobs alone are {over} min over the allowance.", style: styles.bad)
   }
@@ -38,6 +44,27 @@ fn summary(plan: Plan) {
     count = plan.invalid_must_runs.size.with_noun("must-run is", "must-runs are")
     ui.text("{count} left out, because the forbidden pairs allow no such job.", style: styles.bad)
   }
+}
+
+// Counts the values that are in no job, and names those that fit whole. The reasons are only given
+// if there's room for them all.
+fn missing_values_warning(plan: Plan, columns: Size) -> Text {
+  impossible = plan.impossible_values.map(choice => plan.form.describe([choice]))
+  untested = plan.untested_values.map(choice => plan.form.describe([choice]))
+  names = impossible + untested
+  explained =
+    impossible.map(name => "{name} (impossible)") + untested.map(name => "{name} (untested)")
+  start = "{names.size.with_noun("value", "values")} in no job: "
+  for whole in [start + explained.join(", "), start + names.join(", ")] {
+    if unicode.display_width(whole) <= columns { return whole }
+  }
+
+  var line = start
+  for name in names {
+    if unicode.display_width("{line}{name}, …") <= columns { line.add("{name}, ") }
+  }
+
+  "{line}…"
 }
 
 pub fn jobs(edit app: App, plan: Plan) {
@@ -118,30 +145,50 @@ pub fn coverage(plan: Plan) {
     :partial => ui.text("An allowance of {plan.full_minutes} min would test every usable pair.")
   }
 
-  untested_rows = section_size(plan.untested)
-  ui.scroll_list("pairs", untested_rows + section_size(plan.ruled_out), at => {
-    if at < untested_rows {
-      section_row(plan, "Untested within the allowance", plan.untested, at)
-    } else {
-      section_row(
-        plan,
-        "Not usable, because any job with one would have a forbidden pair",
-        plan.ruled_out,
-        at - untested_rows,
-      )
+  ui.scroll_list("left out", Section.all.sum(section => section_size(plan, section)), at => {
+    var row = at
+    for section in Section.all {
+      size = section_size(plan, section)
+      if row < size { return section_row(plan, section, row) }
+      row -= size
     }
   })
 }
 
-// A section is a title and then its pairs, or nothing if it has no pairs.
-fn section_size(pairs: [Pair]) -> Size {
-  if pairs.is_empty() { 0 } else { pairs.size + 1 }
+table Section       | title: Str {
+  impossible_values | "Impossible values: any job with one would have a forbidden pair"
+  untested_values   | "Untested values: the allowance leaves no time for a job with one"
+  untested_pairs    | "Untested within the allowance"
+  ruled_out         | "Not usable, because any job with one would have a forbidden pair"
 }
 
-fn section_row(plan: Plan, title: Str, pairs: [Pair], row: Size) {
-  if row == 0 {
-    ui.text("\n{title} ({pairs.size.with_commas()})", style: styles.heading)
-  } else {
-    ui.text("    {plan.form.describe_pair(pairs[row - 1])}")
+fn count_items(plan: Plan, section: Section) -> Size {
+  match section {
+    :impossible_values => plan.impossible_values.size
+    :untested_values => plan.untested_values.size
+    :untested_pairs => plan.untested.size
+    :ruled_out => plan.ruled_out.size
   }
+}
+
+// A section is a title and then its items, or nothing if it has no items.
+fn section_size(plan: Plan, section: Section) -> Size {
+  count = count_items(plan, section)
+  if count == 0 { 0 } else { count + 1 }
+}
+
+fn section_row(plan: Plan, section: Section, row: Size) {
+  if row == 0 {
+    count = count_items(plan, section).with_commas()
+    return ui.text("\n{section.title} ({count})", style: styles.heading)
+  }
+
+  item = match section {
+    :impossible_values => plan.form.describe([plan.impossible_values[row - 1]])
+    :untested_values => plan.form.describe([plan.untested_values[row - 1]])
+    :untested_pairs => plan.form.describe_pair(plan.untested[row - 1])
+    :ruled_out => plan.form.describe_pair(plan.ruled_out[row - 1])
+  }
+
+  ui.text("    {item}")
 }

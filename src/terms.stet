@@ -37,6 +37,20 @@ pub spec fn is_tested(jobs: [List<Size>], pair: Pair) -> Bool {
   any job in jobs { has_pair(job, pair) }
 }
 
+// Some permitted job has the value.
+pub spec fn is_possible(form: Form, choice: Choice) -> Bool {
+  any job: List<Size> { is_permitted(form, job) and has_choice(job, choice) }
+}
+
+pub spec fn is_built(jobs: [List<Size>], choice: Choice) -> Bool {
+  any job in jobs { has_choice(job, choice) }
+}
+
+// The form has two or more dimensions, and some job is possible.
+pub spec fn has_pairs_to_test(form: Form) -> Bool {
+  form.dimensions.size >= 2 and any job: List<Size> { is_permitted(form, job) }
+}
+
 pub spec fn includes_must_runs(form: Form, jobs: [List<Size>]) -> Bool {
   every must_run in form.must_runs {
     if is_valid(form, must_run) {

@@ -163,7 +163,7 @@ test "names of any length are shown whole on every page" (
     Value { name: "other" },
   ])
   form.add_dimension("cpu", values("x86 arm"))
-  var visit = Visit(form, (columns, 40))
+  var visit = Visit(form, (columns, 60))
   expect visit.press("").contains("+987")
 
   // Some keys, and how many times the screen then has the dimension and the value.
@@ -174,9 +174,12 @@ test "names of any length are shown whole on every page" (
     ("3a ", 1, 1),
     ("3a \r", 1, 1),
     ("5", 1, 2),
-    ("4{down}\r0\r6", 4, 2),
+    ("4{down}\r0\r6", 6, 3),
   )
-  screen = visit.press(keys)
+
+  // The summary's warning is no part of a page, and leaves out the names that don't fit on its
+  // line.
+  screen = visit.press(keys).lines().filter(line => not line.contains(" in no job: ")).join("\n")
   expect screen.count("X") == dimensions * dimension_length
   expect screen.count("Z") == slow_values * value_length
 }
@@ -307,7 +310,7 @@ fn section(screen: Str, heading: Str) -> List<Text> {
   rest = screen.cut_text(heading).1 else return []
   var rows = List<Text>()
   for line in rest.lines()[1..] {
-    row = line.replace("│", "")
+    row = line.replace("│", "").replace("┃", "")  // The border, and the scroll bar.
     if row.is_blank() { break }
     rows.push(row.trim())
   }
@@ -362,6 +365,26 @@ test "a value that the allowance leaves out is named as untested" {
   visit.expect_named(impossible: ["cpu=s390x"], untested: [
     "os=linux", "os=windows", "os=macos", "cpu=x86", "cpu=arm",
   ])
+}
+
+test "the warning passes over a name that's too wide, and never cuts one short" {
+  var form = Form.new()
+  form.add_dimension("os", values("{"麒".repeat(10)} linux"))
+  form.add_dimension("cpu", values("x86 arm"))
+  form.allowance = 0
+  var narrow = Visit(form, (44, 24)), wide = Visit(form)
+  expect narrow.press("").lines().has("4 values in no job: os=linux, cpu=x86, …")
+  expect wide.press("")
+    .lines()
+    .has("4 values in no job: os={"麒".repeat(10)}, os=linux, cpu=x86, cpu=arm")
+}
+
+test "no value is named if there's one dimension, or no possible job" {
+  var form = plain_form(each([3], [1, 1, 2]))
+  if form.dimensions.size > 1 { form.forbid(picks(form, "v0.0 v1.0")) }
+  var visit = Visit(form)
+  expect not visit.press("").contains("in no job")
+  visit.expect_named(impossible: [], untested: [])
 }
 
 test "each value is in a job or is named with the right reason, on the screen and in the export" (
