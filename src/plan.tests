@@ -92,6 +92,18 @@ test "must-runs that fit in separate jobs aren't put in one that's too slow" {
   expect Plan(form).minutes_over_allowance() == 5
 }
 
+test "one more minute isn't wasted on a slow value that no must-run asked for" {
+  var form = platforms()
+  arm = Choice { dimension: 1, value: 1 }
+  form.change_value(arm, Value { name: "arm", extra_minutes: 30 })
+  for names in ["linux postgres", "linux mysql"] { form.add_must_run(picks(form, names)) }
+  (limit, jobs, untested) = each((49, 4, 11), (50, 5, 10))
+  form.allowance = Minutes(limit)
+  plan = Plan(form)
+  expect (plan.jobs.size, plan.minutes, plan.untested.size) == (jobs, 10 * jobs, untested)
+  expect plan.usable.size == 21 and plan.untested_values == [arm] and plan.impossible_values == []
+}
+
 test "the list goes over its allowance only by what the must-runs have to take" (sketch: Sketch) {
   var form = sketch.form()
   least = model.least_must_run_minutes(form)
