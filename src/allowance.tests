@@ -1,7 +1,8 @@
 import ./cover
 import ./form { Choice, Value }
 import ./model
-import ./samples { Sketch, picks, platforms }
+import ./plan { Plan }
+import ./samples { OpenSketch, Sketch, picks, platforms }
 
 fn with_slow_arm() -> Form {
   var form = platforms()
@@ -39,4 +40,37 @@ test "no job that would fit and test something new is left out" (sketch: Sketch)
     is_new = model.pairs_of(jobs + [job]) != model.pairs_of(jobs)
     expect not (is_new and model.minutes(form, jobs + [job]) <= allowance)
   }
+}
+
+fn filled_up(plan: Plan, take jobs: List<Job>, limit: Minutes) -> List<Job> {
+  if model.minutes(plan.form, jobs) > limit { return jobs }
+  var steps_left = search_steps
+  add_candidates(plan.form, plan.full_jobs, limit, edit jobs)
+  top_up(plan.form, limit, edit jobs, edit steps_left)
+  jobs
+}
+
+test "quick must-run jobs are used exactly when they fit and get more pairs tested" (
+  sketch: Sketch,
+  open: OpenSketch,
+) {
+  var form = each(sketch.form(), open.form())
+
+  // The choice is closest when the must-run jobs only just fit.
+  tight = model.minutes(form, must_run.jobs(form, each(must_run.Goal.all)))
+  limit = Minutes(each(form.allowance else 45, tight, tight + 25))
+  form.allowance = limit
+  plan = Plan(form)
+  usual = filled_up(plan, must_run_jobs(form, limit, search_steps).jobs, limit)
+  quick = filled_up(plan, must_run.jobs(form, :least_time), limit)
+  is_quick_better =
+    model.minutes(form, quick) <= limit and model.pairs_of(quick).size > model.pairs_of(usual).size
+  expect plan.jobs
+    == if limit >= plan.full_minutes {
+      plan.full_jobs
+    } else if is_quick_better {
+      quick
+    } else {
+      usual
+    }
 }

@@ -92,6 +92,25 @@ pub fn Sketch.form(self) -> Form {
   form
 }
 
+// Like a Sketch, but with few rules, and must-runs that leave two dimensions open. So there's
+// usually a choice between quick must-run jobs and ones that test more.
+pub data OpenSketch {
+  extras: [[ExtraMinutes; 3]; 4],
+  forbidden: [[Small; 4]; 2],
+  must_runs: [[Small; 2]; 3],
+}
+
+pub fn OpenSketch.form(self) -> Form {
+  sketch = Sketch {
+    dimensions: @extras.map(extras => (0, extras)),
+    forbidden: copy @forbidden[..],
+    must_runs: @must_runs.map(numbers => [numbers[0], numbers[1], none, none, none]),
+    allowance: none,
+  }
+
+  sketch.form()
+}
+
 // Forbids any two of these dimensions to have values at the same position.
 pub fn make_all_differ(edit form: Form, dimensions: [Size]) {
   for at, a in dimensions {
