@@ -3,10 +3,6 @@
 ## Open questions about the spec
 - **Should the export carry that warning?** It's on the screen and in the export's dialog, but not in
   the file, which never says that its list is the quickest. It could be one more field.
-- **May a larger allowance test fewer pairs?** Now and then it does, since the choice is greedy, and
-  must-run jobs take slow values as soon as those fit. With 3 systems, 2 processors (one at +30), 3
-  databases and two must-runs on one system, 49 minutes leave 11 pairs untested and 50 leave 15.
-  Trying quick must-run jobs as well would mend that case, but not every one, and would change lists.
 
 ## Rules that must always hold
 1. No job contains a pair that I forbade, and every job has one value for each dimension.
@@ -25,6 +21,8 @@
 9. With two or more dimensions and a possible job, each value is in a job or is named to me, never
    both. It's called impossible if no permitted job could have it, and otherwise untested. The screen
    and the export agree.
+10. If quick must-run jobs fit my allowance, the list tests at least as many pairs as it would by
+    starting from those, or from the usual ones.
 
 ## Other rules that a user would notice
 - A usable pair is two values, of different dimensions, that some whole permitted job has. So other
@@ -39,6 +37,9 @@
   are filled in again with quick values, and then other ways to share them out are searched.
 - The rest of a small allowance goes to those jobs of the full list that test the most new pairs per
   minute, and then to the quickest job for each pair that's still untested.
+- A second list starts from quick must-run jobs, and spends the rest in the same way. It's used if
+  it's within the allowance and leaves fewer pairs untested, so a tie keeps the first. Each list's
+  search has its own steps, and the warning that one was cut short is about the list that's used.
 - Coverage is never called full with fewer than two dimensions, or when no job is possible, and no
   value is then named as missing. An impossible value has no usable pair, so coverage can be full.
 - The summary's warning names the impossible values first. It passes over a name that doesn't fit

@@ -31,6 +31,10 @@ A value that's in no job is *impossible* if no permitted job could have it, and 
 for want of allowance. The summary warns of such values, and page 6 names them all. Coverage can be
 full although a value is impossible.
 
+If the allowance is too small for full coverage, the form tries two lists, one of which starts from
+quick must-run jobs, and keeps the one that tests more pairs within it. Both are built greedily, so
+**a larger allowance can still sometimes test fewer pairs.**
+
 The export is JSON. It has `coverage` (such as `"full"` or `"partial"`), `minutes`,
 `allowance_minutes` if there's an allowance, `jobs`, `impossible_values`, `untested_values`,
 `untested_pairs` and `invalid_must_runs`. The two lists of values have entries such as
@@ -55,6 +59,8 @@ src/plan.stet, and the words that they use are defined in src/terms.stet.
   that no other job has, and *no list with the must-runs is quicker*.
 - No job of the full list is left out if it would fit in the time that's left and test a new pair.
   *Nor is any other permitted job.*
+- The choice between the two lists, in src/allowance.stet, never takes one that's over the allowance
+  or that counts fewer tested pairs, when the other fits.
 - With the allowance that's quoted for full coverage, or a larger one, the same answers get every
   usable pair tested within it.
 - The background planner only hands out a plan for the very answers that it's asked about.
@@ -88,6 +94,8 @@ give the same list, and that only a save of the answers or an export can change 
   always the shortest, nor the best use of an allowance. Twenty dimensions of ten values, with 500
   forbidden pairs, take about a second, and with 3,000 one or two minutes. Rules that are built to
   be hard can take far longer, but the form still responds meanwhile.
+- That the two lists' pairs are counted rightly, that a tie keeps the usual list, and that the plan
+  has the list which was chosen.
 - That the search isn't cut short on small forms. With slow values it can be, when the must-runs
   don't fit the allowance: from about 15 of them on eight dimensions, or 30 on six. It then takes up
   to about a second more.

@@ -20,8 +20,8 @@ pub data Selection {
   was_cut_short: Bool = false,
 }
 
-// Returns the must-run jobs, and as many of the candidates as fit beside them, the best value
-// first. Any time that's left goes to quick jobs for the pairs that are still untested.
+// Returns the must-run jobs, and other jobs that fit beside them. Must-run jobs that test many
+// pairs can be so slow that quick ones leave time to test more, so both are tried.
 pub fn fit(
   form: Form,
   candidates: [Job],
@@ -40,9 +40,55 @@ pub fn fit(
   claim result.was_cut_short
     or nothing_new_fits(form, result.jobs, allowance - machine_time(form, result.jobs))
 
+  // Neither start, if it fits, would have got more pairs tested.
+  claim every start in [
+    must_run_jobs(form, allowance, steps).jobs,
+    must_run.jobs(form, :least_time),
+  ] {
+    if machine_time(form, start) <= allowance {
+      machine_time(form, result.jobs) <= allowance
+        and cover.count_tested(form, result.jobs) >= cover.count_tested(
+          form,
+          spend_the_rest(form, start, candidates, allowance, steps).jobs,
+        )
+    }
+  }
+
   required = must_run_jobs(form, allowance, steps)
   if form.total_minutes(required.jobs) > allowance { return required }
-  var jobs = required.jobs
+  usual = spend_the_rest(form, required.jobs, candidates, allowance, steps)
+  quick = must_run.jobs(form, :least_time)
+  if quick == required.jobs or form.total_minutes(quick) > allowance { return usual }
+  thrifty = spend_the_rest(form, quick, candidates, allowance, steps)
+  if cover.count_tested(form, thrifty.jobs) > cover.count_tested(form, usual.jobs) {
+    thrifty
+  } else {
+    usual
+  }
+}
+
+// Adds as many of the candidates as fit, the best value first. Any time that's left goes to quick
+// jobs for the pairs that are still untested.
+fn spend_the_rest(
+  form: Form,
+  required: [Job],
+  candidates: [Job],
+  allowance: Minutes,
+  steps: Size,
+) -> Selection {
+  proved require every job in candidates { is_permitted(form, job) }
+  proved require is_acceptable(form, required) and machine_time(form, required) <= allowance
+  claim is_acceptable(form, result.jobs) and machine_time(form, result.jobs) <= allowance
+  claim no_candidate_fits(
+    form,
+    result.jobs,
+    candidates,
+    allowance - machine_time(form, result.jobs),
+  )
+  claim result.was_cut_short
+    or nothing_new_fits(form, result.jobs, allowance - machine_time(form, result.jobs))
+
+  var jobs = copy required
   add_candidates(form, candidates, allowance, edit jobs)
   var steps_left = steps
   top_up(form, allowance, edit jobs, edit steps_left)

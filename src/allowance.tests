@@ -26,7 +26,8 @@ test "the jobs that test the most per minute are kept, up to the last minute" {
 test "must-runs take quick values when they wouldn't fit, and stay even if they still don't" {
   var form = with_slow_arm()
   for names in ["linux mysql", "linux sqlite"] { form.add_must_run(picks(form, names)) }
-  expect fit(form, [], 50).jobs == [[0, 0, 1], [0, 1, 2]]
+  expect must_run_jobs(form, 50, search_steps).jobs == [[0, 0, 1], [0, 1, 2]]
+  expect fit(form, [], 50).jobs == [[0, 0, 1], [0, 0, 2], [0, 0, 0], [1, 0, 0], [1, 0, 1]]
   expect fit(form, [], 49).jobs == [[0, 0, 1], [0, 0, 2], [0, 0, 0], [1, 0, 0]]
   expect fit(form, [], each(29, 20, 0)).jobs == [[0, 0, 1], [0, 0, 2]]
 }

@@ -51,6 +51,10 @@ pub fn any_tests(jobs: [Job], pair: Pair) -> Bool {
   jobs.any(job => pair.is_in(job))
 }
 
+pub fn count_tested(form: Form, jobs: [Job]) -> Size {
+  all_pairs(form).count(pair => any_tests(jobs, pair))
+}
+
 pub fn any_builds(jobs: [Job], choice: Choice) -> Bool {
   claim result == is_built(jobs, choice)
 
