@@ -1,11 +1,13 @@
 // A Session runs the view with no terminal.
 import json { Json }
 import ./allowance
+import ./cover
 import ./form { BaseMinutes, Form, Minutes, Value }
 import ./model
 import ./samples {
   Sketch, picks, plain_form, platforms, values, with_slow_oracle, with_stranded_s390x,
 }
+import ./typed
 
 const down = "\x1b[B"
 const right = "\x1b[C"
@@ -294,6 +296,7 @@ test "nothing is exported while the jobs are being worked out" {
 data Warnings is Json {
   impossible_values: List<Map<Text, Text>>,
   untested_values: List<Map<Text, Text>>,
+  search_cut_short: Bool?,
 }
 
 fn Visit.exported(self) -> Warnings {
@@ -334,6 +337,7 @@ test "a value that's forbidden with every system is named, though coverage is fu
   expect screen.contains("6 jobs, 90 min. Full coverage of 6 usable pairs.")
   expect screen.contains("1 value in no job: cpu=s390x (impossible)")
   visit.expect_named(impossible: ["cpu=s390x"], untested: [])
+  expect visit.exported().search_cut_short == false
 
   expect visit.press("2d").contains("7 jobs, 160 min. Full")
   expect not visit.press("").contains("in no job")
@@ -414,4 +418,26 @@ test "each value is in a job or is named with the right reason, on the screen an
       expect named.has(name) or "{warning}, {name}".char_count() > columns
     }
   }
+}
+
+test "the export says that the search was cut short" {
+  set_time_limit(120s)
+  var form = Form.new()
+  for dimension in 0..6 {
+    form.add_dimension("d{dimension}", typed.values("a, b +5, c +15"))
+  }
+
+  for choice in cover.all_choices(form) {
+    var alone = form.nothing_picked()
+    alone[choice.dimension] = choice.value
+    form.add_must_run(alone)
+  }
+
+  is_limited = each(true, false)
+  if is_limited { form.allowance = 1 }
+  var visit = Visit(form)
+  screen = visit.press("")
+  if is_limited { expect screen.contains("150 min.") }
+  expect screen.contains("The search was cut short") == is_limited
+  expect visit.exported().search_cut_short == is_limited
 }
