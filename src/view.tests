@@ -294,6 +294,10 @@ test "nothing is exported while the jobs are being worked out" {
 
 // The parts of the export that warn of something, as a build system would read them.
 data Warnings is Json {
+  coverage: Text,
+  minutes: Int,
+  allowance_minutes: Int?,
+  invalid_must_runs: List<Map<Text, Text>>,
   impossible_values: List<Map<Text, Text>>,
   untested_values: List<Map<Text, Text>>,
   search_cut_short: Bool?,
@@ -440,4 +444,18 @@ test "the export says that the search was cut short" {
   if is_limited { expect screen.contains("150 min.") }
   expect screen.contains("The search was cut short") == is_limited
   expect visit.exported().search_cut_short == is_limited
+}
+
+test "the export gives a warning exactly when the screen does" (sketch: Sketch, steps: u8) {
+  var visit = Visit(sketch.form())
+  visit.search_steps = steps
+  screen = visit.press("5")
+  exported = visit.exported()
+  expect exported.search_cut_short == screen.contains("cut short")
+  expect (exported.coverage == "partial") == screen.contains("Partial coverage")
+  expect (exported.invalid_must_runs != []) == screen.contains("left out")
+  expect (exported.impossible_values + exported.untested_values != [])
+    == screen.contains("in no job")
+  expect (exported.allowance_minutes is some(limit) and exported.minutes > limit)
+    == screen.contains("over the allowance")
 }
