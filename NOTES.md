@@ -1,8 +1,7 @@
 # Notes
 
 ## Open questions about the spec
-- **Should the export carry that warning?** It's on the screen and in the export's dialog, but not in
-  the file, which never says that its list is the quickest. It could be one more field.
+None.
 
 ## Rules that must always hold
 1. No job contains a pair that I forbade, and every job has one value for each dimension.
@@ -17,7 +16,7 @@
 6. The list that I see or export is for the answers on the form now, never for earlier ones.
 7. My answers aren't lost without my being told, and a file that can't be read isn't overwritten.
 8. A rule still means the values that I picked after a rename, a delete, an undo or a reload, and the
-   export has the same jobs, minutes and coverage as the form.
+   export has the same jobs, minutes, coverage and warnings as the form.
 9. With two or more dimensions and a possible job, each value is in a job or is named to me, never
    both. It's called impossible if no permitted job could have it, and otherwise untested. The screen
    and the export agree.

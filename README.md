@@ -36,8 +36,9 @@ quick must-run jobs, and keeps the one that tests more pairs within it. Both are
 **a larger allowance can still sometimes test fewer pairs.**
 
 The export is JSON. It has `coverage` (such as `"full"` or `"partial"`), `minutes`,
-`allowance_minutes` if there's an allowance, `jobs`, `impossible_values`, `untested_values`,
-`untested_pairs` and `invalid_must_runs`. The two lists of values have entries such as
+`allowance_minutes` if there's an allowance, `search_cut_short`, `jobs`, `impossible_values`,
+`untested_values`, `untested_pairs` and `invalid_must_runs`. `search_cut_short` is true when the
+screen warns that there may be quicker jobs. The two lists of values have entries such as
 `{"cpu": "s390x"}`, in the form's order. A job looks like this:
 
     {"values": {"os": "macos", "cpu": "x86"}, "minutes": 25, "must_run": false}
@@ -66,7 +67,7 @@ src/plan.stet, and the words that they use are defined in src/terms.stet.
 - The background planner only hands out a plan for the very answers that it's asked about.
 
 The two parts in italics take a search that has a fixed number of steps. They're proved unless the
-plan is marked as cut short, which the form then says.
+plan is marked as cut short, which the form and the export then say.
 
 **The names.** These claims are in form.stet, app.stet, answers.stet and export.stet, and their words
 are defined in names.stet.
@@ -81,10 +82,10 @@ are defined in names.stet.
 - If saved answers load, they have the same dimensions, values, rules and times. A file that's written
   by hand loads as just what it says, with its dimensions' and values' names trimmed.
 - The text that's exported is JSON for the plan's jobs, minutes, coverage, missing values, untested pairs
-  and invalid must-runs. By the file's own names, no job has a forbidden pair, every valid must-run
-  is in a job, and "full" means that every usable pair is. With two or more dimensions and a possible
-  job, each value is in a job or is named as missing, and never both. The file is only written after
-  checks that it's neither the answers' file nor their path.
+  and invalid must-runs, and for whether its search was cut short. By the file's own names, no job
+  has a forbidden pair, every valid must-run is in a job, and "full" means that every usable pair is.
+  With two or more dimensions and a possible job, each value is in a job or is named as missing, and
+  never both. The file is only written after checks that it's neither the answers' file nor their path.
 
 The compiler also checks that planning uses no clock, file or outside randomness, so the same answers
 give the same list, and that only a save of the answers or an export can change a file.

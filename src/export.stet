@@ -14,6 +14,7 @@ data JobList {
   coverage: Coverage,
   minutes: Int,
   allowance_minutes: Int?,
+  search_cut_short: Bool,
   jobs: List<ExportedJob>,
   impossible_values: List<Map<Text, Text>>,
   untested_values: List<Map<Text, Text>>,
@@ -34,6 +35,7 @@ spec fn is_the_plans(list: JobList, plan: Plan) -> Bool {
   list.coverage == plan.coverage()
     and list.minutes == plan.minutes
     and list.allowance_minutes == plan.form.allowance
+    and list.search_cut_short == plan.was_cut_short
     and list.jobs.size == plan.jobs.size
     and (every at, job in plan.jobs { describes(list.jobs[at], plan.form, job) })
     and spells_values(list.impossible_values, plan.form, plan.impossible_values)
@@ -128,6 +130,7 @@ fn job_list(plan: Plan) -> JobList {
     coverage: plan.coverage(),
     minutes: plan.minutes,
     allowance_minutes: plan.form.allowance,
+    search_cut_short: plan.was_cut_short,
     jobs: plan.jobs.map(job => exported(plan, job)),
     impossible_values: plan.impossible_values.map(choice => by_name(plan.form, [choice])),
     untested_values: plan.untested_values.map(choice => by_name(plan.form, [choice])),

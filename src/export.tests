@@ -9,7 +9,7 @@ test "a partial list says what it leaves out" {
   form.allowance = 30
   expect encode(Plan(form)).words().list().join("")
     == [
-      `{"coverage":"partial","minutes":25,"allowance_minutes":30,"jobs":[`,
+      `{"coverage":"partial","minutes":25,"allowance_minutes":30,"search_cut_short":false,"jobs":[`,
       `{"values":{"d0":"slow","d1":"v1.1"},"minutes":15,"must_run":true},`,
       `{"values":{"d0":"v0.0","d1":"v1.1"},"minutes":10,"must_run":false}],`,
       `"impossible_values":[],"untested_values":[{"d1":"v1.0"}],`,

@@ -300,7 +300,7 @@ data Warnings is Json {
   invalid_must_runs: List<Map<Text, Text>>,
   impossible_values: List<Map<Text, Text>>,
   untested_values: List<Map<Text, Text>>,
-  search_cut_short: Bool?,
+  search_cut_short: Bool,
 }
 
 fn Visit.exported(self) -> Warnings {
@@ -341,7 +341,7 @@ test "a value that's forbidden with every system is named, though coverage is fu
   expect screen.contains("6 jobs, 90 min. Full coverage of 6 usable pairs.")
   expect screen.contains("1 value in no job: cpu=s390x (impossible)")
   visit.expect_named(impossible: ["cpu=s390x"], untested: [])
-  expect visit.exported().search_cut_short == false
+  expect not visit.exported().search_cut_short
 
   expect visit.press("2d").contains("7 jobs, 160 min. Full")
   expect not visit.press("").contains("in no job")
