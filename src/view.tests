@@ -1,6 +1,7 @@
 // A Session runs the view with no terminal.
 import json { Json }
 import ./allowance
+import ./answers
 import ./cover
 import ./form { BaseMinutes, Form, Minutes, Value }
 import ./model
@@ -78,6 +79,31 @@ test "a value's time can be typed as the list shows it" {
   var visit = Visit(Form.new())
   visit.press("aos: macos +15 min\r")
   expect visit.app.form.dimensions[0].values == [Value { name: "macos", extra_minutes: 15 }]
+}
+
+test "a time can have a space after its plus" {
+  var visit = Visit(Form.new())
+  visit.press("aos: linux, macos + 15, c++17, gcc + 13 +0\r")
+  entered = copy visit.app.form
+  expect entered.dimensions[0].values == [
+    Value { name: "linux" },
+    Value { name: "macos", extra_minutes: 15 },
+    Value { name: "c++17" },
+    Value { name: "gcc + 13" },
+  ]
+  expect visit.press("{down.repeat(4)}\r").contains("> gcc + 13 +0")
+  visit.press("\r")
+  expect visit.app.form == entered and visit.app.dialog is none
+  expect visit.press("vmacos + 2 hours\r").contains("in whole minutes")
+    and visit.app.form == entered
+}
+
+test "a saved name that looks like a time stays a name, through a reload and an edit" {
+  var form = Form.new()
+  form.add_dimension("os", [Value { name: each("macos + 15", "macos + 2 hours") }])
+  var visit = Visit(answers.decode(answers.encode(form)))
+  visit.press("{down}\r\r")
+  expect visit.app.form == form and visit.app.dialog is none
 }
 
 // Returns what the screen has between two pieces of text.
