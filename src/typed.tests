@@ -5,7 +5,18 @@ test "a dimension is a name, a colon and values" {
 }
 
 test "a plus that doesn't give a time is part of the name" {
-  name = each("c++17", "17+35", "vim +python", "+5", "a +")
+  name = each(
+    "c++17",
+    "17+35",
+    "vim +python",
+    "+5",
+    "a +",
+    "macos+15",
+    "macos+ 15",
+    "c++ 17",
+    "+ 5",
+    "a + b",
+  )
   expect value(name) == Value { name }
 }
 
@@ -25,6 +36,24 @@ test "a word that starts like a time is never taken for part of the name" (
 
   // It can only stay in the name if a later word gives the time.
   expect (found.name, found.extra_minutes) == ("macos", extra_minutes) or rest.contains("+")
+}
+
+type Space = Char where it.is_space()
+
+fn value_or_refusal(line: Str) -> Value? {
+  value(line) catch :bad_extra { none }
+}
+
+test "spaces between a later word's plus and a digit make no difference" (
+  name: Text,
+  gap: List<Space>,
+  number: u64,
+  rest: Text,
+) {
+  // A plus in the rest could give the time, and the gap would then be part of the name.
+  time = "{number}{each("", " min", rest.replace("+", ""))}"
+  spaces = gap.map(space => "{space}").join("")
+  expect value_or_refusal("a{name} +{spaces}{time}") == value_or_refusal("a{name} +{time}")
 }
 
 test "times are read up to their bounds" {
