@@ -50,7 +50,8 @@ None.
   and 10 unless that's changed. They're shown without commas, and can be typed with or without "min".
   If full coverage takes longer than an allowance can be, the form says to clear the allowance.
 - A later word of a value that starts with a plus and a digit is its time, and is refused if it
-  isn't one. To keep such a word in a name, add `+0` after it.
+  isn't one. Spaces between the plus and the digit make no difference. If there are several such
+  words, the last gives the time. Saved names are never read for a time.
 - A dimension's last value can't be deleted. Deleting a value deletes the rules that name it.
   Deleting a dimension deletes its forbidden pairs, and a must-run keeps its other values.
 - Undo goes back as far as the start of this run.

@@ -19,11 +19,11 @@ pub fn values(line: Str) -> List<Value> {
   line.split(',').filter(part => not part.is_blank()).map(part => value(part))
 }
 
-// The extra time is all from the last word that starts with a plus and a digit. So "c++17" is just
-// a name, and "macos +2 hours" is refused.
+// The extra time is all from the last word that starts with a plus and a digit, with or without
+// spaces between them. So "c++17" is just a name, and "macos +2 hours" is refused.
 pub fn value(line: Str) -> Value {
   for at in reverse 0..line.size {
-    if line[at] == '+' and line.get(at + 1) is some(next) and next.is_digit() {
+    if line[at] == '+' and unicode.trim(line[at + 1..]).get(0) is some(next) and next.is_digit() {
       before = line[..at]
       name = unicode.trim(before)
       if name.is_empty() or before.ends_with(name) { continue }
