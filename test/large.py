@@ -104,7 +104,11 @@ def large_form():
         assert {frozenset(pair.items()) for pair in exported["untested_pairs"]} == usable - tested
         assert all(frozenset(pair.items()) in tested for pair in must_run)
         assert exported["minutes"] == sum(10 + sum(int(v[1:]) % 3 for v in job.values()) for job in jobs)
-    assert full["untested_pairs"] == []
+        missing = [{f"d{at}": f"v{n}"} for at in range(20) for n in range(10)
+                   if all(job[f"d{at}"] != f"v{n}" for job in jobs)]
+        assert exported["untested_values"] == missing and exported["impossible_values"] == []
+        assert exported["search_cut_short"] == (exported is over)
+    assert full["untested_pairs"] == [] and over["untested_values"] != []
 
 
 def tangled_form():
