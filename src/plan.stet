@@ -127,18 +127,12 @@ proof fn pairs_stand_for_values(form: Form, full: [List<Size>], usable: [Pair]) 
     if form.dimensions.size >= 2 { is_built(full, choice) == is_possible(form, choice) }
   }
 
-  if not usable.is_empty() { prove is_usable(form, usable[0]) }
   prove every job: List<Size> {
     if form.dimensions.size >= 2 and is_permitted(form, job) {
       not usable.is_empty()
         and every at in 0..job.size { is_built(full, Choice { dimension: at, value: job[at] }) }
     }
   } by {
-    prove is_usable(form, Pair {
-      first: Choice { dimension: 0, value: job[0] },
-      second: Choice { dimension: 1, value: job[1] },
-    })
-
     prove every at in 1..job.size {
       is_tested(full, Pair {
         first: Choice { dimension: 0, value: job[0] },
