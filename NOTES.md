@@ -20,8 +20,8 @@ None.
 9. With two or more dimensions and a possible job, each value is in a job or is named to me, never
    both. It's called impossible if no permitted job could have it, and otherwise untested. The screen
    and the export agree.
-10. If quick must-run jobs fit my allowance, the list tests at least as many pairs as it would by
-    starting from those, or from the usual ones.
+10. With too small an allowance, I get the better of two lists: the usual one, and the one that starts
+    from quick must-run jobs. Better means within the allowance, and with fewer untested pairs.
 
 ## Other rules that a user would notice
 - A usable pair is two values, of different dimensions, that some whole permitted job has. So other
@@ -36,9 +36,9 @@ None.
   are filled in again with quick values, and then other ways to share them out are searched.
 - The rest of a small allowance goes to those jobs of the full list that test the most new pairs per
   minute, and then to the quickest job for each pair that's still untested.
-- A second list starts from quick must-run jobs, and spends the rest in the same way. It's used if
-  it's within the allowance and leaves fewer pairs untested, so a tie keeps the first. Each list's
-  search has its own steps, and the warning that one was cut short is about the list that's used.
+- The list that starts from quick must-run jobs spends the rest in the same way, and a tie keeps the
+  usual one. Each list's search has its own steps, and the warning that one was cut short is about
+  the list that's used.
 - Coverage is never called full with fewer than two dimensions, or when no job is possible, and no
   value is then named as missing. An impossible value has no usable pair, so coverage can be full.
 - The summary's warning names the impossible values first. It passes over a name that doesn't fit

@@ -24,9 +24,9 @@ the jobs, and `e` and Enter to export them.
 | 5 Jobs | The list | `<` and `>` scroll a wide table |
 | 6 Coverage | Values that are in no job, and pairs that go untested or that the rules make impossible | |
 
-A value's time is a word of its own after the name, as in `macos +15` or `macos + 15`. A plus inside a
-word, as in `c++17` or `macos+15`, is part of the name and adds no time. To keep something that looks
-like a time in a name, put `+0` after it, as in `gcc + 13 +0`.
+A value's time is a word of its own after the name, as in `macos +15` or `macos + 15`. A plus inside
+a word, as in `c++17` or `macos+15`, is part of the name and adds no time. To keep something that
+looks like a time in a name, put `+0` after it, as in `gcc + 13 +0`.
 
 The number keys, Left and Right change the page, and Up and Down move within it. `u` undoes, `e`
 exports and `q` quits.
@@ -85,11 +85,12 @@ are defined in names.stet.
 - Undo brings back exactly the answers before the last change.
 - If saved answers load, they have the same dimensions, values, rules and times. A file that's written
   by hand loads as just what it says, with its dimensions' and values' names trimmed.
-- The text that's exported is JSON for the plan's jobs, minutes, coverage, missing values, untested pairs
-  and invalid must-runs, and for whether its search was cut short. By the file's own names, no job
-  has a forbidden pair, every valid must-run is in a job, and "full" means that every usable pair is.
-  With two or more dimensions and a possible job, each value is in a job or is named as missing, and
-  never both. The file is only written after checks that it's neither the answers' file nor their path.
+- The text that's exported is JSON for the plan's jobs, minutes, coverage, missing values, untested
+  pairs and invalid must-runs, and for whether its search was cut short. By the file's own names, no
+  job has a forbidden pair, every valid must-run is in a job, and "full" means that every usable
+  pair is. With two or more dimensions and a possible job, each value is in a job or is named as
+  missing, and never both. The file is only written after checks that it's neither the answers' file
+  nor their path.
 
 The compiler also checks that planning uses no clock, file or outside randomness, so the same answers
 give the same list, and that only a save of the answers or an export can change a file.
