@@ -5,23 +5,29 @@ None.
 
 ## Rules that must always hold
 1. No job contains a pair that I forbade, and every job has one value for each dimension.
-2. Every must-run combination that can be run is in the list. I'm told about one that can't.
-3. I'm told that coverage is full only when every usable pair is in a job. Otherwise I'm shown
-   exactly the pairs that go untested.
-4. The list stays within my allowance, unless no list that has my must-runs would. Then it's the
-   quickest such list. If the search for that is cut short, I'm told so.
-   No job that tests a new pair fits in the time that's left over, unless I'm told the same. The
-   allowance that I'm quoted for full coverage does bring it.
+2. Every must-run combination that can be run is in every run. I'm told about one that can't.
+3. I'm told that coverage is full only when every usable pair is in a job of some run. Otherwise
+   I'm shown exactly the pairs that go untested.
+4. Each run stays within my allowance, unless no list that has my must-runs would. Then the quickest
+   such list is the only run. If the search for that is cut short, I'm told so.
+   No job that tests a new pair fits in the time that a run leaves over, unless I'm told the same.
+   The allowance that I'm quoted for full coverage does bring it, in one run.
 5. The same answers always give me the same list.
 6. The list that I see or export is for the answers on the form now, never for earlier ones.
 7. My answers aren't lost without my being told, and a file that can't be read isn't overwritten.
 8. A rule still means the values that I picked after a rename, a delete, an undo or a reload, and the
-   export has the same jobs, minutes, coverage and warnings as the form.
-9. With two or more dimensions and a possible job, each value is in a job or is named to me, never
-   both. It's called impossible if no permitted job could have it, and otherwise untested. The screen
-   and the export agree.
-10. With too small an allowance, I get the better of two lists: the usual one, and the one that starts
-    from quick must-run jobs. Better means within the allowance, and with fewer untested pairs.
+   export has the same runs, jobs, minutes, coverage and warnings as the form.
+9. With two or more dimensions and a possible job, each value is in a job of some run or is named to
+   me, never both. It's called impossible if no permitted job could have it, and otherwise untested.
+   The screen and the export agree.
+10. With too small an allowance, run 1 is the better of two lists: the usual one, and the one that
+    starts from quick must-run jobs. Better means within the allowance, and with fewer untested pairs.
+11. Each later run tests a pair that no earlier run does. Each of its jobs is the only one in the run
+    with some must-run, or tests a pair that no earlier job does.
+12. The rotation has at most my number of runs. It ends sooner with a pair untested only if no run
+    that has my must-runs and fits the allowance could test it, unless I'm told that the search was
+    cut short. Raising my number never changes the earlier runs.
+13. `--build` gives the same runs as the screen and the export, in turn, and changes no file.
 
 ## Other rules that a user would notice
 - A usable pair is two values, of different dimensions, that some whole permitted job has. So other
@@ -39,6 +45,15 @@ None.
 - The list that starts from quick must-run jobs spends the rest in the same way, and a tie keeps the
   usual one. Each list's search has its own steps, and the warning that one was cut short is about
   the list that's used.
+- A later run is also the better of two lists. The usual one fills the must-runs in with pairs that
+  earlier runs left. If neither tests a new pair, the untested pairs are tried in the form's order,
+  each with every way to fill in and share out the must-runs, until one fits. That search has its
+  own 500,000 steps. If they run out, the rotation ends with the warning, even if it has one run.
+- "More runs wouldn't help" is also said of a lone list that's empty or over the allowance, if I
+  asked for more than one run. It's never said when the rotation has as many runs as I asked for.
+- With `--build`, the warning about values names them all, with their reasons. A lone list that's over
+  the allowance is printed with its warning, and the exit code is 0. If the run can't be written to
+  standard output, it's 1.
 - Coverage is never called full with fewer than two dimensions, or when no job is possible, and no
   value is then named as missing. An impossible value has no usable pair, so coverage can be full.
 - The summary's warning names the impossible values first. It passes over a name that doesn't fit
