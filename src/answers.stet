@@ -5,8 +5,8 @@ import json { Json }
 import system
 import unicode
 import ./form {
-  BaseMinutes, Choice, Combination, Dimension, Form, Minutes, Pair, Refusal, Value, choices_in,
-  is_picked,
+  BaseMinutes, Choice, Combination, Dimension, Form, Minutes, Pair, Refusal, RunCount, Value,
+  choices_in, is_picked,
 }
 import ./names { Name, is_on_form, lists, has_same_answers, name_of, spells_pair, spells_picks }
 
@@ -19,6 +19,7 @@ data Answers {
   must_run: List<Map<Text, Text>> = [],
   base_minutes: BaseMinutes,
   allowance_minutes: Minutes? = none,
+  runs: RunCount = 1,
 }
 
 Answers is Json { is_saved = true }
@@ -38,6 +39,7 @@ pub spec fn holds(text: [u8], form: Form) -> Bool {
 spec fn describes(saved: Answers, form: Form) -> Bool {
   saved.base_minutes == form.base_minutes
     and saved.allowance_minutes == form.allowance
+    and saved.runs == form.most_runs
     and has_dimensions(form, saved.dimensions)
     and has_forbidden(form, saved.forbidden)
     and has_must_runs(form, saved.must_run)
@@ -96,6 +98,7 @@ fn to_saved(form: Form) -> Answers {
     must_run: form.must_runs.map(picks => picks_by_name(form, picks)),
     base_minutes: form.base_minutes,
     allowance_minutes: form.allowance,
+    runs: form.most_runs,
   }
 }
 
@@ -157,6 +160,7 @@ fn from_saved(saved: Answers) -> Form {
   add_must_runs(edit form, saved.must_run)
   form.base_minutes = saved.base_minutes
   form.allowance = saved.allowance_minutes
+  form.most_runs = saved.runs
   form
 }
 

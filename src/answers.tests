@@ -15,8 +15,19 @@ test "a file that's written by hand is read" {
   expect form.must_runs == [[none, 1]] and form.allowance == 60 and form.job_minutes([1, 1]) == 20
 }
 
-test "answers read back as they were, whatever their names" (sketch: Sketch, name: Text) {
+test "a file without runs means one, and any number but 1 to 31 is refused" {
+  expect decode(file_with(`"allowance_minutes":60`)).most_runs == 1
+  expect decode(file_with(`"runs":31`)).most_runs == 31
+  expect decode(file_with("\"runs\":{each("0", "32", "2.5", `"3"`)}")) fails json.Error { .. }
+}
+
+test "answers read back as they were, whatever their names" (
+  sketch: Sketch,
+  name: Text,
+  most_runs: RunCount,
+) {
   var form = sketch.form()
+  form.most_runs = most_runs
   if not form.dimensions.is_empty() {
     form.rename_dimension(0, name) catch _ {}
     form.change_value(Choice { dimension: 0, value: 0 }, Value { name }) catch _ {}

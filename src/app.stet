@@ -19,6 +19,7 @@ pub type Field =
   | value(Choice)
   | base_minutes
   | allowance
+  | most_runs
 
 pub data Prompt { field: Field, line: Text }
 
@@ -94,6 +95,7 @@ pub fn App.ask(edit self, field: Field) {
     :value(choice) => typed.line_for(@form.value(choice))
     :base_minutes => "{@form.base_minutes}"
     :allowance => if @form.allowance is some(limit) { "{limit}" } else { "" }
+    :most_runs => "{@form.most_runs}"
   }
 
   @dialog = :prompt(Prompt { field, line })
@@ -156,6 +158,7 @@ fn fill_in(edit form: Form, prompt: Prompt) {
     :value(choice) => form.change_value(choice, typed.value(prompt.line))
     :base_minutes => form.base_minutes = typed.base_minutes(prompt.line)
     :allowance => form.allowance = typed.allowance(prompt.line)
+    :most_runs => form.most_runs = typed.most_runs(prompt.line)
   }
 }
 

@@ -99,6 +99,7 @@ table title(field: Field) -> Str {
   :value(_)      => "Edit the value"
   :base_minutes  => "Time for each job"
   :allowance     => "Allowance"
+  :most_runs     => "Most runs in the rotation"
 }
 
 table hint(field: Field) -> Str {
@@ -107,7 +108,8 @@ table hint(field: Field) -> Str {
   :new_values(_) => "Type one or more values, as in  freebsd, macos +15"
   :value(_)      => "Type its name, and then the minutes that it adds to a job."
   :base_minutes  => "How many minutes does a job take, before any slow values?"
-  :allowance     => "How many minutes of machine time may all the jobs take together?\nLeave it blank for no limit."
+  :allowance     => "How many minutes of machine time may one run's jobs take together?\nLeave it blank for no limit."
+  :most_runs     => "How many runs may take turns, from 1 to 31? Each one stays within the allowance, and tests pairs that the earlier ones don't."
 }
 
 table rule_title(rule: Rule) -> Str {

@@ -12,6 +12,7 @@ pub const max_minutes = 1_000_000_000
 
 pub type Minutes = Int where 0 <= it <= max_minutes
 pub type BaseMinutes = Int where 1 <= it <= max_minutes
+pub type RunCount = Int where 1 <= it <= 31
 
 pub data Value { name: Text, extra_minutes: Minutes = 0 }
 pub data Dimension { name: Text, values: List<Value> }
@@ -53,6 +54,8 @@ pub type Form {
   pub base_minutes: BaseMinutes = 10,
   // The machine time that the project may use for one run of the list. None means no limit.
   pub allowance: Minutes? = none,
+  // How many runs may take turns, when one can't test every pair within the allowance.
+  pub most_runs: RunCount = 1,
 }
   // Every rule is about values that are on the form.
   claim every pair in @forbidden {

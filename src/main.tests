@@ -61,8 +61,9 @@ test "no file is made for a form that wasn't touched" {
 
 test "a file that doesn't hold answers is left alone" {
   run_as_written()
-  Fs.files["matrix.json"] = copy "shopping list".bytes
-  expect main() == 1 and Fs.files["matrix.json"] == "shopping list"
+  contents = each("shopping list", `{"dimensions":[],"base_minutes":10,"runs":0}`)
+  Fs.files["matrix.json"] = copy contents.bytes
+  expect main() == 1 and Fs.files["matrix.json"] == contents
   expect Log.lines.any(line => line.contains("can't read the answers"))
 }
 

@@ -64,7 +64,9 @@ pub spec fn keeps_rules(form: Form, earlier: Form) -> Bool {
 }
 
 pub spec fn keeps_times(form: Form, earlier: Form) -> Bool {
-  form.base_minutes == earlier.base_minutes and form.allowance == earlier.allowance
+  form.base_minutes == earlier.base_minutes
+    and form.allowance == earlier.allowance
+    and form.most_runs == earlier.most_runs
 }
 
 // The dimensions are as they were, apart from the values of this one.
@@ -120,6 +122,7 @@ pub spec fn has_same_answers(a: Form, b: Form) -> Bool {
   a.dimensions == b.dimensions
     and a.base_minutes == b.base_minutes
     and a.allowance == b.allowance
+    and a.most_runs == b.most_runs
     and (every pair: Pair { a.forbidden.has(pair) == b.forbidden.has(pair) })
     and every picks: List<Size?> { a.must_runs.has(picks) == b.must_runs.has(picks) }
 }

@@ -69,9 +69,9 @@ fn is_delete_pressed() -> Bool {
 }
 
 pub fn time(edit app: App) {
-  fields: [Field; 2] = [:base_minutes, :allowance]
+  fields: [Field; 3] = [:base_minutes, :allowance, :most_runs]
   app.row =
-    ui.list("time", fields.size, app.row, height: :fixed(3), item: at => field_row(app, fields[at]))
+    ui.list("time", fields.size, app.row, height: :fixed(4), item: at => field_row(app, fields[at]))
   if ui.is_pressed(:enter, help: "edit") { app.ask(fields[app.row]) }
   ui.text(
     "A slow value can add to a job's time. Edit it on the Dimensions page, as in \"macos +15\".",
@@ -92,6 +92,7 @@ fn field_row(app: App, field: Field) {
       limit = app.form.allowance.map(minutes => "{minutes} min") else "no limit"
       ui.label("Allowance         {limit}")
     }
+    :most_runs => ui.label("Most runs in the rotation    {app.form.most_runs}")
     :new_dimension | :new_values(_) => panic("only a dialog shows what isn't on the form yet")
   }
 }

@@ -30,6 +30,16 @@ test "an answer survives a kill" with scenarios {
   })
 }
 
+test "the most runs is still there after a restart" with scenarios {
+  scenarios.run(main.main, autostart: false, () => {
+    first = start()
+    press(first, "4\x1b[B\x1b[B\r\x7f3\r", "Most runs in the rotation    3")
+    first.type_text("q")
+    expect first.wait_for_exit(5s) == 0
+    press(start(), "4", "Most runs in the rotation    3")
+  })
+}
+
 test "of two copies that change one file at once, one is saved and the other is told"
     with scenarios {
   scenarios.run(main.main, autostart: false, () => {

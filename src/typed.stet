@@ -1,12 +1,13 @@
 // Reads the lines that the maintainer types into the form.
 import unicode
-import ./form { BaseMinutes, Minutes, Value }
+import ./form { BaseMinutes, Minutes, RunCount, Value }
 
 pub table Mistake | message: Str {
   no_colon        | "Put a colon between the name and the values."
   bad_extra       | "Extra time is in whole minutes, from +0 to +1000000000."
   bad_base        | "Enter whole minutes, from 1 to 1000000000."
   bad_allowance   | "Enter whole minutes, from 0 to 1000000000, or nothing."
+  bad_runs        | "Enter a whole number from 1 to 31."
 }
 
 // Reads a line such as "os: linux, macos +15".
@@ -47,6 +48,11 @@ pub fn allowance(line: Str) -> Minutes? {
   if line.is_blank() { return none }
   limit = minutes(line) else fail Mistake.bad_allowance
   limit
+}
+
+pub fn most_runs(line: Str) -> RunCount {
+  number = unicode.trim(line).parse_digits(10) else fail Mistake.bad_runs
+  RunCount.of(number) else fail Mistake.bad_runs
 }
 
 // Reads "15", or "15 min" as the form shows it. A comma would separate values, so no time has one.

@@ -61,6 +61,13 @@ test "times are read up to their bounds" {
   expect allowance("0") == 0 and allowance(" ") is none
 }
 
+test "the most runs is a whole number from 1 to 31, and nothing else" {
+  expect most_runs("1") == 1 and most_runs(" 31 ") == 31
+  expect most_runs(
+    each("", "0", "32", "2.5", "-1", "3 min", "99999999999999999999")
+  ) fails :bad_runs
+}
+
 test "a value's line reads back" (text: Text, extra_minutes: Minutes) {
   original = Value { name: unicode.trim("a{text}"), extra_minutes }
   expect value(line_for(original)) == original

@@ -75,6 +75,16 @@ test "the times are edited on their own page" {
   expect visit.press("\r{clear_line}\r").contains("no limit")
 }
 
+test "the most runs is refused unless it's from 1 to 31, and can be undone" {
+  var visit = Visit(platforms())
+  expect between(visit.press("4"), "Most runs in the rotation", "│") == "1"
+  expect visit.press("{down}{down}\r{clear_line}{each("0", "32", "2.5")}\r")
+    .contains("a whole number from 1 to 31")
+  expect visit.app.form == platforms()
+  expect between(visit.press("{clear_line}3\r"), "Most runs in the rotation", "│") == "3"
+  expect between(visit.press("u"), "Most runs in the rotation", "│") == "1"
+}
+
 test "a value's time can be typed as the list shows it" {
   var visit = Visit(Form.new())
   visit.press("aos: macos +15 min\r")
