@@ -20,6 +20,13 @@ pub fn agrees(job: [Size], combination: [Size?]) -> Bool {
   true
 }
 
+pub fn has_must_runs(form: Form, jobs: [List<Size>]) -> Bool {
+  permitted = permitted_jobs(form)
+  form.must_runs.all(picks => {
+    jobs.any(job => agrees(job, picks)) or not permitted.any(job => agrees(job, picks))
+  })
+}
+
 pub fn pairs_of(jobs: [List<Size>]) -> Set<Pair> {
   var pairs = Set<Pair>()
   for job in jobs {
@@ -51,6 +58,21 @@ pub fn least_must_run_minutes(form: Form) -> Int {
   valid = form.must_runs.filter(picks => permitted.any(job => agrees(job, picks)))
   var known = Map<List<List<Size?>>, Int>()
   least_minutes(form, permitted, valid, edit known)
+}
+
+// Returns the pairs that some list within the allowance could test beside the must-runs.
+pub fn pairs_within_reach(form: Form, allowance: Int) -> Set<Pair> {
+  permitted = permitted_jobs(form)
+  valid = form.must_runs.filter(picks => permitted.any(job => agrees(job, picks)))
+  var known = Map<List<List<Size?>>, Int>(), affordable = List<List<Size>>()
+  for job in permitted {
+    rest = valid.filter(picks => not agrees(job, picks))
+    if minutes(form, [job]) + least_minutes(form, permitted, rest, edit known) <= allowance {
+      affordable.push(job)
+    }
+  }
+
+  pairs_of(affordable)
 }
 
 // Tries every job for one must-run, and goes on with those that the job doesn't have. Any must-run

@@ -1,12 +1,12 @@
 // Tries the other ways to share the must-runs out among jobs. Sharing a job isn't always quickest,
 // since two must-runs can between them force a slow value on it.
-import ./form { Combination, Form, Job }
+import ./form { Combination, Form, Job, Minutes, Pair }
 import ./must_run
 import ./quickest
 import ./search
 import ./terms {
-  has_combination, is_acceptable, is_permitted, is_valid, machine_time, minutes_for,
-  must_runs_take_at_least, takes_at_least,
+  has_combination, has_pair, is_acceptable, is_out_of_reach, is_permitted, is_tested, is_valid,
+  machine_time, minutes_for, must_runs_take_at_least, takes_at_least,
 }
 
 // Replaces `best` with the quickest list that has the must-runs. If the steps run out, it's the
@@ -16,10 +16,72 @@ pub fn improve(form: Form, edit best: List<Job>, edit steps_left: Size) {
   claim is_acceptable(form, best) and machine_time(form, best) <= machine_time(form, old best)
   claim if steps_left > 0 { must_runs_take_at_least(form, machine_time(form, best)) }
 
-  valid = form.must_runs.filter(picks => search.complete(form, picks) is not none)
-  most_clashes_first = valid.sorted_by(picks => -count_clashes(picks, valid))
-  grow(form, most_clashes_first, [], [], edit best, edit steps_left)
+  ceiling = form.total_minutes(best)
+  if grow(form, valid_must_runs(form), [], [], ceiling, :quickest, edit steps_left) is some(found) {
+    best = found
+  }
 }
+
+// Returns a list within the allowance that has the must-runs and tests one of the pairs.
+pub fn make_room(
+  form: Form,
+  pairs: [Pair],
+  allowance: Minutes,
+  edit steps_left: Size,
+) -> List<Job>? {
+  claim if result is some(jobs) {
+    is_acceptable(form, jobs)
+      and machine_time(form, jobs) <= allowance
+      and any pair in pairs { is_tested(jobs, pair) }
+  } else {
+    steps_left == 0 or every pair in pairs { is_out_of_reach(form, pair, allowance) }
+  }
+
+  valid = valid_must_runs(form)
+  for pair in pairs {
+    if steps_left == 0 { break }
+    if list_with(form, valid, pair, allowance, edit steps_left) is some(jobs) { return jobs }
+  }
+
+  none
+}
+
+// The pair starts the first group, which must-runs may then join.
+fn list_with(
+  form: Form,
+  valid: [Combination],
+  pair: Pair,
+  allowance: Minutes,
+  edit steps_left: Size,
+) -> List<Job>? {
+  proved require are_the_valid(form, valid)
+  claim steps_left <= old steps_left
+  claim if result is some(jobs) {
+    is_acceptable(form, jobs) and machine_time(form, jobs) <= allowance and is_tested(jobs, pair)
+  } else {
+    steps_left == 0 or is_out_of_reach(form, pair, allowance)
+  }
+
+  picks = form.picks_for(pair)
+  job = try quickest.job(form, picks, allowance + 1, edit steps_left)
+  grow(form, valid, [picks], [job], allowance + 1, :first, edit steps_left)
+}
+
+spec fn are_the_valid(form: Form, valid: [List<Size?>]) -> Bool {
+  (every picks in valid { form.must_runs.has(picks) and is_valid(form, picks) })
+    and every picks in form.must_runs { valid.has(picks) or not is_valid(form, picks) }
+}
+
+// Those with the most clashes come first.
+fn valid_must_runs(form: Form) -> List<Combination> {
+  claim are_the_valid(form, result)
+
+  valid = form.must_runs.filter(picks => search.complete(form, picks) is not none)
+  valid.sorted_by(picks => -count_clashes(picks, valid))
+}
+
+// Which of the lists that take less than its ceiling a search returns.
+type Wanted = first | quickest
 
 // The list begins with a job for each group.
 spec fn follows(jobs: [List<Size>], groups: [List<Size?>]) -> Bool {
@@ -38,25 +100,31 @@ fn grow(
   valid: [Combination],
   groups: [Combination],
   jobs: [Job],
-  edit best: List<Job>,
+  ceiling: Int,
+  wanted: Wanted,
   edit steps_left: Size,
-) {
-  proved require every picks in valid { form.must_runs.has(picks) and is_valid(form, picks) }
-  proved require every picks in form.must_runs { valid.has(picks) or not is_valid(form, picks) }
+) -> List<Job>? {
+  proved require are_the_valid(form, valid)
   proved require jobs.size == groups.size and every job in jobs { is_permitted(form, job) }
-  proved require steps_left == 0 or are_quickest(form, jobs, groups)
-  proved require is_acceptable(form, best)
-  claim is_acceptable(form, best) and machine_time(form, best) <= machine_time(form, old best)
+  proved require follows(jobs, groups) and (steps_left == 0 or are_quickest(form, jobs, groups))
+  claim if result is some(found) {
+    is_acceptable(form, found) and follows(found, groups) and machine_time(form, found) < ceiling
+  }
+
   claim steps_left <= old steps_left
   claim every rival: List<List<Size>> {
-    if steps_left > 0 and is_acceptable(form, rival) and follows(rival, groups) {
-      machine_time(form, rival) >= machine_time(form, best)
+    if steps_left > 0
+        and (result is none or wanted is :quickest)
+        and is_acceptable(form, rival)
+        and follows(rival, groups) {
+      machine_time(form, rival)
+        >= if result is some(found) { machine_time(form, found) } else { ceiling }
     }
   }
 
   // Choosing the next must-run costs about a step for each.
   steps_left = max(steps_left - valid.size, 0)
-  if steps_left == 0 { return }
+  if steps_left == 0 { return none }
   minutes = form.total_minutes(jobs)
   prove every rival: List<List<Size>> {
     if is_acceptable(form, rival) and follows(rival, groups) {
@@ -64,29 +132,33 @@ fn grow(
     }
   }
 
-  if minutes >= form.total_minutes(best) { return }
-  next = hardest_left_out(valid, groups, jobs) else {
-    best = copy jobs
-    return
-  }
+  if minutes >= ceiling { return none }
+  next = hardest_left_out(valid, groups, jobs) else return copy jobs
 
+  var best: List<Job>? = none, to_beat = ceiling
   for at in 0..groups.size + 1 {
-    invariant steps_left == 0 or every tried in 0..at {
-      is_no_quicker_in(form, groups, next, tried, machine_time(form, best))
+    invariant if best is some(found) {
+      is_acceptable(form, found)
+        and follows(found, groups)
+        and to_beat == machine_time(form, found) < ceiling
+    } else {
+      to_beat == ceiling
     }
+
+    invariant steps_left == 0
+      or every tried in 0..at { is_no_quicker_in(form, groups, next, tried, to_beat) }
 
     is_new = at == groups.size
     picks = if is_new { next } else { must_run.merged(groups[at], next) else continue }
     others = if is_new { minutes } else { minutes - form.job_minutes(jobs[at]) }
-    spec ceiling = machine_time(form, best) - others
-    job = quickest.job(form, picks, form.total_minutes(best) - others, edit steps_left) else {
+    job = quickest.job(form, picks, to_beat - others, edit steps_left) else {
       prove every rival: List<List<Size>> {
         if steps_left > 0
             and is_acceptable(form, rival)
             and follows(rival, groups)
             and at < rival.size
             and has_combination(rival[at], next) {
-          machine_time(form, rival) >= machine_time(form, best)
+          machine_time(form, rival) >= to_beat
         }
       } by {
         no_quicker_with(form, groups, jobs, rival, at)
@@ -95,23 +167,29 @@ fn grow(
       continue
     }
 
-    grow(
+    found = grow(
       form,
       valid,
       with_at(groups, at, picks),
       with_at(jobs, at, job),
-      edit best,
+      to_beat,
+      wanted,
       edit steps_left,
-    )
+    ) else continue
+    if wanted is :first { return found }
+    to_beat = form.total_minutes(found)
+    best = found
   }
 
   prove every rival: List<List<Size>> {
     if steps_left > 0 and is_acceptable(form, rival) and follows(rival, groups) {
-      machine_time(form, rival) >= machine_time(form, best)
+      machine_time(form, rival) >= to_beat
     }
   } by {
-    is_in_some_group(form, groups, next, rival, machine_time(form, best))
+    is_in_some_group(form, groups, next, rival, to_beat)
   }
+
+  best
 }
 
 // Returns a must-run that no job has, and that clashes with the most groups.

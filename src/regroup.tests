@@ -1,5 +1,6 @@
+import ./form { Choice }
 import ./model
-import ./samples { Sketch, picks, plain_form, with_slow_oracle }
+import ./samples { OpenSketch, Sketch, picks, plain_form, with_slow_oracle }
 
 fn improved(form: Form, steps: Size) -> (List<Job>, Size) {
   var best = must_run.jobs(form, :most_pairs), steps_left = steps
@@ -30,4 +31,39 @@ test "twenty-one must-runs that overlap are settled" {
 
   (jobs, steps_left) = improved(form, 10_000)
   expect steps_left > 0 and model.minutes(form, jobs) == model.least_must_run_minutes(form)
+}
+
+fn room_for(form: Form, pair: Pair, allowance: Int, steps: Size = 200_000) -> List<Job>? {
+  var steps_left = steps
+  make_room(form, [pair], Minutes(allowance), edit steps_left)
+}
+
+test "must-runs are shared out differently to make room for a pair" {
+  var form = plain_form([2, 2])
+  for names in ["v0.0", "v1.0", "v1.1"] { form.add_must_run(picks(form, names)) }
+  pair = Pair {
+    first: Choice { dimension: 0, value: 1 },
+    second: Choice { dimension: 1, value: 0 },
+  }
+
+  expect room_for(form, pair, 20) == [[1, 0], [0, 1]]
+  expect room_for(form, pair, 19) is none and room_for(form, pair, 20, steps: 2) is none
+}
+
+test "there's room for a pair exactly when trying every job finds some" (
+  sketch: Sketch,
+  open: OpenSketch,
+  spare: u8,
+) {
+  form = each(sketch.form(), open.form())
+  allowance = model.least_must_run_minutes(form) + Int(spare % 60)
+  permitted = model.permitted_jobs(form)
+  within_reach = model.pairs_within_reach(form, allowance)
+  for pair in model.pairs_of(permitted) {
+    found = room_for(form, pair, allowance)
+    expect (found is not none) == within_reach.has(pair)
+    jobs = found else continue
+    expect jobs.all(job => permitted.has(job)) and model.has_must_runs(form, jobs)
+    expect model.pairs_of(jobs).has(pair) and model.minutes(form, jobs) <= allowance
+  }
 }

@@ -97,6 +97,13 @@ pub spec fn must_runs_take_at_least(form: Form, minutes: Int) -> Bool {
   }
 }
 
+// No acceptable list that tests the pair fits the allowance.
+pub spec fn is_out_of_reach(form: Form, pair: Pair, allowance: Int) -> Bool {
+  every jobs: List<List<Size>> {
+    if is_acceptable(form, jobs) and is_tested(jobs, pair) { machine_time(form, jobs) > allowance }
+  }
+}
+
 // Each job has a must-run that no other job has.
 pub spec fn are_all_needed(form: Form, jobs: [List<Size>]) -> Bool {
   every at in 0..jobs.size { is_needed(form, jobs, at) }
