@@ -49,17 +49,17 @@ pub fn fit(
       machine_time(form, result.jobs) <= allowance
         and cover.count_tested(form, result.jobs) >= cover.count_tested(
           form,
-          spend_the_rest(form, start, candidates, allowance, steps).jobs,
+          spend_the_rest(form, [], start, candidates, allowance, steps).jobs,
         )
     }
   }
 
   required = must_run_jobs(form, allowance, steps)
   if form.total_minutes(required.jobs) > allowance { return required }
-  usual = spend_the_rest(form, required.jobs, candidates, allowance, steps)
+  usual = spend_the_rest(form, [], required.jobs, candidates, allowance, steps)
   quick = must_run.jobs(form, :least_time)
   if quick == required.jobs or form.total_minutes(quick) > allowance { return usual }
-  thrifty = spend_the_rest(form, quick, candidates, allowance, steps)
+  thrifty = spend_the_rest(form, [], quick, candidates, allowance, steps)
   if cover.count_tested(form, thrifty.jobs) > cover.count_tested(form, usual.jobs) {
     thrifty
   } else {
@@ -68,44 +68,55 @@ pub fn fit(
 }
 
 // Adds as many of the candidates as fit, the best value first. Any time that's left goes to quick
-// jobs for the pairs that are still untested.
-fn spend_the_rest(
+// jobs for the pairs that are still untested. What the `earlier` runs' jobs test counts as tested.
+pub fn spend_the_rest(
   form: Form,
+  earlier: [Job],
   required: [Job],
   candidates: [Job],
   allowance: Minutes,
   steps: Size,
 ) -> Selection {
   proved require every job in candidates { is_permitted(form, job) }
+  proved require every job in earlier { is_permitted(form, job) }
   proved require is_acceptable(form, required) and machine_time(form, required) <= allowance
   claim is_acceptable(form, result.jobs) and machine_time(form, result.jobs) <= allowance
+  claim required.is_prefix_of(result.jobs)
   claim no_candidate_fits(
     form,
-    result.jobs,
+    earlier + result.jobs,
     candidates,
     allowance - machine_time(form, result.jobs),
   )
   claim result.was_cut_short
-    or nothing_new_fits(form, result.jobs, allowance - machine_time(form, result.jobs))
+    or nothing_new_fits(form, earlier + result.jobs, allowance - machine_time(form, result.jobs))
 
   var jobs = copy required
-  add_candidates(form, candidates, allowance, edit jobs)
+  add_candidates(form, earlier, candidates, allowance, edit jobs)
   var steps_left = steps
-  top_up(form, allowance, edit jobs, edit steps_left)
+  top_up(form, earlier, allowance, edit jobs, edit steps_left)
   Selection { jobs, was_cut_short: steps_left == 0 }
 }
 
-fn add_candidates(form: Form, candidates: [Job], allowance: Minutes, edit jobs: List<Job>) {
+fn add_candidates(
+  form: Form,
+  earlier: [Job],
+  candidates: [Job],
+  allowance: Minutes,
+  edit jobs: List<Job>,
+) {
+  proved require every job in earlier { is_permitted(form, job) }
   proved require every job in candidates { is_permitted(form, job) }
   proved require is_acceptable(form, jobs) and machine_time(form, jobs) <= allowance
   claim is_acceptable(form, jobs) and machine_time(form, jobs) <= allowance
-  claim no_candidate_fits(form, jobs, candidates, allowance - machine_time(form, jobs))
+  claim (old jobs).is_prefix_of(jobs)
+  claim no_candidate_fits(form, earlier + jobs, candidates, allowance - machine_time(form, jobs))
 
   var tally = Tally.new(form)
-  for job in jobs { tally.record(job) }
+  for job in earlier + jobs { tally.record(job) }
 
   while best_value(form, candidates, tally, allowance - form.total_minutes(jobs)) is some(job) {
-    invariant wants_the_untested(tally, form, jobs)
+    invariant wants_the_untested(tally, form, earlier + jobs)
 
     tally.record(job)
     jobs.push(job)
@@ -119,11 +130,18 @@ spec fn wants_the_untested(tally: Tally, form: Form, jobs: [List<Size>]) -> Bool
 }
 
 // The candidates were built to test many pairs, so all of them can be too slow when other jobs fit.
-fn top_up(form: Form, allowance: Minutes, edit jobs: List<Job>, edit steps_left: Size) {
+fn top_up(
+  form: Form,
+  earlier: [Job],
+  allowance: Minutes,
+  edit jobs: List<Job>,
+  edit steps_left: Size,
+) {
   proved require is_acceptable(form, jobs) and machine_time(form, jobs) <= allowance
   claim is_acceptable(form, jobs) and machine_time(form, jobs) <= allowance
   claim (old jobs).is_prefix_of(jobs) and machine_time(form, jobs) >= machine_time(form, old jobs)
-  claim steps_left == 0 or nothing_new_fits(form, jobs, allowance - machine_time(form, jobs))
+  claim steps_left == 0
+    or nothing_new_fits(form, earlier + jobs, allowance - machine_time(form, jobs))
 
   var minutes_left = allowance - form.total_minutes(jobs)
   pairs = cover.all_pairs(form)
@@ -131,11 +149,11 @@ fn top_up(form: Form, allowance: Minutes, edit jobs: List<Job>, edit steps_left:
     invariant 0 <= minutes_left == allowance - machine_time(form, jobs)
     invariant machine_time(form, jobs) >= machine_time(form, old jobs)
     invariant steps_left == 0 or every done in pairs[..at] {
-      is_tested(jobs, done) or pair_takes_over(form, done, minutes_left)
+      is_tested(earlier, done) or is_tested(jobs, done) or pair_takes_over(form, done, minutes_left)
     }
 
     if steps_left == 0 or minutes_left < form.base_minutes { return }
-    if cover.any_tests(jobs, pair) { continue }
+    if cover.any_tests(earlier, pair) or cover.any_tests(jobs, pair) { continue }
     if quickest.job(form, form.picks_for(pair), minutes_left + 1, edit steps_left) is some(job) {
       minutes_left -= form.job_minutes(job)
       jobs.push(job)

@@ -46,8 +46,8 @@ test "no job that would fit and test something new is left out" (sketch: Sketch)
 fn filled_up(plan: Plan, take jobs: List<Job>, limit: Minutes) -> List<Job> {
   if model.minutes(plan.form, jobs) > limit { return jobs }
   var steps_left = search_steps
-  add_candidates(plan.form, plan.full_jobs, limit, edit jobs)
-  top_up(plan.form, limit, edit jobs, edit steps_left)
+  add_candidates(plan.form, [], plan.full_jobs, limit, edit jobs)
+  top_up(plan.form, [], limit, edit jobs, edit steps_left)
   jobs
 }
 

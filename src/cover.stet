@@ -2,7 +2,9 @@
 import ./form { Choice, Form, Job, Pair }
 import ./greedy
 import ./tally { Tally }
-import ./terms { has_combination, has_pair, is_built, is_permitted, is_tested, is_usable }
+import ./terms {
+  has_combination, has_pair, is_built, is_permitted, is_tested, is_usable, tests_new_pair,
+}
 
 // Returns every pair of values from different dimensions, whether or not it's usable.
 pub fn all_pairs(form: Form) -> List<Pair> {
@@ -49,6 +51,12 @@ pub fn any_tests(jobs: [Job], pair: Pair) -> Bool {
   claim result == is_tested(jobs, pair)
 
   jobs.any(job => pair.is_in(job))
+}
+
+pub fn adds_pair(earlier: [Job], job: Job) -> Bool {
+  claim result == tests_new_pair(earlier, job)
+
+  pairs_in(job).any(pair => not any_tests(earlier, pair))
 }
 
 pub fn count_tested(form: Form, jobs: [Job]) -> Size {
@@ -140,9 +148,7 @@ fn without_redundant(given: [Job], jobs: [Job]) -> List<Job> {
 }
 
 fn pairs_in(job: Job) -> List<Pair> {
-  claim every pair: Pair {
-    if has_pair(job, pair) { result.has(pair) }
-  }
+  claim every pair: Pair { result.has(pair) == has_pair(job, pair) }
 
   var pairs = List<Pair>()
   for dimension, value in job {

@@ -106,3 +106,19 @@ pub fn values_missing_from(form: Form, jobs: [List<Size>]) -> List<Text> {
 
   missing
 }
+
+// Checks a run that follows the earlier runs' jobs in a rotation.
+pub fn expect_later_run(form: Form, earlier: [List<Size>], run: [List<Size>], allowance: Int) {
+  permitted = permitted_jobs(form)
+  expect run.all(job => permitted.has(job)) and has_must_runs(form, run)
+  expect minutes(form, run) <= allowance and not pairs_of(earlier).has_all(pairs_of(run))
+  for at, job in run {
+    is_new = not pairs_of(earlier + run[..at]).has_all(pairs_of([job]))
+    expect is_new or not has_must_runs(form, run[..at] + run[at + 1..])
+  }
+}
+
+pub fn nothing_new_fits(form: Form, jobs: [List<Size>], minutes_left: Int) -> Bool {
+  fitting = permitted_jobs(form).filter(job => minutes(form, [job]) <= minutes_left)
+  pairs_of(jobs).has_all(pairs_of(fitting))
+}

@@ -11,11 +11,13 @@ import ./terms {
 // What to aim for in the dimensions that the must-runs leave open.
 pub type Goal = most_pairs | least_time
 
-pub fn jobs(form: Form, goal: Goal) -> List<Job> {
+// Pairs that the `earlier` runs' jobs test don't count toward the most pairs.
+pub fn jobs(form: Form, goal: Goal, earlier: [Job] = []) -> List<Job> {
   claim every job in result { is_permitted(form, job) and is_must_run_job(form, job) }
   claim includes_must_runs(form, result)
 
   var tally = Tally.new(form), built = List<Job>()
+  for job in earlier { tally.record(job) }
   for must_run in form.must_runs {
     if is_included(built, must_run) or search.complete(form, must_run) is none { continue }
     picks = with_companions(form, must_run, built)
@@ -59,7 +61,7 @@ fn find_spare_job(form: Form, built: [Job]) -> Size? {
   none
 }
 
-fn has_own_must_run(form: Form, built: [Job], at: Size) -> Bool {
+pub fn has_own_must_run(form: Form, built: [Job], at: Size) -> Bool {
   require at < built.size
   claim result == is_needed(form, built, at)
 

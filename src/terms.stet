@@ -116,6 +116,31 @@ pub spec fn is_needed(form: Form, jobs: [List<Size>], at: Int) -> Bool {
   }
 }
 
+pub spec fn tests_new_pair(earlier: [List<Size>], job: [Size]) -> Bool {
+  any pair: Pair { has_pair(job, pair) and not is_tested(earlier, pair) }
+}
+
+// Each job has a must-run that no other job of the run has, or tests a pair that no job before it
+// does.
+pub spec fn has_no_idle_job(form: Form, earlier: [List<Size>], run: [List<Size>]) -> Bool {
+  every at, job in run {
+    is_needed(form, run, at) or tests_new_pair(earlier + run[..at], job)
+  }
+}
+
+// The run may follow the earlier runs' jobs in a rotation.
+pub spec fn is_later_run(
+  form: Form,
+  earlier: [List<Size>],
+  run: [List<Size>],
+  allowance: Int,
+) -> Bool {
+  is_acceptable(form, run)
+    and machine_time(form, run) <= allowance
+    and (any pair: Pair { is_tested(run, pair) and not is_tested(earlier, pair) })
+    and has_no_idle_job(form, earlier, run)
+}
+
 // Every permitted job that would test something new takes longer than this.
 pub spec fn nothing_new_fits(form: Form, jobs: [List<Size>], minutes_left: Int) -> Bool {
   every pair: Pair {

@@ -1,0 +1,129 @@
+// Builds a run that tests some of what the earlier runs of a rotation left.
+import ./allowance { Selection }
+import ./cover
+import ./form { Form, Job, Minutes, Pair }
+import ./must_run
+import ./regroup
+import ./terms {
+  has_no_idle_job, is_acceptable, is_later_run, is_needed, is_out_of_reach, is_permitted, is_tested,
+  machine_time, nothing_new_fits, tests_new_pair,
+}
+
+pub type Outcome = found(Selection) | none_fits | cut_short
+
+// `earlier` is the jobs of the runs so far, and `untested` is the pairs that they left.
+pub fn find(
+  form: Form,
+  earlier: [Job],
+  untested: [Pair],
+  candidates: [Job],
+  limit: Minutes,
+  steps: Size,
+) -> Outcome {
+  proved require every job in earlier { is_permitted(form, job) }
+  proved require every job in candidates { is_permitted(form, job) }
+  proved require every pair in untested { not is_tested(earlier, pair) }
+  claim if result is :found(run) {
+    is_later_run(form, earlier, run.jobs, limit) and is_filled_up(form, earlier, run, limit)
+  }
+
+  claim if result is :none_fits {
+    every pair in untested { is_out_of_reach(form, pair, limit) }
+  }
+
+  var starts: List<List<Job>> = [must_run.jobs(form, :most_pairs, earlier)]
+  starts.push_unique(must_run.jobs(form, :least_time))
+  var best: Selection? = none, most_pairs = 0
+  for start in starts {
+    invariant most_pairs >= 0
+    invariant if best is some(run) {
+      is_later_run(form, earlier, run.jobs, limit) and is_filled_up(form, earlier, run, limit)
+    }
+
+    if form.total_minutes(start) > limit { continue }
+    run = fill_up(form, earlier, start, candidates, limit, steps)
+    new_pairs = untested.count(pair => cover.any_tests(run.jobs, pair))
+    if new_pairs > most_pairs { (best, most_pairs) = (run, new_pairs) }
+  }
+
+  if best is some(run) { return :found(run) }
+
+  // A new pair may still fit if the must-runs are filled in or shared out in some other way.
+  var steps_left = steps
+  start = regroup.make_room(form, untested, limit, edit steps_left)
+    else return if steps_left == 0 { :cut_short } else { :none_fits }
+  :found(fill_up(form, earlier, start, candidates, limit, steps))
+}
+
+spec fn is_filled_up(form: Form, earlier: [List<Size>], run: Selection, limit: Int) -> Bool {
+  run.was_cut_short
+    or nothing_new_fits(form, earlier + run.jobs, limit - machine_time(form, run.jobs))
+}
+
+// A job that's added can have the must-runs of one that only repeats an earlier run. That one is
+// then dropped, and its time is spent again.
+fn fill_up(
+  form: Form,
+  earlier: [Job],
+  start: [Job],
+  candidates: [Job],
+  limit: Minutes,
+  steps: Size,
+) -> Selection {
+  proved require every job in earlier { is_permitted(form, job) }
+  proved require every job in candidates { is_permitted(form, job) }
+  proved require is_acceptable(form, start) and machine_time(form, start) <= limit
+  claim is_acceptable(form, result.jobs) and machine_time(form, result.jobs) <= limit
+  claim has_no_idle_job(form, earlier, result.jobs) and is_filled_up(form, earlier, result, limit)
+  claim keeps_new_pairs(earlier, start, result.jobs)
+
+  var jobs = copy start
+  loop {
+    invariant is_acceptable(form, jobs) and machine_time(form, jobs) <= limit
+    invariant keeps_new_pairs(earlier, start, jobs)
+
+    run = allowance.spend_the_rest(form, earlier, jobs, candidates, limit, steps)
+    jobs = without_idle_jobs(form, earlier, run.jobs)
+    if jobs == run.jobs { return run }
+  }
+}
+
+spec fn keeps_new_pairs(earlier: [List<Size>], before: [List<Size>], after: [List<Size>]) -> Bool {
+  every pair: Pair {
+    if is_tested(before, pair) { is_tested(earlier, pair) or is_tested(after, pair) }
+  }
+}
+
+fn without_idle_jobs(form: Form, earlier: [Job], run: [Job]) -> List<Job> {
+  proved require is_acceptable(form, run)
+  claim is_acceptable(form, result) and machine_time(form, result) <= machine_time(form, run)
+  claim has_no_idle_job(form, earlier, result) and keeps_new_pairs(earlier, run, result)
+
+  var jobs = copy run
+  while find_idle_job(form, earlier, jobs) is some(at) {
+    invariant is_acceptable(form, jobs) and machine_time(form, jobs) <= machine_time(form, run)
+    invariant keeps_new_pairs(earlier, run, jobs)
+
+    _ = jobs.remove(at)
+  }
+
+  jobs
+}
+
+fn find_idle_job(form: Form, earlier: [Job], run: [Job]) -> Size? {
+  claim if result is some(at) {
+    at < run.size
+      and not is_needed(form, run, at)
+      and not tests_new_pair(earlier + run[..at], run[at])
+  } else {
+    has_no_idle_job(form, earlier, run)
+  }
+
+  for at, job in run {
+    if not (must_run.has_own_must_run(form, run, at) or cover.adds_pair(earlier + run[..at], job)) {
+      return at
+    }
+  }
+
+  none
+}
