@@ -1,19 +1,23 @@
-// The answer to a form: its jobs, their machine time, and what they leave untested.
+// The answer to a form: its runs of jobs, their machine time, and what they leave untested.
 import ./allowance { Selection }
 import ./cover
 import ./form { Choice, Combination, Form, Job, Minutes, Pair }
 import ./must_run
 import ./names { keeps_rules }
+import ./rotation { Rotation }
 import ./search
 import ./terms {
   are_all_needed, has_pairs_to_test, includes_must_runs, is_acceptable, is_built, is_must_run_job,
   is_permitted, is_possible, is_tested, is_usable, is_valid, machine_time, must_runs_take_at_least,
-  no_candidate_fits, nothing_new_fits,
+  no_candidate_fits, are_later_runs, jobs_of, leaves_no_room, no_run_would_help,
 }
 
 pub type Plan {
   // The answers that this plan is for.
   pub readonly form: Form,
+  // The runs that take turns. The first is the list that a single run would have.
+  pub readonly runs: List<List<Job>>,
+  // Every run's jobs, in order, and their time together. Coverage goes by these.
   pub readonly jobs: List<Job>,
   pub readonly minutes: Int,
   // What the list would be with no allowance, and what it would take.
@@ -30,9 +34,11 @@ pub type Plan {
   // The search for jobs that fit the allowance ran out of steps, so it may have missed some.
   pub readonly was_cut_short: Bool,
 }
+  claim 1 <= @runs.size <= @form.most_runs and @jobs == jobs_of(@runs)
   // Every job is whole, and has no forbidden pair.
   claim every job in @jobs { is_permitted(@form, job) }
-  // Every valid must-run is included, and exactly the others are reported.
+  // Every valid must-run is in every run, and exactly the others are reported.
+  claim every run in @runs { is_acceptable(@form, run) }
   claim includes_must_runs(@form, @jobs)
   claim every picks: Combination {
     @invalid_must_runs.has(picks) == (@form.must_runs.has(picks) and not is_valid(@form, picks))
@@ -60,25 +66,38 @@ pub type Plan {
       == (has_pairs_to_test(@form) and is_possible(@form, choice) and not is_built(@jobs, choice))
   }
   claim @minutes == machine_time(@form, @jobs)
-  // A list that's over its allowance would lose a must-run if any job were dropped. Unless the
-  // search was cut short, no other list that has the must-runs is quicker.
-  claim if @form.allowance is some(limit) and @minutes > limit {
-    are_all_needed(@form, @jobs) and (@was_cut_short or must_runs_take_at_least(@form, @minutes))
+  // A run that's over its allowance is the only one, and would lose a must-run if any job were
+  // dropped. Unless the search was cut short, no other list that has the must-runs is quicker.
+  claim every run in @runs {
+    if @form.allowance is some(limit) and machine_time(@form, run) > limit {
+      @runs.size == 1
+        and are_all_needed(@form, run)
+        and (@was_cut_short or must_runs_take_at_least(@form, machine_time(@form, run)))
+    }
   }
-  // No job of the full list that tests a new pair fits in the time that's left.
+  // Each later run fits the allowance, tests a new pair, and has no job that's of no use.
   claim if @form.allowance is some(limit) {
-    no_candidate_fits(@form, @jobs, @full_jobs, limit - @minutes)
+    are_later_runs(@form, @runs, limit)
+  } else {
+    @runs.size == 1
   }
-  // Unless the search was cut short, no permitted job that tests a new pair fits in the time left.
+  // No job of the full list that tests a new pair fits in the time that the first run leaves.
+  claim if @form.allowance is some(limit) {
+    no_candidate_fits(@form, @runs[0], @full_jobs, limit - machine_time(@form, @runs[0]))
+  }
+  // Unless the search was cut short, no permitted job that tests a new pair fits in the time that
+  // any run leaves, and the rotation only ends early if no other run could test a new pair.
   claim if @form.allowance is some(limit) and not @was_cut_short {
-    nothing_new_fits(@form, @jobs, limit - @minutes)
+    leaves_no_room(@form, @runs, limit)
+      and (@runs.size == @form.most_runs or no_run_would_help(@form, @jobs, limit))
   }
   // The time that's quoted for full coverage is that of a list which has it.
   claim @full_minutes == machine_time(@form, @full_jobs) and is_acceptable(@form, @full_jobs)
   claim every pair in @usable { is_tested(@full_jobs, pair) }
   // Only an allowance that's too small leaves a pair untested.
   claim @untested.is_empty() or (@form.allowance is some(limit) and limit < @full_minutes)
-  claim @jobs == @full_jobs or (@form.allowance is some(limit) and limit < @full_minutes)
+  claim (@runs == [@full_jobs] and @jobs == @full_jobs)
+    or (@form.allowance is some(limit) and limit < @full_minutes)
 
 // This uses no clock and no outside randomness, so the same answers give the same plan.
 pub fn Plan.new(form: Form, search_steps: Size = allowance.search_steps) -> Plan uses nothing {
@@ -87,20 +106,22 @@ pub fn Plan.new(form: Form, search_steps: Size = allowance.search_steps) -> Plan
 
   full = full_list(with_allowance(form, none))
   full_minutes = form.total_minutes(full)
-  Selection { jobs, was_cut_short } = if form.allowance is some(limit) and limit < full_minutes {
-    allowance.fit(form, full, limit, search_steps)
-  } else {
-    Selection { jobs: full }
-  }
-
   pairs = cover.all_pairs(form)
   usable = pairs.filter(pair => cover.any_tests(full, pair))
+  Rotation { runs, jobs, was_cut_short } = if form.allowance is some(limit)
+      and limit < full_minutes {
+    first = allowance.fit(form, full, limit, search_steps)
+    rotation.starting_with(form, first, usable, full, limit, search_steps)
+  } else {
+    rotation.of_one(Selection { jobs: full })
+  }
 
   proof pairs_stand_for_values(form, full, usable)
   values = if usable.is_empty() { List<Choice>() } else { cover.all_choices(form) }
   missing = values.filter(choice => not cover.any_builds(jobs, choice))
   Plan {
     form,
+    runs,
     jobs,
     minutes: form.total_minutes(jobs),
     full_jobs: full,
@@ -142,12 +163,13 @@ proof fn pairs_stand_for_values(form: Form, full: [List<Size>], usable: [Pair]) 
   }
 }
 
-// With the allowance that the Coverage page quotes, or more, every usable pair is tested in time.
+// With the allowance that the Coverage page quotes, or more, one run tests every usable pair in
+// time.
 pub proof fn quoted_allowance_is_enough(form: Form, limit: Minutes) {
   claim if Plan(form) returns quoted
       and limit >= quoted.full_minutes
       and Plan(with_allowance(form, limit)) returns raised {
-    raised.minutes <= limit and every pair: Pair {
+    raised.runs.size == 1 and raised.minutes <= limit and every pair: Pair {
       if is_usable(form, pair) { is_tested(raised.jobs, pair) }
     }
   }
@@ -202,14 +224,24 @@ pub fn Plan.coverage(self) -> Coverage {
 }
 
 pub fn Plan.minutes_over_allowance(self) -> Int? {
-  claim if @form.allowance is some(limit) and machine_time(@form, @jobs) > limit {
-    result is some(over) and over == machine_time(@form, @jobs) - limit
-  } else {
-    result is none
+  claim every run in @runs {
+    if @form.allowance is some(limit) and machine_time(@form, run) > limit {
+      result is some(over) and over == machine_time(@form, run) - limit
+    } else {
+      result is none
+    }
   }
 
   limit = try @form.allowance
-  if @minutes > limit { @minutes - limit } else { none }
+  minutes = @form.total_minutes(@runs[0])
+  if minutes > limit { minutes - limit } else { none }
+}
+
+pub fn Plan.run_minutes(self) -> List<Int> {
+  claim result.size == @runs.size
+    and every at, run in @runs { result[at] == machine_time(@form, run) }
+
+  @runs.map(run => @form.total_minutes(run))
 }
 
 pub fn Plan.is_must_run(self, job: Job) -> Bool {

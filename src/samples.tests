@@ -1,5 +1,6 @@
 // Forms for the other tests to use.
-import ./form { Combination, Form, Minutes, Value, choices_in }
+import ./form { Combination, Form, Minutes, RunCount, Value, choices_in }
+import ./typed
 
 // Returns a value for each word.
 pub fn values(names: Str) -> List<Value> { names.words().map(name => Value { name }) }
@@ -39,6 +40,23 @@ pub fn with_stranded_s390x() -> Form {
   form.add_dimension("cpu", values("x86 arm") + [Value { name: "s390x", extra_minutes: 60 }])
   for system in ["linux", "windows", "macos"] { form.forbid(picks(form, "{system} s390x")) }
   form
+}
+
+// Returns a form that has a dimension for each line, as it would be typed.
+pub fn rotating(lines: [Str], allowance: Minutes, most_runs: RunCount) -> Form {
+  var form = Form.new()
+  for line in lines {
+    (name, typed_values) = typed.dimension(line)
+    form.add_dimension(name, typed_values)
+  }
+
+  form.allowance = allowance
+  form.most_runs = most_runs
+  form
+}
+
+pub fn with_slow_macos(allowance: Minutes = 40, most_runs: RunCount = 5) -> Form {
+  rotating(["os: linux, windows, macos +15", "cpu: x86, arm"], allowance, most_runs)
 }
 
 // Returns a form with no rules, whose dimensions have so many values each.

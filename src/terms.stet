@@ -141,6 +141,31 @@ pub spec fn is_later_run(
     and has_no_idle_job(form, earlier, run)
 }
 
+// Every run's jobs, in order.
+pub spec fn jobs_of(runs: [List<List<Size>>]) -> [List<Size>] {
+  last = runs.last() else return []
+  jobs_of(runs[..runs.size - 1]) + last
+}
+
+// Each run but the first may follow those before it.
+pub spec fn are_later_runs(form: Form, runs: [List<List<Size>>], allowance: Int) -> Bool {
+  every at in 1..runs.size { is_later_run(form, jobs_of(runs[..at]), runs[at], allowance) }
+}
+
+// No run has time left for a job that would test a pair which it and those before it don't.
+pub spec fn leaves_no_room(form: Form, runs: [List<List<Size>>], allowance: Int) -> Bool {
+  every at, run in runs {
+    nothing_new_fits(form, jobs_of(runs[..at]) + run, allowance - machine_time(form, run))
+  }
+}
+
+// No run that has the must-runs and fits the allowance could test a pair that these jobs don't.
+pub spec fn no_run_would_help(form: Form, jobs: [List<Size>], allowance: Int) -> Bool {
+  every pair: Pair {
+    is_tested(jobs, pair) or is_out_of_reach(form, pair, allowance)
+  }
+}
+
 // Every permitted job that would test something new takes longer than this.
 pub spec fn nothing_new_fits(form: Form, jobs: [List<Size>], minutes_left: Int) -> Bool {
   every pair: Pair {
