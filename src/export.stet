@@ -5,14 +5,18 @@ import ./answers { by_name, pair_by_name, picks_by_name }
 import ./form { Choice, Form, Job, Pair, is_picked }
 import ./names { lists, spells_job, spells_pair, spells_picks, spells_value }
 import ./plan { Coverage, Plan }
-import ./terms { has_pairs_to_test, is_must_run_job, is_usable, is_valid, minutes_for }
+import ./terms {
+  has_pairs_to_test, is_must_run_job, is_usable, is_valid, jobs_of, machine_time, minutes_for,
+}
 
-data ExportedJob { values: Map<Text, Text>, minutes: Int, must_run: Bool }
+// Runs are counted from 1.
+data ExportedJob { run: Int, values: Map<Text, Text>, minutes: Int, must_run: Bool }
 
 // What the list leaves out goes with it, so that nobody takes a partial list for a full one.
 data JobList {
   coverage: Coverage,
   minutes: Int,
+  run_minutes: List<Int>,
   allowance_minutes: Int?,
   search_cut_short: Bool,
   jobs: List<ExportedJob>,
@@ -36,8 +40,10 @@ spec fn is_the_plans(list: JobList, plan: Plan) -> Bool {
     and list.minutes == plan.minutes
     and list.allowance_minutes == plan.form.allowance
     and list.search_cut_short == plan.was_cut_short
-    and list.jobs.size == plan.jobs.size
-    and (every at, job in plan.jobs { describes(list.jobs[at], plan.form, job) })
+    and describes_all(list.jobs, plan.form, plan.jobs)
+    and has_runs(list.jobs, plan.form, plan.runs)
+    and list.run_minutes.size == plan.runs.size
+    and (every at, run in plan.runs { list.run_minutes[at] == machine_time(plan.form, run) })
     and spells_values(list.impossible_values, plan.form, plan.impossible_values)
     and spells_values(list.untested_values, plan.form, plan.untested_values)
     and list.untested_pairs.size == plan.untested.size
@@ -53,6 +59,20 @@ spec fn spells_values(entries: [Map<Text, Text>], form: Form, choices: [Choice])
     and every at, choice in choices { spells_value(entries[at], form, choice) }
 }
 
+// The jobs that have a run's number are that run's, and no job has any other number.
+spec fn has_runs(jobs: [ExportedJob], form: Form, runs: [List<List<Size>>]) -> Bool {
+  (every job in jobs { 1 <= job.run <= runs.size })
+    and every at, run in runs { describes_all(in_run(jobs, at + 1), form, run) }
+}
+
+spec fn in_run(jobs: [ExportedJob], number: Int) -> [ExportedJob] {
+  jobs.filter(job => job.run == number)
+}
+
+spec fn describes_all(exported: [ExportedJob], form: Form, jobs: [List<Size>]) -> Bool {
+  exported.size == jobs.size and every at, job in jobs { describes(exported[at], form, job) }
+}
+
 spec fn describes(exported: ExportedJob, form: Form, job: [Size]) -> Bool {
   spells_job(exported.values, form, job)
     and exported.minutes == minutes_for(form, job)
@@ -63,9 +83,20 @@ spec fn describes(exported: ExportedJob, form: Form, job: [Size]) -> Bool {
 spec fn is_safe_to_run(list: JobList, form: Form) -> Bool {
   avoids_forbidden_pairs(list.jobs, form)
     and has_must_runs(list.jobs, form)
+    and (every at, minutes in list.run_minutes {
+      is_safe_run(in_run(list.jobs, at + 1), minutes, list.run_minutes.size, form)
+    })
     and (list.coverage is not :full or has_usable_pairs(list.jobs, form))
     and (not has_pairs_to_test(form) or accounts_for_each_value(list, form))
     and list.minutes == list.jobs.sum(job => job.minutes)
+}
+
+// The jobs take these minutes, which are only over the allowance if there's no other run.
+spec fn is_safe_run(jobs: [ExportedJob], minutes: Int, run_count: Int, form: Form) -> Bool {
+  avoids_forbidden_pairs(jobs, form)
+    and has_must_runs(jobs, form)
+    and minutes == jobs.sum(job => job.minutes)
+    and if form.allowance is some(limit) and minutes > limit { run_count == 1 }
 }
 
 spec fn avoids_forbidden_pairs(jobs: [ExportedJob], form: Form) -> Bool {
@@ -129,9 +160,10 @@ fn job_list(plan: Plan) -> JobList {
   JobList {
     coverage: plan.coverage(),
     minutes: plan.minutes,
+    run_minutes: plan.run_minutes(),
     allowance_minutes: plan.form.allowance,
     search_cut_short: plan.was_cut_short,
-    jobs: plan.jobs.map(job => exported(plan, job)),
+    jobs: exported_jobs(plan),
     impossible_values: plan.impossible_values.map(choice => by_name(plan.form, [choice])),
     untested_values: plan.untested_values.map(choice => by_name(plan.form, [choice])),
     untested_pairs: plan.untested.map(pair => pair_by_name(plan.form, pair)),
@@ -139,11 +171,34 @@ fn job_list(plan: Plan) -> JobList {
   }
 }
 
-fn exported(plan: Plan, job: Job) -> ExportedJob {
-  claim describes(result, plan.form, job)
+fn exported_jobs(plan: Plan) -> List<ExportedJob> {
+  claim describes_all(result, plan.form, plan.jobs) and has_runs(result, plan.form, plan.runs)
+
+  var jobs = List<ExportedJob>()
+  for at in 0..plan.runs.size {
+    invariant describes_all(jobs, plan.form, jobs_of(plan.runs[..at]))
+    invariant has_runs(jobs, plan.form, plan.runs[..at])
+
+    jobs.append(exported_run(plan, at))
+  }
+
+  jobs
+}
+
+fn exported_run(plan: Plan, at: Size) -> List<ExportedJob> {
+  require at < plan.runs.size
+  claim describes_all(result, plan.form, plan.runs[at])
+    and every job in result { job.run == at + 1 }
+
+  plan.runs[at].map(job => exported(plan, job, at + 1))
+}
+
+fn exported(plan: Plan, job: Job, run: Int) -> ExportedJob {
+  claim describes(result, plan.form, job) and result.run == run
 
   choices = List.filled_by(job.size, dimension => Choice { dimension, value: job[dimension] })
   ExportedJob {
+    run,
     values: by_name(plan.form, choices),
     minutes: plan.form.job_minutes(job),
     must_run: plan.is_must_run(job),

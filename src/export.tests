@@ -1,5 +1,5 @@
-import ./form { Value }
-import ./samples { Sketch, picks, plain_form }
+import ./form { RunCount, Value }
+import ./samples { Sketch, picks, plain_form, with_slow_macos }
 
 test "a partial list says what it leaves out" {
   var form = plain_form([2, 2])
@@ -9,21 +9,37 @@ test "a partial list says what it leaves out" {
   form.allowance = 30
   expect encode(Plan(form)).words().list().join("")
     == [
-      `{"coverage":"partial","minutes":25,"allowance_minutes":30,"search_cut_short":false,"jobs":[`,
-      `{"values":{"d0":"slow","d1":"v1.1"},"minutes":15,"must_run":true},`,
-      `{"values":{"d0":"v0.0","d1":"v1.1"},"minutes":10,"must_run":false}],`,
+      `{"coverage":"partial","minutes":25,"run_minutes":[25],"allowance_minutes":30,`,
+      `"search_cut_short":false,"jobs":[`,
+      `{"run":1,"values":{"d0":"slow","d1":"v1.1"},"minutes":15,"must_run":true},`,
+      `{"run":1,"values":{"d0":"v0.0","d1":"v1.1"},"minutes":10,"must_run":false}],`,
       `"impossible_values":[],"untested_values":[{"d1":"v1.0"}],`,
       `"untested_pairs":[{"d0":"slow","d1":"v1.0"}],`,
       `"invalid_must_runs":[{"d0":"v0.0","d1":"v1.0"}]}`,
     ].join("")
 }
 
-test "the file has the plan's jobs and coverage" (sketch: Sketch) {
-  form = sketch.form()
+test "each job has its run, and the other fields are about the whole rotation" {
+  list = json.decode<JobList>(encode(Plan(with_slow_macos())))
+  expect list.jobs.map(job => job.run) == [1, 1, 1, 1, 2, 3]
+  expect list.run_minutes == [40, 25, 25] and list.minutes == 90 and list.allowance_minutes == 40
+  expect list.coverage is :full and list.untested_pairs == [] and list.untested_values == []
+}
+
+test "the file has the plan's jobs and coverage" (sketch: Sketch, most_runs: RunCount) {
+  var form = sketch.form()
+  form.most_runs = most_runs
   plan = Plan(form)
   list = json.decode<JobList>(encode(plan))
   expect list.jobs.map(job => picks(form, job.values.values().join(" ")))
     == plan.jobs.map(job => job.map(value => some(value)))
   expect list.jobs.sum(job => job.minutes) == list.minutes
+  runs = list.jobs.chunks_by(job => job.run)
+  if list.jobs != [] {
+    expect runs.map(run => run[0].run) == List.filled_by(plan.runs.size, at => at + 1)
+    expect runs.map(run => run.size) == plan.runs.map(run => run.size)
+    expect runs.map(run => run.sum(job => job.minutes)) == list.run_minutes
+  }
+
   expect list.coverage == plan.coverage() and list.untested_pairs.size == plan.untested.size
 }
