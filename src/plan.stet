@@ -237,6 +237,16 @@ pub fn Plan.minutes_over_allowance(self) -> Int? {
   if minutes > limit { minutes - limit } else { none }
 }
 
+// The rotation ended early with pairs untested, and not for want of steps.
+pub fn Plan.is_beyond_more_runs(self) -> Bool {
+  claim result == (@runs.size < @form.most_runs and not @untested.is_empty() and not @was_cut_short)
+  claim if result {
+    @form.allowance is some(limit) and no_run_would_help(@form, @jobs, limit)
+  }
+
+  @runs.size < @form.most_runs and not @untested.is_empty() and not @was_cut_short
+}
+
 pub fn Plan.run_minutes(self) -> List<Int> {
   claim result.size == @runs.size
     and every at, run in @runs { result[at] == machine_time(@form, run) }

@@ -12,16 +12,16 @@ pub fn status(plan: Frozen<Plan>?) {
 }
 
 fn summary(plan: Plan) {
-  size = "{plan.jobs.size.with_noun("job", "jobs")}, {plan.minutes} min."
+  size = size_of(plan)
   usable = plan.usable.size.with_noun("usable pair", "usable pairs")
   match plan.coverage() {
     :too_few_dimensions =>
       ui.text("It takes at least two dimensions to make pairs.", style: styles.hint)
     :no_job_possible =>
       ui.text("No job is possible: every combination has a forbidden pair.", style: styles.bad)
-    :full => ui.text("{size} Full coverage of {usable}.", style: styles.good)
+    :full => ui.text("{size}Full coverage of {usable}.", style: styles.good)
     :partial => ui.text(
-      "{size} Partial coverage: {plan.untested.size.with_commas()} of {usable} untested.",
+      "{size}Partial coverage: {plan.untested.size.with_commas()} of {usable} untested.",
       style: styles.caution,
     )
   }
@@ -44,6 +44,14 @@ fn summary(plan: Plan) {
     count = plan.invalid_must_runs.size.with_noun("must-run is", "must-runs are")
     ui.text("{count} left out, because the forbidden pairs allow no such job.", style: styles.bad)
   }
+}
+
+// Returns the words that lead up to the verdict.
+fn size_of(plan: Plan) -> Text {
+  count = plan.jobs.size.with_noun("job", "jobs")
+  if plan.runs.size == 1 { return "{count}, {plan.minutes} min. " }
+  longest = plan.run_minutes().max() else panic("a plan has a run")
+  "{plan.runs.size} runs, {count}, longest run {longest} min. For the runs together, not one night:\n"
 }
 
 // Counts the values that are in no job, and names those that fit whole. The reasons are only given
@@ -84,11 +92,15 @@ pub fn jobs(edit app: App, plan: Plan) {
     header = row_start(plan, "Job", "Min", "")
     room = columns - header.size
     table_row(header, shown, room, styles.heading, at => shown[at].name)
-    app.row = ui.list("jobs", plan.jobs.size, app.row, row => {
-      job = plan.jobs[row]
-      mark = if plan.is_must_run(job) { "*" } else { "" }
-      start = row_start(plan, "{row + 1}", "{plan.form.job_minutes(job)}", mark)
-      table_row(start, shown, room, Style {}, at => shown[at].values[job[first + at]].name)
+    rows = job_rows(plan)
+    app.row = ui.list("jobs", rows.size, app.row, row => match rows[row] {
+      :run(at) => ui.text(run_title(plan, at), style: styles.heading)
+      :job(position) => {
+        job = plan.jobs[position]
+        mark = if plan.is_must_run(job) { "*" } else { "" }
+        start = row_start(plan, "{position + 1}", "{plan.form.job_minutes(job)}", mark)
+        table_row(start, shown, room, Style {}, at => shown[at].values[job[first + at]].name)
+      }
     })
 
     if plan.jobs.any(job => plan.is_must_run(job)) {
@@ -104,6 +116,28 @@ pub fn jobs(edit app: App, plan: Plan) {
       app.first_column = first + 1
     }
   })
+}
+
+// A run's title or a job, by its position among the plan's runs or jobs.
+type JobRow = run(Size) | job(Size)
+
+// A lone run has no title.
+fn job_rows(plan: Plan) -> List<JobRow> {
+  var rows = List<JobRow>(), position: Size = 0
+  for at, run in plan.runs {
+    if plan.runs.size > 1 { rows.push(:run(at)) }
+    for _ in run {
+      rows.push(:job(position))
+      position += 1
+    }
+  }
+
+  rows
+}
+
+fn run_title(plan: Plan, at: Size) -> Text {
+  run = plan.runs[at]
+  "Run {at + 1}: {run.size.with_noun("job", "jobs")}, {plan.form.total_minutes(run)} min"
 }
 
 // Lays out the part of a row that doesn't scroll sideways.
@@ -139,10 +173,17 @@ fn column_width(dimension: Dimension) -> Int {
 pub fn coverage(plan: Plan) {
   match plan.coverage() {
     :too_few_dimensions | :no_job_possible => return ui.text("There are no pairs to test.")
+    :full if plan.runs.size > 1 => ui.text("Every usable pair is in a job of some run.")
     :full => ui.text("Every usable pair is in a job.")
-    :partial if plan.full_minutes > max_minutes =>
-      ui.text("Clear the allowance to test every usable pair, in {plan.full_minutes} min.")
-    :partial => ui.text("An allowance of {plan.full_minutes} min would test every usable pair.")
+    :partial if plan.full_minutes > max_minutes => ui.text(
+      "Clear the allowance to test every usable pair in one run of {plan.full_minutes} min."
+    )
+    :partial =>
+      ui.text("An allowance of {plan.full_minutes} min would test every usable pair in one run.")
+  }
+
+  if plan.is_beyond_more_runs() {
+    ui.text("More runs wouldn't help: none has time for a pair that's untested.")
   }
 
   ui.scroll_list("left out", Section.all.sum(section => section_size(plan, section)), at => {

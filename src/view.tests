@@ -3,10 +3,11 @@ import json { Json }
 import ./allowance
 import ./answers
 import ./cover
-import ./form { BaseMinutes, Form, Minutes, Value }
+import ./form { BaseMinutes, Form, Minutes, RunCount, Value }
 import ./model
 import ./samples {
-  Sketch, picks, plain_form, platforms, values, with_slow_oracle, with_stranded_s390x,
+  Sketch, picks, plain_form, platforms, rotating, values, with_slow_macos, with_slow_oracle,
+  with_stranded_s390x,
 }
 import ./typed
 
@@ -248,7 +249,7 @@ test "no keys or clicks make the form panic, on a screen of any size" (
   rows: u8,
   choices: List<u8>,
 ) {
-  var visit = Visit(platforms(), (Int(columns), Int(rows)))
+  var visit = Visit(each(platforms(), with_slow_macos()), (Int(columns), Int(rows)))
   visit.press("")
   for choice in choices.first_items(100) {
     events = visit.session.active_events()
@@ -331,7 +332,7 @@ test "nothing is exported while the jobs are being worked out" {
 // The parts of the export that warn of something, as a build system would read them.
 data Warnings is Json {
   coverage: Text,
-  minutes: Int,
+  run_minutes: List<Int>,
   allowance_minutes: Int?,
   invalid_must_runs: List<Map<Text, Text>>,
   impossible_values: List<Map<Text, Text>>,
@@ -434,8 +435,10 @@ test "no value is named if there's one dimension, or no possible job" {
 test "each value is in a job or is named with the right reason, on the screen and in the export" (
   sketch: Sketch,
   columns: Columns,
+  most_runs: RunCount,
 ) {
-  form = sketch.form()
+  var form = sketch.form()
+  form.most_runs = each(1, most_runs)
   permitted = model.permitted_jobs(form)
   var missing = List<Text>(), impossible = List<Text>()
   if form.dimensions.size >= 2 and permitted != [] {
@@ -482,8 +485,14 @@ test "the export says that the search was cut short" {
   expect visit.exported().search_cut_short == is_limited
 }
 
-test "the export gives a warning exactly when the screen does" (sketch: Sketch, steps: u8) {
-  var visit = Visit(sketch.form())
+test "the export gives a warning exactly when the screen does" (
+  sketch: Sketch,
+  steps: u8,
+  most_runs: RunCount,
+) {
+  var form = sketch.form()
+  form.most_runs = each(1, most_runs)
+  var visit = Visit(form)
   visit.search_steps = steps
   screen = visit.press("5")
   exported = visit.exported()
@@ -492,6 +501,105 @@ test "the export gives a warning exactly when the screen does" (sketch: Sketch, 
   expect (exported.invalid_must_runs != []) == screen.contains("left out")
   expect (exported.impossible_values + exported.untested_values != [])
     == screen.contains("in no job")
-  expect (exported.allowance_minutes is some(limit) and exported.minutes > limit)
+  expect (exported.allowance_minutes is some(limit)
+      and exported.run_minutes.any(minutes => minutes > limit))
     == screen.contains("over the allowance")
+}
+
+// Returns the page's rows that aren't blank, with single spaces between their words.
+fn page_rows(screen: Str) -> List<Text> {
+  screen.lines()
+    .filter(line => line.starts_with("│"))
+    .map(line => line.replace("│", "").words().list().join(" "))
+    .filter(row => row != "")
+}
+
+test "a rotation is shown run by run, and its verdict is for the runs together" {
+  var visit = Visit(with_slow_macos())
+  screen = visit.press("5")
+  expect screen.contains(
+    "3 runs, 6 jobs, longest run 40 min. For the runs together, not one night:"
+  )
+  expect screen.lines().has("Full coverage of 6 usable pairs.")
+  expect not screen.contains("in no job") and not screen.contains("over the allowance")
+  rows = page_rows(screen)
+  expect rows[1] == "Run 1: 4 jobs, 40 min"
+  expect rows[6..]
+    == ["Run 2: 1 job, 25 min", "5 25 macos x86", "Run 3: 1 job, 25 min", "6 25 macos arm"]
+  expect page_rows(visit.press("6")) == ["Every usable pair is in a job of some run."]
+}
+
+test "a rotation that's too short shows what no run tests" {
+  var visit = Visit(with_slow_macos(most_runs: 2))
+  screen = visit.press("6")
+  expect screen.contains("2 runs, 5 jobs, longest run 40 min.") and not screen.contains("in no job")
+  expect screen.lines().has("Partial coverage: 1 of 6 usable pairs untested.")
+  expect page_rows(screen) == [
+    "An allowance of 90 min would test every usable pair in one run.",
+    "Untested within the allowance (1)",
+    "os=macos, cpu=arm",
+  ]
+}
+
+test "one run is shown in the same way, however many are allowed" {
+  var form = with_slow_macos(allowance: each(5, 90))
+  form.add_must_run(picks(form, "linux x86"))
+  var several = Visit(form)
+  form.most_runs = 1
+  var one = Visit(form)
+  screen = one.press("5")
+  expect several.press("5") == screen and not screen.contains("Run 1")
+}
+
+test "the Coverage page says that more runs wouldn't help, if the rotation ended early" {
+  var form = with_slow_macos(allowance: 34)
+  form.add_must_run(picks(form, "linux x86"))
+  var visit = Visit(form)
+  expect visit.press("6").contains("More runs wouldn't help")
+  visit.expect_named(impossible: [], untested: ["os=macos"])
+  visit.search_steps = 2
+  expect not visit.press("").contains("wouldn't help") and visit.press("").contains("cut short")
+
+  form = rotating(["os: linux, windows", "cpu: x86, arm, ppc +5"], 15, 31)
+  form.add_must_run(picks(form, "linux"))
+  visit = Visit(form)
+  expect visit.press("6").contains("More runs wouldn't help")
+  expect not visit.press("4{down}{down}\r{clear_line}3\r6").contains("wouldn't help")
+}
+
+// The export's runs, as a build system would read them.
+data ListedJob is Json { run: Int, values: Map<Text, Text>, minutes: Int }
+data ListedRuns is Json { run_minutes: List<Int>, jobs: List<ListedJob> }
+
+test "the screen and the export have the same runs" (
+  sketch: Sketch,
+  most_runs: RunCount,
+  spare: u8,
+) {
+  var form = sketch.form()
+  limit = model.least_must_run_minutes(form) + Int(spare % 60)
+  form.allowance = Minutes(limit)
+  form.most_runs = most_runs
+  listed = json.decode<ListedRuns>(export.encode(Plan(form)))
+  if listed.jobs == [] { return }
+  var expected = List<Text>(), number = 0
+  for at, minutes in listed.run_minutes {
+    jobs = listed.jobs.filter(job => job.run == at + 1)
+    if listed.run_minutes.size > 1 {
+      expected.push("Run {at + 1}: {jobs.size.with_noun("job", "jobs")}, {minutes} min")
+    }
+
+    for job in jobs {
+      number += 1
+      expected.push("{number} {job.minutes} {job.values.values().join(" ")}")
+    }
+  }
+
+  var visit = Visit(form, (100, expected.size + 20))
+  rows = page_rows(visit.press("5")).filter(row => row != "* has a must-run")
+  expect rows[1..].map(row => row.replace("*", "")) == expected
+
+  is_partial = visit.exported().coverage == "partial"
+  expect visit.press("6").contains("More runs wouldn't help")
+    == (is_partial and listed.run_minutes.size < most_runs)
 }
