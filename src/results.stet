@@ -6,73 +6,26 @@ import ./app { App }
 import ./form { Dimension, max_minutes }
 import ./plan { Plan }
 import ./styles
+import ./summary
 
 pub fn status(plan: Frozen<Plan>?) {
-  if plan is some(ready) { summary(ready.value) } else { ui.spinner(title: "Working out the jobs") }
+  if plan is some(ready) {
+    show_summary(ready.value)
+  } else {
+    ui.spinner(title: "Working out the jobs")
+  }
 }
 
-fn summary(plan: Plan) {
-  size = size_of(plan)
-  usable = plan.usable.size.with_noun("usable pair", "usable pairs")
-  match plan.coverage() {
-    :too_few_dimensions =>
-      ui.text("It takes at least two dimensions to make pairs.", style: styles.hint)
-    :no_job_possible =>
-      ui.text("No job is possible: every combination has a forbidden pair.", style: styles.bad)
-    :full => ui.text("{size}Full coverage of {usable}.", style: styles.good)
-    :partial => ui.text(
-      "{size}Partial coverage: {plan.untested.size.with_commas()} of {usable} untested.",
-      style: styles.caution,
-    )
-  }
-
-  if not (plan.impossible_values.is_empty() and plan.untested_values.is_empty()) {
+fn show_summary(plan: Plan) {
+  verdict = summary.verdict(plan)
+  ui.text(verdict.text, style: verdict.style)
+  if summary.has_missing_values(plan) {
     ui.with_size(height: :fixed(1), children: (columns, _) => {
-      ui.label(missing_values_warning(plan, columns), style: styles.caution)
+      ui.label(summary.missing_values_warning(plan, columns), style: styles.caution)
     })
   }
 
-  if plan.minutes_over_allowance() is some(over) {
-    ui.text("The must-run jobs alone are {over} min over the allowance.", style: styles.bad)
-  }
-
-  if plan.was_cut_short {
-    ui.text("The search was cut short, so there may be quicker jobs.", style: styles.caution)
-  }
-
-  if not plan.invalid_must_runs.is_empty() {
-    count = plan.invalid_must_runs.size.with_noun("must-run is", "must-runs are")
-    ui.text("{count} left out, because the forbidden pairs allow no such job.", style: styles.bad)
-  }
-}
-
-// Returns the words that lead up to the verdict.
-fn size_of(plan: Plan) -> Text {
-  count = plan.jobs.size.with_noun("job", "jobs")
-  if plan.runs.size == 1 { return "{count}, {plan.minutes} min. " }
-  longest = plan.run_minutes().max() else panic("a plan has a run")
-  "{plan.runs.size} runs, {count}, longest run {longest} min. For the runs together, not one night:\n"
-}
-
-// Counts the values that are in no job, and names those that fit whole. The reasons are only given
-// if there's room for them all.
-fn missing_values_warning(plan: Plan, columns: Size) -> Text {
-  impossible = plan.impossible_values.map(choice => plan.form.describe([choice]))
-  untested = plan.untested_values.map(choice => plan.form.describe([choice]))
-  names = impossible + untested
-  explained =
-    impossible.map(name => "{name} (impossible)") + untested.map(name => "{name} (untested)")
-  start = "{names.size.with_noun("value", "values")} in no job: "
-  for whole in [start + explained.join(", "), start + names.join(", ")] {
-    if unicode.display_width(whole) <= columns { return whole }
-  }
-
-  var line = start
-  for name in names {
-    if unicode.display_width("{line}{name}, …") <= columns { line.add("{name}, ") }
-  }
-
-  "{line}…"
+  for warning in summary.other_warnings(plan) { ui.text(warning.text, style: warning.style) }
 }
 
 pub fn jobs(edit app: App, plan: Plan) {
