@@ -1,4 +1,4 @@
-// The job list as a JSON file, for a build system to read.
+// The job list as JSON, for a build system to read: all of it in a file, or one build's run.
 import io
 import json { Json }
 import ./answers { by_name, pair_by_name, picks_by_name }
@@ -27,6 +27,13 @@ data JobList {
 }
 
 JobList is Json
+
+pub type BuildNumber = Int where 1 <= it <= 1_000_000_000_000
+
+// `runs` is how many there are.
+data OneRun { run: Int, runs: Int, minutes: Int, jobs: List<ExportedJob> }
+
+OneRun is Json
 
 // The text is JSON for a list that is the plan's, and that's safe to run.
 spec fn reports(text: [u8], plan: Plan) -> Bool {
@@ -211,6 +218,33 @@ proof fn the_plans_list_is_safe(list: JobList, plan: Plan) {
 
   prove avoids_forbidden_pairs(list.jobs, plan.form)
   prove list.jobs.map(job => job.minutes) == plan.jobs.map(job => minutes_for(plan.form, job))
+}
+
+// The text is JSON for the run whose turn this build is, and that's safe to run.
+pub spec fn reports_turn(text: [u8], plan: Plan, build: Int) -> Bool {
+  any one: OneRun {
+    json.means(text, one)
+      and one.runs == plan.runs.size
+      and 1 <= one.run <= one.runs
+      and (build - 1) % one.runs == one.run - 1
+      and describes_all(one.jobs, plan.form, plan.runs[one.run - 1])
+      and (every job in one.jobs { job.run == one.run })
+      and is_safe_run(one.jobs, one.minutes, one.runs, plan.form)
+  }
+}
+
+pub fn encode_turn(plan: Plan, build: BuildNumber) -> Text {
+  claim reports_turn(result, plan, build)
+
+  at = (build - 1) % plan.runs.size
+  one = OneRun {
+    run: at + 1,
+    runs: plan.runs.size,
+    minutes: plan.form.total_minutes(plan.runs[at]),
+    jobs: exported_run(plan, at),
+  }
+
+  "{json.pretty(json.encode(one))}\n"
 }
 
 pub data NotExported { reason: Text }

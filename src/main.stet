@@ -1,7 +1,8 @@
-// build-matrix [FILE] [--out JOBS]
+// build-matrix [FILE] [--out JOBS | --build N]
 //
 // Shows the Build Matrix Request Form on the terminal until the user quits. The answers are saved
-// in FILE as they change, and if FILE is already there, the form starts from it.
+// in FILE as they change, and if FILE is already there, the form starts from it. With --build, it
+// only prints that build's run.
 import cli
 import io
 import screen_io { ScreenIo }
@@ -11,9 +12,10 @@ import extra/term_ui as ui
 import ./answers
 import ./answers_file { AnswersFile }
 import ./app { App }
-import ./export
+import ./export { BuildNumber }
 import ./form { Form }
 import ./planner { Planner }
+import ./tonight
 import ./view
 
 // Only a save of the answers and an export can change a file.
@@ -21,11 +23,12 @@ claim never uses files except [files.read, AnswersFile.save, export.save]
 
 // Turns a project's platforms and options into a small set of test jobs.
 data Options {
-  file: cli.File?,  // where the answers are kept (default: matrix.json)
-  out: cli.File?,   // where the job list is exported to (default: jobs.json)
-}
+  file: cli.File?,      // where the answers are kept (default: matrix.json)
+  out: cli.File?,       // where the job list is exported to (default: jobs.json)
+  build: BuildNumber?,  // print this build's run as JSON, and show no form
+} where build is none or out is none, "--build can't be used with --out"
 
-Options is cli.Cli { file as "FILE", out as "-o --out JOBS" }
+Options is cli.Cli { file as "FILE", out as "-o --out JOBS", build as "--build N" }
 
 // How long the program has to finish after a signal such as SIGTERM.
 const time_to_stop = 5s
@@ -67,6 +70,7 @@ fn run_on_screen(edit state: State, out: Path) -> ui.Ending {
 fn main() -> u8 {
   options = cli.read<Options>("build-matrix") catch e { return cli.report(e) }
   path: Path = options.file?.path() else "matrix.json"
+  if options.build is some(build) { return tonight.print_run(path, build) }
   out: Path = options.out?.path() else "jobs.json"
   (file, form) = answers_file.open(path) catch e {
     return io.report(1, "build-matrix: can't read the answers in {path.display()}: {e}")

@@ -6,6 +6,23 @@ import ./styles
 
 pub data Remark { text: Text, style: Style }
 
+// The summary and all of its warnings, with no limit on a line's width.
+pub fn in_full(plan: Plan) -> Text {
+  var lines: List<Text> = [verdict(plan).text]
+  if has_missing_values(plan) { lines.push(missing_values_warning(plan, Size.largest())) }
+  for warning in other_warnings(plan) { lines.push(warning.text) }
+  lines.join("\n")
+}
+
+pub fn why_no_jobs(plan: Plan) -> Text {
+  if plan.coverage() is not :partial { return verdict(plan).text }
+  if plan.was_cut_short {
+    "The search was cut short before it found one that fits within the allowance."
+  } else {
+    "None fits within the allowance."
+  }
+}
+
 pub fn verdict(plan: Plan) -> Remark {
   size = size_of(plan)
   usable = plan.usable.size.with_noun("usable pair", "usable pairs")

@@ -1,0 +1,116 @@
+// These tests run the real main on a simulated machine, with no terminal.
+import json { Json }
+import server/scenarios { CommandResult, main_host, read_file, run_command, write_file }
+import ./form { Form, RunCount }
+import ./main
+import ./samples { Sketch, picks, plain_form, with_slow_macos, with_stranded_s390x }
+
+// What's printed and what's exported, as a build system would read them.
+data ListedJob { run: Int, values: Map<Text, Text>, minutes: Int, must_run: Bool }
+data Printed is Json { run: Int, runs: Int, minutes: Int, jobs: List<ListedJob> }
+data Exported is Json { run_minutes: List<Int>, jobs: List<ListedJob> }
+
+fn exported(form: Form) -> Exported { json.decode<Exported>(export.encode(Plan(form))) }
+
+fn printed(arguments: Str) -> Printed {
+  ended = run_command(arguments)
+  expect ended.exit_code == 0
+  json.decode<Printed>(ended.stdout)
+}
+
+fn failure(message: Str) -> CommandResult {
+  CommandResult { exit_code: 1, stderr: "build-matrix: {message}\n" }
+}
+
+test "builds get the runs in turn, and no file changes" with scenarios {
+  scenarios.run(main.main, autostart: false, () => {
+    saved = answers.encode(with_slow_macos())
+    write_file("matrix.json", saved)
+    jobs = exported(with_slow_macos()).jobs
+    first = Printed { run: 1, runs: 3, minutes: 40, jobs: copy jobs[..4] }
+    for build in [1, 4, 1_000_000_000_000] { expect printed("--build {build}") == first }
+    expect printed("--build 5") == Printed { run: 2, runs: 3, minutes: 25, jobs: [jobs[4]] }
+    expect run_command("--build 3").stderr.lines() == [
+      "3 runs, 6 jobs, longest run 40 min. For the runs together, not one night:",
+      "Full coverage of 6 usable pairs.",
+    ]
+    expect read_file("matrix.json") == saved and read_file("jobs.json") is none
+  })
+}
+
+test "a list that's over the allowance is printed, with every warning" with scenarios {
+  scenarios.run(main.main, autostart: false, () => {
+    var form = with_stranded_s390x()
+    for names in ["linux x86", "s390x"] { form.add_must_run(picks(form, names)) }
+    form.allowance = 5
+    write_file("project.json", answers.encode(form))
+    expect printed("--build 2 project.json").minutes == 10
+    expect run_command("project.json --build 2").stderr.lines() == [
+      "1 job, 10 min. Partial coverage: 5 of 6 usable pairs untested.",
+      "4 values in no job: cpu=s390x (impossible), os=windows (untested), os=macos (untested), cpu=arm (untested)",
+      "The must-run jobs alone are 5 min over the allowance.",
+      "1 must-run is left out, because the forbidden pairs allow no such job.",
+    ]
+  })
+}
+
+test "without answers or jobs, it only says why" with scenarios {
+  scenarios.run(main.main, autostart: false, () => {
+    expect run_command("--build 1")
+      == failure(`can't read the answers in matrix.json: "matrix.json": no such file or folder`)
+    expect read_file("matrix.json") is none
+
+    write_file("matrix.json", `{"dimensions":[],"base_minutes":10,"runs":0}`)
+    unreadable = run_command("--build 1")
+    expect unreadable.exit_code == 1 and unreadable.stdout == ""
+    expect unreadable.stderr.contains("can't read the answers")
+
+    var impossible = plain_form([1, 1])
+    impossible.forbid(picks(impossible, "v0.0 v1.0"))
+    for (form, why) in [
+      (with_slow_macos(allowance: 5), "None fits within the allowance."),
+      (plain_form([2]), "It takes at least two dimensions to make pairs."),
+      (impossible, "No job is possible: every combination has a forbidden pair."),
+    ] {
+      write_file("matrix.json", answers.encode(form))
+      expect run_command("--build 1") == failure("there are no jobs. {why}")
+    }
+
+    expect read_file("jobs.json") is none
+  })
+}
+
+test "a search that was cut short isn't taken to show that no job fits" {
+  plan = Plan(with_slow_macos(allowance: 5), search_steps: 0)
+  expect plan.jobs == [] and summary.why_no_jobs(plan).contains("cut short")
+  expect summary.in_full(plan).contains("The search was cut short")
+}
+
+test "a bad build number, or --build with --out, is a bad option" with scenarios {
+  scenarios.run(main.main, autostart: false, () => {
+    write_file("matrix.json", answers.encode(with_slow_macos()))
+    for rest in ["0", "x", "-1", "2.5", "1000000000001", "", "1 --out a.json"] {
+      ended = run_command("--build {rest}")
+      expect ended.exit_code == 2 and ended.stdout == "" and ended.stderr.contains("--build")
+    }
+
+    expect read_file("a.json") is none
+  })
+}
+
+test "builds get the export's runs in order, however often they have gone round" (
+  sketch: Sketch,
+  most_runs: RunCount,
+  rounds: u32,
+) {
+  var form = sketch.form()
+  form.most_runs = most_runs
+  plan = Plan(form)
+  list = exported(form)
+  runs = list.run_minutes.size
+  for at, minutes in list.run_minutes {
+    text = export.encode_turn(plan, BuildNumber(Int(rounds) * runs + at + 1))
+    jobs = list.jobs.filter(job => job.run == at + 1)
+    expect json.decode<Printed>(text) == Printed { run: at + 1, runs, minutes, jobs }
+  }
+}
