@@ -6,7 +6,8 @@ import ./form { Choice, Form, Job, Pair, is_picked }
 import ./names { lists, spells_job, spells_pair, spells_picks, spells_value }
 import ./plan { Coverage, Plan }
 import ./terms {
-  has_pairs_to_test, is_must_run_job, is_usable, is_valid, jobs_of, machine_time, minutes_for,
+  has_combination, has_pairs_to_test, is_acceptable, is_must_run_job, is_usable, is_valid, jobs_of,
+  machine_time, minutes_for,
 }
 
 // Runs are counted from 1.
@@ -218,6 +219,27 @@ proof fn the_plans_list_is_safe(list: JobList, plan: Plan) {
 
   prove avoids_forbidden_pairs(list.jobs, plan.form)
   prove list.jobs.map(job => job.minutes) == plan.jobs.map(job => minutes_for(plan.form, job))
+  prove every at, minutes in list.run_minutes {
+    is_safe_run(in_run(list.jobs, at + 1), minutes, list.run_minutes.size, plan.form)
+  } by {
+    the_plans_run_is_safe(in_run(list.jobs, at + 1), plan, at)
+  }
+}
+
+proof fn the_plans_run_is_safe(jobs: [ExportedJob], plan: Plan, at: Int) {
+  require 0 <= at < plan.runs.size and describes_all(jobs, plan.form, plan.runs[at])
+  claim is_safe_run(jobs, machine_time(plan.form, plan.runs[at]), plan.runs.size, plan.form)
+
+  prove avoids_forbidden_pairs(jobs, plan.form)
+  prove is_acceptable(plan.form, plan.runs[at])
+  prove every picks in plan.form.must_runs {
+    every position, job in plan.runs[at] {
+      if has_combination(job, picks) { lists_picks(jobs[position], plan.form, picks) }
+    }
+  }
+
+  prove has_must_runs(jobs, plan.form)
+  prove jobs.map(job => job.minutes) == plan.runs[at].map(job => minutes_for(plan.form, job))
 }
 
 // The text is JSON for the run whose turn this build is, and that's safe to run.
@@ -244,6 +266,7 @@ pub fn encode_turn(plan: Plan, build: BuildNumber) -> Text {
     jobs: exported_run(plan, at),
   }
 
+  proof the_plans_run_is_safe(one.jobs, plan, at)
   "{json.pretty(json.encode(one))}\n"
 }
 

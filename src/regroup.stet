@@ -64,7 +64,16 @@ fn list_with(
 
   picks = form.picks_for(pair)
   job = try quickest.job(form, picks, allowance + 1, edit steps_left)
-  grow(form, valid, [picks], [job], allowance + 1, :first, edit steps_left)
+  found = grow(form, valid, [picks], [job], allowance + 1, :first, edit steps_left)
+  prove every rival: List<List<Size>> {
+    if steps_left > 0 and found is none and is_acceptable(form, rival) and is_tested(rival, pair) {
+      machine_time(form, rival) > allowance
+    }
+  } by {
+    is_in_some_group(form, [], form.picks_for(pair), rival, allowance + 1)
+  }
+
+  found
 }
 
 spec fn are_the_valid(form: Form, valid: [List<Size?>]) -> Bool {
@@ -275,7 +284,7 @@ proof fn is_in_some_group(
   rival: List<List<Size>>,
   minutes: Int,
 ) {
-  require form.must_runs.has(next) and is_valid(form, next)
+  require any job in rival { has_combination(job, next) }
   require is_acceptable(form, rival) and follows(rival, groups)
   require every at in 0..groups.size + 1 { is_no_quicker_in(form, groups, next, at, minutes) }
   claim machine_time(form, rival) >= minutes
