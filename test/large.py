@@ -16,14 +16,15 @@ import time
 class Run:
     """The program on a terminal of its own, started on these answers."""
 
-    def __init__(self, sizes, forbidden, must_run=(), allowance=None):
+    def __init__(self, sizes, forbidden, must_run=(), allowance=None, runs=1, slow=True):
         dimensions = [
-            {"name": f"d{at}", "values": [{"name": f"v{n}", "extra_minutes": n % 3} for n in range(size)]}
+            {"name": f"d{at}",
+             "values": [{"name": f"v{n}", "extra_minutes": n % 3 if slow else 0} for n in range(size)]}
             for at, size in enumerate(sizes)
         ]
         with open("matrix.json", "w") as file:
             json.dump({"dimensions": dimensions, "forbidden": forbidden, "must_run": must_run,
-                       "base_minutes": 10, "allowance_minutes": allowance}, file)
+                       "base_minutes": 10, "allowance_minutes": allowance, "runs": runs}, file)
         if os.path.exists("jobs.json"):
             os.remove("jobs.json")
         self.keyboard, terminal = pty.openpty()
@@ -111,6 +112,33 @@ def large_form():
     assert full["untested_pairs"] == [] and over["untested_values"] != []
 
 
+def large_rotation(slow, must_run):
+    """Twenty dimensions of ten values, with an allowance of 100 and at most 31 runs."""
+    start = time.monotonic()
+    exported = export_of([10] * 20, [], must_run, 100, 31, slow)
+    assert time.monotonic() - start < 10
+    count = len(exported["run_minutes"])
+    assert (exported["coverage"], count) == (("partial", 31) if slow else ("full", 21))
+    assert not exported["search_cut_short"] and exported["minutes"] == sum(exported["run_minutes"])
+
+    files = {name: os.stat(name).st_mtime_ns for name in os.listdir()}
+    tested = set()
+    for number, minutes in enumerate(exported["run_minutes"], 1):
+        jobs = [job for job in exported["jobs"] if job["run"] == number]
+        assert sum(job["minutes"] for job in jobs) == minutes <= 100
+        assert all(any(picks.items() <= job["values"].items() for job in jobs) for picks in must_run)
+        for job in jobs:
+            assert job["must_run"] or not pairs_of(job["values"]) <= tested
+            tested |= pairs_of(job["values"])
+        if number in (1, 2, count):
+            printed = subprocess.run([os.environ["PROGRAM"], "--build", str(number + count * 10**10)],
+                                     stdin=subprocess.DEVNULL, capture_output=True, check=True)
+            assert json.loads(printed.stdout) == {"run": number, "runs": count, "minutes": minutes, "jobs": jobs}
+            assert printed.stderr.startswith(f"{count} runs, ".encode())
+    assert len(tested) + len(exported["untested_pairs"]) == 19000
+    assert files == {name: os.stat(name).st_mtime_ns for name in os.listdir()}
+
+
 def tangled_form():
     """Sixteen dimensions have to differ and have fifteen values, which would take years to refute."""
     forbidden = [
@@ -130,4 +158,6 @@ def tangled_form():
 
 
 large_form()
+large_rotation(slow=False, must_run=[])
+large_rotation(slow=True, must_run=[{"d0": "v2"}, {"d0": "v1", "d5": "v5"}])
 tangled_form()
