@@ -2,13 +2,14 @@
 
 A full-screen terminal form that turns a project's platforms and options into a small set of test
 jobs, which between them test every usable pair of values. It estimates their machine time, shows
-what would go untested within an allowance, and exports the list.
+what would go untested within an allowance, rotates the rest over several runs, and exports the list.
 
     stet build
     tmp/main                              # answers in matrix.json, export to jobs.json
     tmp/main project.json --out ci.json
+    tmp/main project.json --build 412     # no form: prints the run for build 412
 
-The answers are saved as you change them, and the next run starts from them.
+The answers are saved as you change them, and the form starts from them next time.
 
 ## Using it
 Press `a` and type `os: linux, windows, macos +15`, then Enter. Do the same with `cpu: x86, arm`.
@@ -20,8 +21,8 @@ the jobs, and `e` and Enter to export them.
 | 1 Dimensions | What varies. `+15` is the minutes that a value adds to a job | `a` add, `v` add values, Enter edit, `d` delete |
 | 2 Forbidden | Pairs of values that no job may have | `a` add, `d` delete |
 | 3 Must run | Combinations that have to be on the list, whole or partial | `a` add, `d` delete |
-| 4 Time | The minutes that each job takes, and the allowance for all of them | Enter edit |
-| 5 Jobs | The list | `<` and `>` scroll a wide table |
+| 4 Time | The minutes that each job takes, the allowance for one run, and the most runs in the rotation | Enter edit |
+| 5 Jobs | The list, run by run | `<` and `>` scroll a wide table |
 | 6 Coverage | Values that are in no job, and pairs that go untested or that the rules make impossible | |
 
 A value's time is a word of its own after the name, as in `macos +15` or `macos + 15`. A plus inside
@@ -39,19 +40,38 @@ If the allowance is too small for full coverage, the form tries two lists, one o
 quick must-run jobs, and keeps the one that tests more pairs within it. Both are built greedily, so
 **a larger allowance can still sometimes test fewer pairs.**
 
-The export is JSON. It has `coverage` (such as `"full"` or `"partial"`), `minutes`,
-`allowance_minutes` if there's an allowance, `search_cut_short`, `jobs`, `impossible_values`,
-`untested_values`, `untested_pairs` and `invalid_must_runs`. `search_cut_short` is true when the
-screen warns that there may be quicker jobs. The two lists of values have entries such as
-`{"cpu": "s390x"}`, in the form's order. A job looks like this:
+### Runs that take turns
+If one run can't test everything, raise "Most runs in the rotation" on page 4, up to 31. Run 1 stays
+as it was. Each later run has the must-runs, fits the allowance, and tests pairs that the earlier
+ones don't. The rotation ends at your number, or when no run could test anything more, and page 6
+says so if more runs wouldn't help. With an allowance of 40, the form above takes 3 runs.
 
-    {"values": {"os": "macos", "cpu": "x86"}, "minutes": 25, "must_run": false}
+**Coverage is then for the runs together,** and a pair may be tested on just one night of the
+rotation. The runs are built greedily too, so there may be a rotation that needs fewer.
+
+`--build N` needs no terminal and changes no file. Build 1 gets run 1, build 2 gets run 2, and so on,
+starting again after the last. N is from 1 to 1,000,000,000,000. It prints `run`, `runs` (how many
+there are), that run's `minutes` and its `jobs` as JSON, and the summary and its warnings go to
+standard error. It exits with 1 if the answers are missing or unreadable, or there are no jobs, and
+with 2 for a bad N or with `--out`.
+
+### The export
+The export is JSON. It has `coverage` (such as `"full"` or `"partial"`), `minutes`, `run_minutes`,
+`allowance_minutes` if there's an allowance, `search_cut_short`, `jobs`, `impossible_values`,
+`untested_values`, `untested_pairs` and `invalid_must_runs`. `run_minutes` has each run's minutes,
+which is what the allowance limits, and `minutes` is their total. `jobs` has every run's jobs in
+order, and the rest is about the whole rotation. `search_cut_short` is true when the screen warns
+that there may be quicker jobs. The two lists of values have entries such as `{"cpu": "s390x"}`, in
+the form's order. A job looks like this, with runs counted from 1:
+
+    {"run": 1, "values": {"os": "macos", "cpu": "x86"}, "minutes": 25, "must_run": false}
 
 ## What's proved
 **The plan.** These hold for every plan that's worked out, whatever the answers. The claims are in
-src/plan.stet, and the words that they use are defined in src/terms.stet.
+src/plan.stet, and the words that they use are defined in src/terms.stet. "In a job" means in a job of
+any run.
 - Every job has one value for each dimension, and no forbidden pair.
-- Every must-run that any permitted job could hold is in a job. Just the others are reported as
+- Every must-run that any permitted job could hold is in every run. Just the others are reported as
   invalid.
 - Coverage is called full only when every usable pair is in a job, and the pairs that are reported as
   untested are exactly the usable ones that aren't. Without an allowance, there are none. "No job is
@@ -60,37 +80,44 @@ src/plan.stet, and the words that they use are defined in src/terms.stet.
 - With two or more dimensions and a possible job, the values that are reported as impossible are
   exactly those that no permitted job has, and the untested ones are exactly the others that are in
   no job. Otherwise none is reported.
-- The estimate is the sum of the jobs' times. If it's over the allowance, each job has a must-run
-  that no other job has, and *no list with the must-runs is quicker*.
-- No job of the full list is left out if it would fit in the time that's left and test a new pair.
-  *Nor is any other permitted job.*
-- The choice between the two lists, in src/allowance.stet, never takes one that's over the allowance
-  or that counts fewer tested pairs, when the other fits.
+- The estimate is the sum of the jobs' times. If a run is over the allowance, it's the only run, each
+  job has a must-run that no other job has, and *no list with the must-runs is quicker*.
+- No job of the full list is left out of run 1 if it would fit in the time that's left and test a new
+  pair. *Nor is any permitted job left out of any run in that way.*
+- Each later run tests a pair that no earlier run does. Each of its jobs is the only one in the run
+  with some must-run, or tests a pair that no earlier job does.
+- There are never more runs than were asked for. *If there are fewer, no run that has the must-runs
+  and fits the allowance could test a pair that's untested.*
+- The choice between run 1's two lists, in src/allowance.stet, never takes one that's over the
+  allowance or that counts fewer tested pairs, when the other fits.
 - With the allowance that's quoted for full coverage, or a larger one, the same answers get every
-  usable pair tested within it.
+  usable pair tested within it, in one run.
 - The background planner only hands out a plan for the very answers that it's asked about.
 
-The two parts in italics take a search that has a fixed number of steps. They're proved unless the
+The three parts in italics take a search that has a fixed number of steps. They're proved unless the
 plan is marked as cut short, which the form and the export then say.
 
-**The names.** These claims are in form.stet, app.stet, answers.stet and export.stet, and their words
-are defined in names.stet.
+**The names.** These claims are in form.stet, app.stet, answers.stet, export.stet and tonight.stet,
+and their words are defined in names.stet.
 - Every rule is about values that are on the form, and no name stands for two dimensions, or for two
   values of one.
 - Adding a dimension or a value changes no rule's meaning. After a rename, the rules that had the old
   name have the new one. After a delete, the rules that are left name the same values as before, and
   none is lost that didn't name what was deleted.
 - Adding, renaming or deleting a dimension, a value or a rule leaves the other values, their times, a
-  job's time and the allowance as they were.
+  job's time, the allowance and the most runs as they were.
 - Undo brings back exactly the answers before the last change.
-- If saved answers load, they have the same dimensions, values, rules and times. A file that's written
-  by hand loads as just what it says, with its dimensions' and values' names trimmed.
-- The text that's exported is JSON for the plan's jobs, minutes, coverage, missing values, untested
-  pairs and invalid must-runs, and for whether its search was cut short. By the file's own names, no
-  job has a forbidden pair, every valid must-run is in a job, and "full" means that every usable
-  pair is. With two or more dimensions and a possible job, each value is in a job or is named as
-  missing, and never both. The file is only written after checks that it's neither the answers' file
-  nor their path.
+- If saved answers load, they have the same dimensions, values, rules, times and most runs. A file
+  that's written by hand loads as just what it says, with its dimensions' and values' names trimmed.
+- The text that's exported is JSON for the plan's runs, jobs, minutes, coverage, missing values,
+  untested pairs and invalid must-runs, and for whether its search was cut short. By the file's own
+  names, no job has a forbidden pair, every valid must-run is in every run, only a lone run can be
+  over the allowance, and "full" means that every usable pair is in a job. With two or more
+  dimensions and a possible job, each value is in a job or is named as missing, and never both. The
+  file is only written after checks that it's neither the answers' file nor their path.
+- The run that `--build` prints is the plan's run for that build number, with the same rules about
+  forbidden pairs, must-runs and the allowance. The code that reads the answers and prints it changes
+  no file.
 
 The compiler also checks that planning uses no clock, file or outside randomness, so the same answers
 give the same list, and that only a save of the answers or an export can change a file.
@@ -101,10 +128,17 @@ give the same list, and that only a save of the answers or an export can change 
   forbidden pairs, take about a second, and with 3,000 one or two minutes. Rules that are built to
   be hard can take far longer, but the form still responds meanwhile.
 - That the two lists' pairs are counted rightly, that a tie keeps the usual list, and that the plan
-  has the list which was chosen.
+  has the list which was chosen. That a later run is the better of its two lists is tested on
+  examples.
+- That run 1 is the list that a single run would have, and that raising the most runs never changes
+  the earlier ones.
+- That a rotation is quick to plan. Twenty dimensions of ten values, with an allowance of 100 and at
+  most 31 runs, take under a second, even with 500 forbidden pairs and 50 must-runs.
+- That `--build` plans for the answers in the file and opens no form, and what it says and exits with.
 - That the search isn't cut short on small forms. With slow values it can be, when the must-runs
   don't fit the allowance: from about 15 of them on eight dimensions, or 30 on six. It then takes up
-  to about a second more.
+  to about a second more. The search for a later run can be cut short too, when many must-runs
+  only just fit.
 - That no pair or value is counted twice on the screen, and that missing values keep the form's order.
 - That the order in which rules were entered makes no difference, and that a reload keeps their order.
 - That fair edits are accepted, and that a file which the form saved does load.
