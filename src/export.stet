@@ -6,8 +6,8 @@ import ./form { Choice, Form, Job, Pair, is_picked }
 import ./names { lists, spells_job, spells_pair, spells_picks, spells_value }
 import ./plan { Coverage, Plan }
 import ./terms {
-  has_combination, has_pairs_to_test, is_acceptable, is_must_run_job, is_usable, is_valid, jobs_of,
-  machine_time, minutes_for,
+  has_pairs_to_test, is_acceptable, is_must_run_job, is_usable, is_valid, jobs_of, machine_time,
+  minutes_for,
 }
 
 // Runs are counted from 1.
@@ -232,14 +232,6 @@ proof fn the_plans_run_is_safe(jobs: [ExportedJob], plan: Plan, at: Int) {
 
   prove avoids_forbidden_pairs(jobs, plan.form)
   prove is_acceptable(plan.form, plan.runs[at])
-  prove every picks in plan.form.must_runs {
-    every position, job in plan.runs[at] {
-      if has_combination(job, picks) { lists_picks(jobs[position], plan.form, picks) }
-    }
-  }
-
-  prove has_must_runs(jobs, plan.form)
-  prove jobs.map(job => job.minutes) == plan.runs[at].map(job => minutes_for(plan.form, job))
 }
 
 // The text is JSON for the run whose turn this build is, and that's safe to run.

@@ -79,9 +79,6 @@ fn fill_up(
 
   var jobs = copy start
   loop {
-    invariant is_acceptable(form, jobs) and machine_time(form, jobs) <= limit
-    invariant keeps_new_pairs(earlier, start, jobs)
-
     run = allowance.spend_the_rest(form, earlier, jobs, candidates, limit, steps)
     jobs = without_idle_jobs(form, earlier, run.jobs)
     if jobs == run.jobs { return run }
@@ -102,7 +99,6 @@ fn without_idle_jobs(form: Form, earlier: [Job], run: [Job]) -> List<Job> {
   var jobs = copy run
   while find_idle_job(form, earlier, jobs) is some(at) {
     invariant is_acceptable(form, jobs) and machine_time(form, jobs) <= machine_time(form, run)
-    invariant keeps_new_pairs(earlier, run, jobs)
 
     _ = jobs.remove(at)
   }

@@ -7,9 +7,9 @@ import ./names { keeps_rules }
 import ./rotation { Rotation }
 import ./search
 import ./terms {
-  are_all_needed, has_pairs_to_test, includes_must_runs, is_acceptable, is_built, is_must_run_job,
-  is_permitted, is_possible, is_tested, is_usable, is_valid, machine_time, must_runs_take_at_least,
-  no_candidate_fits, are_later_runs, jobs_of, leaves_no_room, no_run_would_help,
+  are_all_needed, are_later_runs, has_pairs_to_test, includes_must_runs, is_acceptable, is_built,
+  is_must_run_job, is_permitted, is_possible, is_tested, is_usable, is_valid, jobs_of,
+  leaves_no_room, machine_time, must_runs_take_at_least, no_candidate_fits, no_run_would_help,
 }
 
 pub type Plan {

@@ -5,8 +5,8 @@ import ./must_run
 import ./quickest
 import ./search
 import ./terms {
-  has_combination, has_pair, is_acceptable, is_out_of_reach, is_permitted, is_tested, is_valid,
-  machine_time, minutes_for, must_runs_take_at_least, takes_at_least,
+  has_combination, is_acceptable, is_out_of_reach, is_permitted, is_tested, is_valid, machine_time,
+  minutes_for, must_runs_take_at_least, takes_at_least,
 }
 
 // Replaces `best` with the quickest list that has the must-runs. If the steps run out, it's the

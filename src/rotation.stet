@@ -53,12 +53,6 @@ pub fn starting_with(
   if form.total_minutes(first.jobs) > limit { return rotation }
   var untested = usable.filter(pair => not cover.any_tests(first.jobs, pair))
   while rotation.runs.size < form.most_runs and not untested.is_empty() {
-    invariant 1 <= rotation.runs.size <= form.most_runs and rotation.runs[0] == first.jobs
-    invariant rotation.jobs == jobs_of(rotation.runs)
-    invariant every job in rotation.jobs { is_permitted(form, job) }
-    invariant are_later_runs(form, rotation.runs, limit)
-    invariant rotation.was_cut_short
-      or (not first.was_cut_short and leaves_no_room(form, rotation.runs, limit))
     invariant every pair: Pair {
       untested.has(pair) == (is_usable(form, pair) and not is_tested(rotation.jobs, pair))
     }

@@ -1,6 +1,6 @@
 // These tests run the real main on a simulated machine, with no terminal.
 import json { Json }
-import server/scenarios { CommandResult, main_host, read_file, run_command, write_file }
+import server/scenarios { CommandResult, read_file, run_command, write_file }
 import ./form { Form, RunCount }
 import ./main
 import ./samples { Sketch, picks, plain_form, with_slow_macos, with_stranded_s390x }
