@@ -4,7 +4,8 @@
 None.
 
 ## Rules that must always hold
-1. No job contains a pair that I forbade, and every job has one value for each dimension.
+1. No job contains a pair that I forbade or a value that's off, on the screen, in the export or from
+   `--build`. Every job has one value for each dimension.
 2. Every must-run combination that can be run is in every run. I'm told about one that can't.
 3. I'm told that coverage is full only when every usable pair is in a job of some run. Otherwise
    I'm shown exactly the pairs that go untested.
@@ -18,8 +19,8 @@ None.
 8. A rule still means the values that I picked after a rename, a delete, an undo or a reload, and the
    export has the same runs, jobs, minutes, coverage and warnings as the form.
 9. With two or more dimensions and a possible job, each value is in a job of some run or is named to
-   me, never both. It's called impossible if no permitted job could have it, and otherwise untested.
-   The screen and the export agree.
+   me, never both. It's called off if I switched it off, or else impossible if no permitted job could
+   have it, and otherwise untested. The screen and the export agree.
 10. With too small an allowance, run 1 is the better of two lists: the usual one, and the one that
     starts from quick must-run jobs. Better means within the allowance, and with fewer untested pairs.
 11. Each later run tests a pair that no earlier run does. Each of its jobs is the only one in the run
@@ -28,11 +29,17 @@ None.
     that has my must-runs and fits the allowance could test it, unless I'm told that the search was
     cut short. Raising my number never changes the earlier runs.
 13. `--build` gives the same runs as the screen and the export, in turn, and changes no file.
+14. Switching a value off and on again gives me the same answers and the same list as before.
 
 ## Other rules that a user would notice
 - A usable pair is two values, of different dimensions, that some whole permitted job has. So other
   rules can make a pair unusable although nobody forbade it. A must-run is valid on the same terms,
   and may leave dimensions open.
+- A permitted job has no value that's off. So a must-run that names one is kept on the form, but is
+  left out and reported as invalid until the value is on again. A value, pair or must-run that could
+  only run beside one is impossible, unusable or invalid meanwhile. While anything is off, the reason
+  that's given for these is "a forbidden pair or a value that's off".
+- The jobs are those that I'd get by deleting the values that are off. Rules can still name them.
 - Must-runs stay in the list when they alone exceed the allowance, and the form says by how much.
 - A search for jobs that fit the allowance stops after 500,000 steps, and the form then says that
   there may be quicker jobs.
@@ -55,9 +62,13 @@ None.
   the allowance is printed with its warning, and the exit code is 0. If the run can't be written to
   standard output, it's 1.
 - Coverage is never called full with fewer than two dimensions, or when no job is possible, and no
-  value is then named as missing. An impossible value has no usable pair, so coverage can be full.
-- The summary's warning names the impossible values first. It passes over a name that doesn't fit
-  whole, and gives each one's reason only if all of them fit on the line that way.
+  value is then named as impossible or untested. Those that are off are still named. An impossible
+  value has no usable pair, so coverage can be full.
+- If all of a dimension's values are off, the summary gives that as the reason why no job is possible,
+  and names the first such dimension, even if it's the only one.
+- The summary's warning names the values that are off, then the impossible ones, then the untested.
+  It passes over a name that doesn't fit whole, and gives each one's reason only if all of them fit
+  on the line that way.
 - Names are trimmed. They can't be blank or hold control characters, and two dimensions, or two
   values of one dimension, can't differ only in case.
 - A colon ends a new dimension's name, and commas separate new values. Edit a name to put one in it.
@@ -69,6 +80,7 @@ None.
   words, the last gives the time. Saved names are never read for a time.
 - A dimension's last value can't be deleted. Deleting a value deletes the rules that name it.
   Deleting a dimension deletes its forbidden pairs, and a must-run keeps its other values.
+- A value that's on is saved without `off`. A file whose `off` isn't true or false is unreadable.
 - Undo goes back as far as the start of this run.
 - If something else changes the answers file while the form is open, it isn't overwritten. A save
   that fails is flagged and retried. If it still fails at the end, the answers are printed and the
