@@ -1,7 +1,7 @@
 // The pages that the maintainer fills in.
 import extra/term_ui as ui
 import ./app { App, Field }
-import ./form { choices_in }
+import ./form { choices_in, max_minutes }
 import ./plan { Plan }
 import ./styles
 
@@ -87,12 +87,24 @@ fn field_row(app: App, field: Field) {
       extra = if value.extra_minutes > 0 { "  +{value.extra_minutes} min" } else { "" }
       ui.column(padding: (4, 0), children: () => ui.text("{value.name}{extra}"))
     }
-    :base_minutes => ui.label("Each job takes    {app.form.base_minutes} min")
+    :base_minutes => answer_row("Each job takes", "{app.form.base_minutes} min")
     :allowance => {
       limit = app.form.allowance.map(minutes => "{minutes} min") else "no limit"
-      ui.label("Allowance         {limit}")
+      answer_row("Allowance", limit)
     }
-    :most_runs => ui.label("Most runs in the rotation    {app.form.most_runs}")
+    :most_runs => answer_row("Most runs in the rotation", "{app.form.most_runs}")
     :new_dimension | :new_values(_) => panic("only a dialog shows what isn't on the form yet")
   }
+}
+
+const question_width = 28
+const longest_answer = "{max_minutes} min".size
+
+// The answers line up. On a narrow screen the questions give way, so that no answer is cut off.
+fn answer_row(question: Str, answer: Str) {
+  ui.with_size(height: :fixed(1), children: (columns, _) => ui.row(gap: 1, () => {
+    room = max(columns - longest_answer - 1, 0)
+    ui.label(question, width: :fixed(min(room, question_width)))
+    ui.label(answer)
+  }))
 }

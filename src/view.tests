@@ -86,6 +86,20 @@ test "the most runs is refused unless it's from 1 to 31, and can be undone" {
   expect between(visit.press("u"), "Most runs in the rotation", "│") == "1"
 }
 
+test "the Time page's answers line up, and are shown whole" (columns: Columns) {
+  var form = with_slow_macos(allowance: 1_000_000_000, most_runs: 31)
+  form.base_minutes = 999_999_999
+  var visit = Visit(form, (columns, 24))
+  rows = visit.press("4").lines().filter(line => line.starts_with("│"))
+  starts = List.filled_by(3, at => {
+    (before, after) = rows[at].cut_text(["999999999 min", "1000000000 min", "31"][at])
+    expect after is not none
+    before.char_count()
+  })
+
+  expect starts[0] == starts[1] == starts[2]
+}
+
 test "a value's time can be typed as the list shows it" {
   var visit = Visit(Form.new())
   visit.press("aos: macos +15 min\r")
