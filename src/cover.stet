@@ -6,13 +6,13 @@ import ./terms {
   has_combination, has_pair, is_built, is_permitted, is_tested, is_usable, tests_new_pair,
 }
 
-// Returns every pair of values from different dimensions, whether or not it's usable.
+// Returns every pair of values that are on, from different dimensions, whether or not it's usable.
 pub fn all_pairs(form: Form) -> List<Pair> {
   claim every pair: Pair {
-    if form.offers(pair.first) and form.offers(pair.second) { result.has(pair) }
+    result.has(pair) == (form.is_on(pair.first) and form.is_on(pair.second))
   }
 
-  choices = all_choices(form)
+  choices = all_choices(form).filter(choice => form.is_on(choice))
   var pairs = List<Pair>()
   for i, first in choices {
     invariant every pair: Pair {
@@ -104,10 +104,11 @@ pub fn remaining_jobs(form: Form, given: [Job]) -> List<Job> {
 fn hardest_first(form: Form, pairs: [Pair]) -> List<Pair> {
   claim every pair: Pair { result.has(pair) == pairs.has(pair) }
 
+  on_counts = form.dimensions.map(dimension => dimension.count_on())
   pairs.sorted_by(pair => {
     extra_minutes = form.value(pair.first).extra_minutes + form.value(pair.second).extra_minutes
-    first_size = form.dimensions[pair.first.dimension].values.size
-    second_size = form.dimensions[pair.second.dimension].values.size
+    first_size = on_counts[pair.first.dimension]
+    second_size = on_counts[pair.second.dimension]
     (-extra_minutes, -(first_size * second_size))
   })
 }

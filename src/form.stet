@@ -14,8 +14,11 @@ pub type Minutes = Int where 0 <= it <= max_minutes
 pub type BaseMinutes = Int where 1 <= it <= max_minutes
 pub type RunCount = Int where 1 <= it <= 31
 
-pub data Value { name: Text, extra_minutes: Minutes = 0 }
+// A value that's off keeps its place, its time and its rules, but no job may have it.
+pub data Value { name: Text, extra_minutes: Minutes = 0, is_off: Bool = false }
 pub data Dimension { name: Text, values: List<Value> }
+
+pub fn Dimension.count_on(self) -> Size { @values.count(value => not value.is_off) }
 
 // One value of one dimension.
 pub data Choice { dimension: Size, value: Size }
@@ -104,6 +107,8 @@ pub fn Form.offers(self, choice: Choice) -> Bool {
   choice.dimension < @dimensions.size and choice.value < @dimensions[choice.dimension].values.size
 }
 
+pub fn Form.is_on(self, choice: Choice) -> Bool { @offers(choice) and not @value(choice).is_off }
+
 pub fn Form.job_minutes(self, job: Job) -> Int {
   claim result == minutes_for(self, job)
 
@@ -128,6 +133,14 @@ pub fn Form.picks_for(self, pair: Pair) -> Combination {
   picks[pair.first.dimension] = pair.first.value
   picks[pair.second.dimension] = pair.second.value
   picks
+}
+
+pub fn Form.picks_only_on(self, combination: Combination) -> Bool {
+  for dimension, pick in combination {
+    if pick is some(value) and not @is_on(Choice { dimension, value }) { return false }
+  }
+
+  true
 }
 
 pub fn choices_in(combination: Combination) -> List<Choice> {
@@ -166,6 +179,7 @@ fn clean_values(typed: [Value]) -> List<Value> {
       is_trimmed(value.name)
         and value.name == unicode.trim(typed[at].name)
         and value.extra_minutes == typed[at].extra_minutes
+        and value.is_off == typed[at].is_off
     }
   }
 
@@ -186,6 +200,7 @@ pub spec fn is_as_typed(dimension: Dimension, name: Str, values: [Value]) -> Boo
     and every at, value in values {
       dimension.values[at].name == unicode.trim(value.name)
         and dimension.values[at].extra_minutes == value.extra_minutes
+        and dimension.values[at].is_off == value.is_off
     }
 }
 
@@ -251,11 +266,14 @@ pub fn Form.add_values(edit self, dimension: Size, added: [Value]) {
 }
 
 pub fn Form.change_value(edit self, choice: Choice, value: Value) {
-  // The value takes the time that was typed, and no other time changes.
+  // The value takes the time that was typed, and stays off or on. No other time changes.
   claim keeps_times(self, old self) and keeps_all_but_values(self, old self, choice.dimension)
   claim if succeeds {
     @dimensions[choice.dimension].values
-      == (old @dimensions)[choice.dimension].values.with_item_at(choice.value, trimmed(value))
+      == (old @dimensions)[choice.dimension].values.with_item_at(choice.value, Value {
+        ..trimmed(value),
+        is_off: (old self).value(choice).is_off,
+      })
   }
 
   // The rules follow the new name, and nothing else is renamed.
@@ -269,9 +287,32 @@ pub fn Form.change_value(edit self, choice: Choice, value: Value) {
   }
 
   var values = copy @dimensions[choice.dimension].values
-  values[choice.value] = clean_value(value)
+  values[choice.value] = Value { ..clean_value(value), is_off: @value(choice).is_off }
   refuse_repeats(values)
   @dimensions[choice.dimension].values = values
+}
+
+// Switches the value off if it's on, and on if it's off.
+pub fn Form.switch_value(edit self, choice: Choice) {
+  claim keeps_rules(self, old self) and keeps_times(self, old self)
+  claim keeps_all_but_values(self, old self, choice.dimension)
+  claim @dimensions[choice.dimension].values
+    == (old @dimensions)[choice.dimension].values.with_item_at(choice.value, Value {
+      ..(old self).value(choice),
+      is_off: not (old self).value(choice).is_off,
+    })
+
+  @dimensions[choice.dimension].values[choice.value].is_off = not @value(choice).is_off
+}
+
+// A value that's switched off and on again leaves the answers as they were.
+pub fn is_same_after_switching_twice(form: Form, choice: Choice) -> Bool {
+  claim result
+
+  var switched = copy form
+  switched.switch_value(choice)
+  switched.switch_value(choice)
+  switched == form
 }
 
 pub fn Form.can_pick(self, combination: Combination) -> Bool {

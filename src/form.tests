@@ -53,6 +53,22 @@ test "rules follow a rename, and a new dimension is left open" {
   expect form.must_runs == [picks(form, "aarch64 mysql")]
 }
 
+test "a value that's off stays off when it's edited, and keeps its rules" {
+  var form = platforms()
+  form.forbid(picks(form, "macos arm"))
+  form.add_must_run(picks(form, "macos"))
+  macos = Choice { dimension: 0, value: 2 }
+  form.switch_value(macos)
+  form.change_value(macos, Value { name: "darwin", extra_minutes: 20 })
+  form.add_values(0, values("bsd"))
+  expect form.dimensions[0].values[2..]
+    == [Value { name: "darwin", extra_minutes: 20, is_off: true }, Value { name: "bsd" }]
+  expect form.forbidden_names() == ["os=darwin, cpu=arm"] and form.must_run_names() == ["os=darwin"]
+
+  form.switch_value(macos)
+  expect form.value(macos) == Value { name: "darwin", extra_minutes: 20 }
+}
+
 test "removing a value removes its rules, and the others keep their meaning" (sketch: Sketch) {
   before = sketch.form()
   for dimension, entry in before.dimensions {

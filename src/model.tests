@@ -7,6 +7,7 @@ pub fn permitted_jobs(form: Form) -> List<List<Size>> {
     jobs = jobs.flat_map(job => List.filled_by(dimension.values.size, value => job + [value]))
   }
 
+  for at, dimension in form.dimensions { jobs.retain(job => not dimension.values[job[at]].is_off) }
   jobs.filter(job => form.forbidden.all(pair => {
     job[pair.first.dimension] != pair.first.value or job[pair.second.dimension] != pair.second.value
   }))

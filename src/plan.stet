@@ -8,7 +8,7 @@ import ./rotation { Rotation }
 import ./search
 import ./terms {
   are_all_needed, are_later_runs, has_pairs_to_test, includes_must_runs, is_acceptable, is_built,
-  is_must_run_job, is_permitted, is_possible, is_tested, is_usable, is_valid, jobs_of,
+  is_must_run_job, is_off, is_permitted, is_possible, is_tested, is_usable, is_valid, jobs_of,
   leaves_no_room, machine_time, must_runs_take_at_least, no_candidate_fits, no_run_would_help,
 }
 
@@ -25,9 +25,10 @@ pub type Plan {
   pub readonly full_minutes: Int,
   pub readonly usable: List<Pair>,
   pub readonly untested: List<Pair>,
-  // Pairs that nobody forbade, but that the other rules leave no job for.
+  // Pairs of values that are on and that nobody forbade, but that the other rules leave no job for.
   pub readonly ruled_out: List<Pair>,
   // The values that are in no job, in the form's order.
+  pub readonly off_values: List<Choice>,
   pub readonly impossible_values: List<Choice>,
   pub readonly untested_values: List<Choice>,
   pub readonly invalid_must_runs: List<Combination>,
@@ -35,7 +36,7 @@ pub type Plan {
   pub readonly was_cut_short: Bool,
 }
   claim 1 <= @runs.size <= @form.most_runs and @jobs == jobs_of(@runs)
-  // Every job is whole, and has no forbidden pair.
+  // Every job is whole, and has no forbidden pair and no value that's off.
   claim every job in @jobs { is_permitted(@form, job) }
   // Every valid must-run is in every run, and exactly the others are reported.
   claim every run in @runs { is_acceptable(@form, run) }
@@ -50,16 +51,26 @@ pub type Plan {
   }
   // No pair is written off as impossible when some job could have tested it.
   claim every pair in @ruled_out { not is_usable(@form, pair) }
-  // Nor does one drop out of the coverage unreported.
+  // Nor does one drop out of the coverage unreported, unless it has a value that's off.
   claim every pair: Pair {
     if @form.offers(pair.first) and @form.offers(pair.second) {
-      @usable.has(pair) or @form.forbidden.has(pair) or @ruled_out.has(pair)
+      if is_off(@form, pair.first) or is_off(@form, pair.second) {
+        not (@usable.has(pair) or @ruled_out.has(pair))
+      } else {
+        @usable.has(pair) or @form.forbidden.has(pair) or @ruled_out.has(pair)
+      }
     }
   }
-  // A value is impossible if no permitted job could have it, and untested if it's just left out.
+  // Every value that's off is reported as that, and isn't built.
+  claim every choice: Choice { @off_values.has(choice) == is_off(@form, choice) }
+  claim every choice in @off_values { not is_built(@jobs, choice) }
+  // Any other is impossible if no permitted job could have it, and untested if it's just left out.
   claim every choice: Choice {
     @impossible_values.has(choice)
-      == (has_pairs_to_test(@form) and @form.offers(choice) and not is_possible(@form, choice))
+      == (has_pairs_to_test(@form)
+        and @form.offers(choice)
+        and not is_off(@form, choice)
+        and not is_possible(@form, choice))
   }
   claim every choice: Choice {
     @untested_values.has(choice)
@@ -117,7 +128,13 @@ pub fn Plan.new(form: Form, search_steps: Size = allowance.search_steps) -> Plan
   }
 
   proof pairs_stand_for_values(form, full, usable)
-  values = if usable.is_empty() { List<Choice>() } else { cover.all_choices(form) }
+  choices = cover.all_choices(form)
+  values = if usable.is_empty() {
+    List<Choice>()
+  } else {
+    choices.filter(choice => form.is_on(choice))
+  }
+
   missing = values.filter(choice => not cover.any_builds(jobs, choice))
   Plan {
     form,
@@ -131,6 +148,7 @@ pub fn Plan.new(form: Form, search_steps: Size = allowance.search_steps) -> Plan
     ruled_out: pairs.filter(
       pair => not cover.any_tests(full, pair) and not form.forbidden.has(pair)
     ),
+    off_values: choices.filter(choice => not form.is_on(choice)),
     impossible_values: missing.filter(choice => not cover.any_builds(full, choice)),
     untested_values: missing.filter(choice => cover.any_builds(full, choice)),
     invalid_must_runs: form.must_runs.filter(picks => search.complete(form, picks) is none),

@@ -1,9 +1,15 @@
-import ./form { Choice, Minutes, Value }
+import ./form { Choice, Minutes, RunCount, Value }
 import ./model
-import ./samples { Sketch, picks, plain_form, platforms, with_slow_oracle }
+import ./samples {
+  OpenSketch, Outage, Sketch, picks, plain_form, platforms, switch, with_slow_oracle,
+}
 
-test "a plan agrees with trying every job" (sketch: Sketch) {
-  form = sketch.form()
+fn pairs_that_are_on(form: Form, pairs: [Pair]) -> List<Pair> {
+  pairs.filter(pair => not (form.value(pair.first).is_off or form.value(pair.second).is_off))
+}
+
+test "a plan agrees with trying every job" (sketch: Sketch, outage: Outage) {
+  form = each(sketch.form(), outage.applied_to(sketch.form()))
   plan = Plan(form)
   permitted = model.permitted_jobs(form)
   usable = model.pairs_of(permitted)
@@ -18,11 +24,12 @@ test "a plan agrees with trying every job" (sketch: Sketch) {
     expect plan.invalid_must_runs.has(must_run) != can_run
   }
 
-  // Each pair is accounted for once.
+  // Each pair of values that are on is accounted for once.
   all = model.pairs_of(
     model.permitted_jobs(plain_form(form.dimensions.map(entry => entry.values.size)))
   )
-  expect (plan.usable + plan.ruled_out + form.forbidden).sorted() == all.keys().sorted()
+  expect (plan.usable + plan.ruled_out + pairs_that_are_on(form, form.forbidden)).sorted()
+    == pairs_that_are_on(form, all.keys()).sorted()
 }
 
 test "raising the allowance to the time that's quoted brings full coverage" (sketch: Sketch) {
@@ -135,4 +142,49 @@ test "no permitted job that tests a new pair fits in the time that's left" (sket
     expect tested.has_all(model.pairs_of([job]))
       or model.minutes(form, plan.jobs + [job]) > (form.allowance else 45)
   }
+}
+
+test "what can only run beside a value that's off is left out too, and is reported" {
+  var form = platforms()
+  for system in ["linux", "windows"] { form.forbid(picks(form, "{system} arm")) }
+  for names in ["macos", "arm", "linux mysql"] { form.add_must_run(picks(form, names)) }
+  switch(edit form, "macos")
+  plan = Plan(form)
+  expect plan.coverage() is :full and plan.jobs.size == 6 and plan.untested_values == []
+  expect form.describe(plan.off_values) == "os=macos"
+  expect form.describe(plan.impossible_values) == "cpu=arm"
+  expect plan.invalid_must_runs == [picks(form, "macos"), picks(form, "arm")]
+}
+
+// Each run's jobs, by their values' names.
+fn Plan.named_runs(self) -> List<List<List<Text>>> {
+  @runs.map(
+    run => run.map(job => List.filled_by(job.size, at => @form.dimensions[at].values[job[at]].name))
+  )
+}
+
+test "switching values off gives the runs that deleting them would" (
+  sketch: Sketch,
+  open: OpenSketch,
+  outage: Outage,
+  most_runs: RunCount,
+  spare: u8,
+  few_steps: u8,
+) {
+  var form = outage.applied_to(each(sketch.form(), open.form()))
+  tight = model.least_must_run_minutes(form) + Int(spare % 60)
+  form.allowance = each(form.allowance, Minutes(tight))
+  form.most_runs = most_runs
+  steps = each(allowance.search_steps, Size(few_steps))
+  plan = Plan(form, steps)
+  for choice in reverse plan.off_values {
+    form.remove_value(choice) catch :no_values {
+      expect plan.jobs == []
+      return
+    }
+  }
+
+  deleted = Plan(form, steps)
+  expect plan.named_runs() == deleted.named_runs() and plan.was_cut_short == deleted.was_cut_short
+  expect plan.coverage() == deleted.coverage() and plan.full_minutes == deleted.full_minutes
 }

@@ -33,7 +33,7 @@ spec fn is_among(job: [Size], options: [List<Size>]) -> Bool {
 
 spec fn are_offered(form: Form, options: [List<Size>]) -> Bool {
   options.size == form.dimensions.size and every dimension, values in options {
-    every value in values { value < form.dimensions[dimension].values.size }
+    every value in values { form.is_on(Choice { dimension, value }) }
   }
 }
 
@@ -42,13 +42,21 @@ fn options_for(form: Form, picks: Combination) -> Options {
   claim are_offered(form, result)
   claim every dimension, entry in form.dimensions {
     every value in 0..entry.values.size {
-      result[dimension].has(value) == (picks[dimension] is none or picks[dimension] == value)
+      result[dimension].has(value)
+        == (not entry.values[value].is_off
+          and (picks[dimension] is none or picks[dimension] == value))
     }
   }
 
   List.filled_by(picks.size, dimension => {
-    if picks[dimension] is some(value) { return [value] }
-    List.filled_by(form.dimensions[dimension].values.size, value => value)
+    var values: List<Size> = if picks[dimension] is some(value) {
+      [value]
+    } else {
+      List.filled_by(form.dimensions[dimension].values.size, value => value)
+    }
+
+    values.retain(value => form.is_on(Choice { dimension, value }))
+    values
   })
 }
 

@@ -1,5 +1,5 @@
 // Forms for the other tests to use.
-import ./form { Combination, Form, Minutes, RunCount, Value, choices_in }
+import ./form { Choice, Combination, Form, Minutes, RunCount, Value, choices_in }
 import ./typed
 
 // Returns a value for each word.
@@ -10,6 +10,11 @@ pub fn picks(form: Form, names: Str) -> Combination {
   form.dimensions.map(dimension => {
     dimension.values.find_where(value => names.words().has(value.name))
   })
+}
+
+// Switches the values with these names off, or on again.
+pub fn switch(edit form: Form, names: Str) {
+  for name in names.words() { form.switch_value(choices_in(picks(form, name))[0]) }
 }
 
 pub fn platforms() -> Form {
@@ -127,6 +132,21 @@ pub fn OpenSketch.form(self) -> Form {
   }
 
   sketch.form()
+}
+
+// Generated numbers that choose up to three values to switch off.
+pub data Outage { values: [[Small; 2]?; 3] }
+
+pub fn Outage.applied_to(self, take form: Form) -> Form {
+  if form.dimensions.is_empty() { return form }
+  for numbers in @values {
+    [a, b] = numbers else continue
+    dimension = a % form.dimensions.size
+    choice = Choice { dimension, value: b % form.dimensions[dimension].values.size }
+    if form.is_on(choice) { form.switch_value(choice) }
+  }
+
+  form
 }
 
 // Forbids any two of these dimensions to have values at the same position.

@@ -9,6 +9,7 @@ pub fn complete(form: Form, picks: Combination) -> Job? {
   claim if result is some(job) { is_permitted(form, job) and has_combination(job, picks) }
   claim (result is not none) == is_valid(form, picks)
 
+  if not form.picks_only_on(picks) { return none }
   var dead_ends = List.filled(picks.size, 0)
   backtrack(form, picks, edit dead_ends)
 }
@@ -20,6 +21,7 @@ pub fn switch(form: Form, job: Job, picks: Combination, choice: Choice) -> Job? 
   proved require form.offers(choice) and picks[choice.dimension] is none
   claim if result is some(found) { is_permitted(form, found) and has_combination(found, picks) }
 
+  if not form.is_on(choice) { return none }
   var switched = copy job
   switched[choice.dimension] = choice.value
   if not form.forbidden.any(pair => pair.is_in(switched)) { return switched }
@@ -30,7 +32,7 @@ pub fn switch(form: Form, job: Job, picks: Combination, choice: Choice) -> Job? 
 }
 
 fn backtrack(form: Form, picks: Combination, edit dead_ends: List<Int>) -> Job? {
-  proved require form.can_pick(picks)
+  proved require form.can_pick(picks) and form.picks_only_on(picks)
   claim if result is some(job) { is_permitted(form, job) and has_combination(job, picks) }
   claim if result is none {
     every job: List<Size> {
@@ -50,6 +52,7 @@ fn backtrack(form: Form, picks: Combination, edit dead_ends: List<Int>) -> Job? 
       if is_permitted(form, job) and has_combination(job, picks) { job[dimension] >= value }
     }
 
+    if not form.is_on(Choice { dimension, value }) { continue }
     var extended = copy picks
     extended[dimension] = value
     if backtrack(form, extended, edit dead_ends) is some(job) { return job }
@@ -82,7 +85,7 @@ fn hardest_open_dimension(form: Form, picks: Combination, dead_ends: [Int]) -> S
   (try hardest).0
 }
 
-// Returns how many of each dimension's values aren't forbidden with one of the picks.
+// Returns how many of each dimension's values are on, and aren't forbidden with one of the picks.
 fn count_values_left(form: Form, picks: Combination) -> List<Int> {
   var ruled_out = Set<Choice>()
   for pair in form.forbidden {
@@ -90,7 +93,10 @@ fn count_values_left(form: Form, picks: Combination) -> List<Int> {
     if is_picked(picks, pair.second) { ruled_out.add(pair.first) }
   }
 
-  var left: List<Int> = form.dimensions.map(dimension => dimension.values.size)
-  for choice in ruled_out { left[choice.dimension] -= 1 }
+  var left: List<Int> = form.dimensions.map(dimension => dimension.count_on())
+  for choice in ruled_out {
+    if form.is_on(choice) { left[choice.dimension] -= 1 }
+  }
+
   left
 }

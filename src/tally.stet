@@ -7,9 +7,12 @@ pub type Tally {
   // The choices are numbered in order, and this is the number of each dimension's first.
   starts: List<Size>,
   sizes: List<Size>,
+  // How many of each dimension's values are on.
+  on_counts: List<Size>,
   // For two choices' numbers, whether that pair still has to be tested.
   is_wanted: List<List<Bool>>,
   // For a choice's number and a dimension, how many of the pairs between them are still wanted.
+  // The dimension's values that are off don't count.
   wanted_with: List<List<Int>>,
 }
   // No two choices have the same number.
@@ -42,15 +45,22 @@ pub fn Tally.new(form: Form) -> Tally {
   }
 
   sizes: List<Size> = form.dimensions.map(dimension => dimension.values.size)
+  on_counts: List<Size> = form.dimensions.map(dimension => dimension.count_on())
   total = sizes.sum()
   var tally = Tally {
     starts: List.filled_by(sizes.size, dimension => sizes[..dimension].sum()),
     sizes,
+    on_counts,
     is_wanted: List.filled(total, List.filled(total, true)),
-    wanted_with: List.filled(total, sizes.map(size => Int(size))),
+    wanted_with: List.filled(total, on_counts.map(count => Int(count))),
   }
 
-  for pair in form.forbidden { tally.cross_off(pair.first, pair.second) }
+  for pair in form.forbidden {
+    if form.is_on(pair.first) and form.is_on(pair.second) {
+      tally.cross_off(pair.first, pair.second)
+    }
+  }
+
   tally
 }
 
@@ -127,7 +137,7 @@ pub fn Tally.expected_new_pairs(self, choice: Choice, picks: Combination) -> F64
     if pick is some(value) {
       if @is_wanted[number][@starts[dimension] + value] { expected += 1.0 }
     } else {
-      expected += F64(@wanted_with[number][dimension]) / F64(@sizes[dimension])
+      expected += F64(@wanted_with[number][dimension]) / F64(@on_counts[dimension])
     }
   }
 

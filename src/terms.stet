@@ -1,5 +1,5 @@
 // What the spec's words mean. Claims are written in these terms, and no code calls them.
-import ./form { Choice, Form, Pair }
+import ./form { Choice, Form, Pair, has_value }
 
 pub spec fn has_choice(job: [Size], choice: Choice) -> Bool {
   choice.dimension < job.size and job[choice.dimension] == choice.value
@@ -14,10 +14,18 @@ pub spec fn has_combination(job: [Size], combination: [Size?]) -> Bool {
     and every dimension, pick in combination { pick is none or pick == job[dimension] }
 }
 
-// The job has one of each dimension's values, and no forbidden pair.
+pub spec fn is_off(form: Form, choice: Choice) -> Bool {
+  has_value(form.dimensions, choice)
+    and form.dimensions[choice.dimension].values[choice.value].is_off
+}
+
+// The job has one of each dimension's values, none that's off, and no forbidden pair.
 pub spec fn is_permitted(form: Form, job: [Size]) -> Bool {
   job.size == form.dimensions.size
-    and (every dimension, value in job { value < form.dimensions[dimension].values.size })
+    and (every dimension, value in job {
+      value < form.dimensions[dimension].values.size
+        and not form.dimensions[dimension].values[value].is_off
+    })
     and every pair in form.forbidden { not has_pair(job, pair) }
 }
 
