@@ -10,7 +10,8 @@ import ./form {
 }
 import ./names { Name, is_on_form, lists, has_same_answers, name_of, spells_pair, spells_picks }
 
-data SavedValue { name: Text, extra_minutes: Minutes = 0 }
+// `off` is only written for a value that's off.
+data SavedValue { name: Text, off: Bool? = none, extra_minutes: Minutes = 0 }
 data SavedDimension { name: Text, values: List<SavedValue> }
 
 data Answers {
@@ -22,6 +23,7 @@ data Answers {
   runs: RunCount = 1,
 }
 
+SavedValue is Json { null_is_none = false }
 Answers is Json { is_saved = true }
 
 // `place` is the part of the file that's wrong, such as "forbidden[2]".
@@ -56,6 +58,7 @@ spec fn is_saved_as(dimension: Dimension, saved: SavedDimension) -> Bool {
     and every at, value in dimension.values {
       value.name == unicode.trim(saved.values[at].name)
         and value.extra_minutes == saved.values[at].extra_minutes
+        and value.is_off == (saved.values[at].off == true)
     }
 }
 
@@ -91,6 +94,7 @@ fn to_saved(form: Form) -> Answers {
       name: dimension.name,
       values: dimension.values.map(value => SavedValue {
         name: value.name,
+        off: if value.is_off { true } else { none },
         extra_minutes: value.extra_minutes,
       }),
     }),
@@ -171,8 +175,12 @@ fn with_dimensions(saved: [SavedDimension]) -> Form {
 
   var form = Form.new()
   for at, dimension in saved {
-    values =
-      dimension.values.map(value => Value { name: value.name, extra_minutes: value.extra_minutes })
+    values = dimension.values.map(value => Value {
+      name: value.name,
+      extra_minutes: value.extra_minutes,
+      is_off: value.off == true,
+    })
+
     form.add_dimension(dimension.name, values) catch e {
       fail Invalid { place: "dimensions[{at}]", reason: e.message }
     }

@@ -1,4 +1,4 @@
-import ./samples { Sketch }
+import ./samples { Outage, Sketch, switch }
 
 fn file_with(rules: Str) -> Text {
   dimensions = `[{"name":"os","values":[{"name":"linux"},{"name":"macos","extra_minutes":15}]},{"name":"cpu","values":[{"name":"x86"},{"name":"arm"}]}]`
@@ -21,12 +21,28 @@ test "a file without runs means one, and any number but 1 to 31 is refused" {
   expect decode(file_with("\"runs\":{each("0", "32", "2.5", `"3"`)}")) fails json.Error { .. }
 }
 
+test "a value is on unless its file says that it's off, and only true or false will do" {
+  earlier = file_with(`"runs":1`)
+  var form = decode(earlier)
+  expect form.dimensions.map(dimension => dimension.count_on()) == [2, 2]
+  expect not encode(form).contains("off")
+  expect decode(earlier.replace(`"macos"`, `"macos","off":false`)) == form
+
+  switch(edit form, "macos")
+  expect decode(earlier.replace(`"macos"`, `"macos","off":true`)) == form
+  expect encode(form).words().list().join("").contains(`{"name":"macos","off":true,`)
+
+  wrong = each(`"yes"`, `"true"`, "1", "null")
+  expect decode(earlier.replace(`"macos"`, "\"macos\",\"off\":{wrong}")) fails json.Error { .. }
+}
+
 test "answers read back as they were, whatever their names" (
   sketch: Sketch,
   name: Text,
   most_runs: RunCount,
+  outage: Outage,
 ) {
-  var form = sketch.form()
+  var form = outage.applied_to(sketch.form())
   form.most_runs = most_runs
   if not form.dimensions.is_empty() {
     form.rename_dimension(0, name) catch _ {}

@@ -61,7 +61,11 @@ test "no file is made for a form that wasn't touched" {
 
 test "a file that doesn't hold answers is left alone" {
   run_as_written()
-  contents = each("shopping list", `{"dimensions":[],"base_minutes":10,"runs":0}`)
+  contents = each(
+    "shopping list",
+    `{"dimensions":[],"base_minutes":10,"runs":0}`,
+    `{"dimensions":[{"name":"os","values":[{"name":"macos","off":"yes"}]}],"base_minutes":10}`,
+  )
   Fs.files["matrix.json"] = copy contents.bytes
   expect main() == 1 and Fs.files["matrix.json"] == contents
   expect Log.lines.any(line => line.contains("can't read the answers"))
