@@ -6,8 +6,8 @@ import ./form { Choice, Form, Job, Pair, is_picked }
 import ./names { lists, spells_job, spells_pair, spells_picks, spells_value }
 import ./plan { Coverage, Plan }
 import ./terms {
-  has_pairs_to_test, is_acceptable, is_must_run_job, is_usable, is_valid, jobs_of, machine_time,
-  minutes_for,
+  has_pairs_to_test, is_acceptable, is_must_run_job, is_off, is_usable, is_valid, jobs_of,
+  machine_time, minutes_for,
 }
 
 // Runs are counted from 1.
@@ -21,6 +21,7 @@ data JobList {
   allowance_minutes: Int?,
   search_cut_short: Bool,
   jobs: List<ExportedJob>,
+  off_values: List<Map<Text, Text>>,
   impossible_values: List<Map<Text, Text>>,
   untested_values: List<Map<Text, Text>>,
   untested_pairs: List<Map<Text, Text>>,
@@ -52,6 +53,7 @@ spec fn is_the_plans(list: JobList, plan: Plan) -> Bool {
     and has_runs(list.jobs, plan.form, plan.runs)
     and list.run_minutes.size == plan.runs.size
     and (every at, run in plan.runs { list.run_minutes[at] == machine_time(plan.form, run) })
+    and spells_values(list.off_values, plan.form, plan.off_values)
     and spells_values(list.impossible_values, plan.form, plan.impossible_values)
     and spells_values(list.untested_values, plan.form, plan.untested_values)
     and list.untested_pairs.size == plan.untested.size
@@ -90,6 +92,8 @@ spec fn describes(exported: ExportedJob, form: Form, job: [Size]) -> Bool {
 // What a build system relies on, in the file's own names and without looking at the plan.
 spec fn is_safe_to_run(list: JobList, form: Form) -> Bool {
   avoids_forbidden_pairs(list.jobs, form)
+    and avoids_off_values(list.jobs, form)
+    and names_off_values(list, form)
     and has_must_runs(list.jobs, form)
     and (every at, minutes in list.run_minutes {
       is_safe_run(in_run(list.jobs, at + 1), minutes, list.run_minutes.size, form)
@@ -102,6 +106,7 @@ spec fn is_safe_to_run(list: JobList, form: Form) -> Bool {
 // The jobs take these minutes, which are only over the allowance if there's no other run.
 spec fn is_safe_run(jobs: [ExportedJob], minutes: Int, run_count: Int, form: Form) -> Bool {
   avoids_forbidden_pairs(jobs, form)
+    and avoids_off_values(jobs, form)
     and has_must_runs(jobs, form)
     and minutes == jobs.sum(job => job.minutes)
     and if form.allowance is some(limit) and minutes > limit { run_count == 1 }
@@ -112,6 +117,25 @@ spec fn avoids_forbidden_pairs(jobs: [ExportedJob], form: Form) -> Bool {
     every pair in form.forbidden {
       not (lists(job.values, form, pair.first) and lists(job.values, form, pair.second))
     }
+  }
+}
+
+spec fn avoids_off_values(jobs: [ExportedJob], form: Form) -> Bool {
+  every job in jobs {
+    every choice: Choice {
+      not (is_off(form, choice) and lists(job.values, form, choice))
+    }
+  }
+}
+
+// Just the values that are off are named as off, and they're in neither of the other lists.
+spec fn names_off_values(list: JobList, form: Form) -> Bool {
+  every choice: Choice {
+    names_value(list.off_values, form, choice) == is_off(form, choice)
+      and if is_off(form, choice) {
+        not names_value(list.impossible_values, form, choice)
+          and not names_value(list.untested_values, form, choice)
+      }
   }
 }
 
@@ -144,7 +168,8 @@ spec fn accounts_for_each_value(list: JobList, form: Form) -> Bool {
   every choice: Choice {
     if form.offers(choice) {
       (any job in list.jobs { lists(job.values, form, choice) })
-        != (names_value(list.impossible_values, form, choice)
+        != (names_value(list.off_values, form, choice)
+          or names_value(list.impossible_values, form, choice)
           or names_value(list.untested_values, form, choice))
     }
   }
@@ -172,6 +197,7 @@ fn job_list(plan: Plan) -> JobList {
     allowance_minutes: plan.form.allowance,
     search_cut_short: plan.was_cut_short,
     jobs: exported_jobs(plan),
+    off_values: plan.off_values.map(choice => by_name(plan.form, [choice])),
     impossible_values: plan.impossible_values.map(choice => by_name(plan.form, [choice])),
     untested_values: plan.untested_values.map(choice => by_name(plan.form, [choice])),
     untested_pairs: plan.untested.map(pair => pair_by_name(plan.form, pair)),

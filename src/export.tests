@@ -1,5 +1,5 @@
 import ./form { RunCount, Value }
-import ./samples { Sketch, picks, plain_form, with_slow_macos }
+import ./samples { Sketch, picks, plain_form, rotating, switch, with_slow_macos }
 
 test "a partial list says what it leaves out" {
   var form = plain_form([2, 2])
@@ -13,7 +13,7 @@ test "a partial list says what it leaves out" {
       `"search_cut_short":false,"jobs":[`,
       `{"run":1,"values":{"d0":"slow","d1":"v1.1"},"minutes":15,"must_run":true},`,
       `{"run":1,"values":{"d0":"v0.0","d1":"v1.1"},"minutes":10,"must_run":false}],`,
-      `"impossible_values":[],"untested_values":[{"d1":"v1.0"}],`,
+      `"off_values":[],"impossible_values":[],"untested_values":[{"d1":"v1.0"}],`,
       `"untested_pairs":[{"d0":"slow","d1":"v1.0"}],`,
       `"invalid_must_runs":[{"d0":"v0.0","d1":"v1.0"}]}`,
     ].join("")
@@ -42,4 +42,30 @@ test "the file has the plan's jobs and coverage" (sketch: Sketch, most_runs: Run
   }
 
   expect list.coverage == plan.coverage() and list.untested_pairs.size == plan.untested.size
+}
+
+test "values that are off are listed in the form's order, and switching them on undoes it all" {
+  lines: List<Str> = [
+    "os: linux, windows +10, macos +25, freebsd +5",
+    "cpu: x86_64, arm64 +5, s390x +60",
+    "db: postgres, mysql, sqlite, mssql +8",
+    "python: 3.10, 3.11, 3.12, 3.13",
+    "tls: openssl, libressl",
+  ]
+  var form = rotating(lines, 0, 1)
+  form.allowance = none
+  for name in ["windows", "macos", "freebsd", "mssql"] { form.forbid(picks(form, "s390x {name}")) }
+  at_first = Plan(form)
+  expect at_first.usable.size == 110
+
+  switch(edit form, "s390x macos")
+  plan = Plan(form)
+  list = json.decode<JobList>(encode(plan))
+  expect list.coverage is :full and plan.usable.size == 88
+  expect json.encode(list.off_values) == `[{"os":"macos"},{"cpu":"s390x"}]`
+  expect list.impossible_values == [] and list.untested_values == []
+  expect list.jobs.all(job => job.values["os"] != "macos" and job.values["cpu"] != "s390x")
+
+  switch(edit form, each("s390x macos", "macos s390x"))
+  expect encode(Plan(form)) == encode(at_first)
 }
