@@ -108,6 +108,12 @@ pub fn values_missing_from(form: Form, jobs: [List<Size>]) -> List<Text> {
   missing
 }
 
+pub fn values_that_are_off(form: Form) -> List<Text> {
+  form.dimensions.flat_map(dimension => {
+    dimension.values.filter(value => value.is_off).map(value => "{dimension.name}={value.name}")
+  })
+}
+
 // Checks a run that follows the earlier runs' jobs in a rotation.
 pub fn expect_later_run(form: Form, earlier: [List<Size>], run: [List<Size>], allowance: Int) {
   permitted = permitted_jobs(form)

@@ -4,6 +4,7 @@ import ./app { App, Field }
 import ./form { choices_in, max_minutes }
 import ./plan { Plan }
 import ./styles
+import ./summary
 
 pub fn dimensions(edit app: App) {
   if ui.is_pressed(:char('a'), help: "add") { app.ask(:new_dimension) }
@@ -55,7 +56,10 @@ pub fn must_runs(edit app: App, plan: Frozen<Plan>?) {
   app.row = ui.list("must-runs", combinations.size, app.row, at => {
     description = app.form.describe(choices_in(combinations[at]))
     if plan is some(ready) and ready.invalid_must_runs.has(combinations[at]) {
-      ui.text("{description}  (left out: any such job has a forbidden pair)", style: styles.bad)
+      ui.text(
+        "{description}  (left out: any such job has {summary.obstacle(ready.value)})",
+        style: styles.bad,
+      )
     } else {
       ui.text(description)
     }

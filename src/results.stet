@@ -125,7 +125,7 @@ fn column_width(dimension: Dimension) -> Int {
 
 pub fn coverage(plan: Plan) {
   match plan.coverage() {
-    :too_few_dimensions | :no_job_possible => return ui.text("There are no pairs to test.")
+    :too_few_dimensions | :no_job_possible => ui.text("There are no pairs to test.")
     :full if plan.runs.size > 1 => ui.text("Every usable pair is in a job of some run.")
     :full => ui.text("Every usable pair is in a job.")
     :partial if plan.full_minutes > max_minutes => ui.text(
@@ -149,19 +149,27 @@ pub fn coverage(plan: Plan) {
   })
 }
 
-table Section       | title: Str {
-  impossible_values | "Impossible values: any job with one would have a forbidden pair"
-  untested_values   | "Untested values: the allowance leaves no time for a job with one"
-  untested_pairs    | "Untested within the allowance"
-  ruled_out         | "Not usable, because any job with one would have a forbidden pair"
+type Section = off_values | impossible_values | untested_values | untested_pairs | ruled_out
+
+fn section_title(plan: Plan, section: Section) -> Text {
+  obstacle = summary.obstacle(plan)
+  match section {
+    :off_values => "Values that are off: press o on page 1 to switch one on"
+    :impossible_values => "Impossible values: any job with one would have {obstacle}"
+    :untested_values => "Untested values: the allowance leaves no time for a job with one"
+    :untested_pairs => "Untested within the allowance"
+    :ruled_out => "Not usable, because any job with one would have {obstacle}"
+  }
 }
 
 fn count_items(plan: Plan, section: Section) -> Size {
   match section {
+    :off_values => plan.off_values.size
     :impossible_values => plan.impossible_values.size
     :untested_values => plan.untested_values.size
     :untested_pairs => plan.untested.size
-    :ruled_out => plan.ruled_out.size
+    // If no job is possible, that's every pair, and the summary has said so.
+    :ruled_out => if plan.usable.is_empty() { 0 } else { plan.ruled_out.size }
   }
 }
 
@@ -174,10 +182,11 @@ fn section_size(plan: Plan, section: Section) -> Size {
 fn section_row(plan: Plan, section: Section, row: Size) {
   if row == 0 {
     count = count_items(plan, section).with_commas()
-    return ui.text("\n{section.title} ({count})", style: styles.heading)
+    return ui.text("\n{section_title(plan, section)} ({count})", style: styles.heading)
   }
 
   item = match section {
+    :off_values => plan.form.describe([plan.off_values[row - 1]])
     :impossible_values => plan.form.describe([plan.impossible_values[row - 1]])
     :untested_values => plan.form.describe([plan.untested_values[row - 1]])
     :untested_pairs => plan.form.describe_pair(plan.untested[row - 1])

@@ -23,7 +23,21 @@ pub fn why_no_jobs(plan: Plan) -> Text {
   }
 }
 
+// What any job has that isn't permitted.
+pub fn obstacle(plan: Plan) -> Str {
+  if plan.off_values.is_empty() {
+    "a forbidden pair"
+  } else {
+    "a forbidden pair or a value that's off"
+  }
+}
+
 pub fn verdict(plan: Plan) -> Remark {
+  if plan.form.dimensions.first_where(dimension => dimension.count_on() == 0) is some(all_off) {
+    text = "No job is possible: all of {all_off.name}'s values are off."
+    return Remark { text, style: styles.bad }
+  }
+
   size = size_of(plan)
   usable = plan.usable.size.with_noun("usable pair", "usable pairs")
   match plan.coverage() {
@@ -32,7 +46,7 @@ pub fn verdict(plan: Plan) -> Remark {
       style: styles.hint,
     }
     :no_job_possible => Remark {
-      text: "No job is possible: every combination has a forbidden pair.",
+      text: "No job is possible: every combination has {obstacle(plan)}.",
       style: styles.bad,
     }
     :full => Remark { text: "{size}Full coverage of {usable}.", style: styles.good }
@@ -52,17 +66,21 @@ fn size_of(plan: Plan) -> Text {
 }
 
 pub fn has_missing_values(plan: Plan) -> Bool {
-  not (plan.impossible_values.is_empty() and plan.untested_values.is_empty())
+  not (plan.off_values.is_empty()
+    and plan.impossible_values.is_empty()
+    and plan.untested_values.is_empty())
 }
 
 // Counts the values that are in no job, and names those that fit whole. The reasons are only given
 // if there's room for them all.
 pub fn missing_values_warning(plan: Plan, columns: Size) -> Text {
+  off = plan.off_values.map(choice => plan.form.describe([choice]))
   impossible = plan.impossible_values.map(choice => plan.form.describe([choice]))
   untested = plan.untested_values.map(choice => plan.form.describe([choice]))
-  names = impossible + untested
-  explained =
-    impossible.map(name => "{name} (impossible)") + untested.map(name => "{name} (untested)")
+  names = off + impossible + untested
+  explained = off.map(name => "{name} (off)")
+    + impossible.map(name => "{name} (impossible)")
+    + untested.map(name => "{name} (untested)")
   start = "{names.size.with_noun("value", "values")} in no job: "
   for whole in [start + explained.join(", "), start + names.join(", ")] {
     if unicode.display_width(whole) <= columns { return whole }
@@ -90,8 +108,13 @@ pub fn other_warnings(plan: Plan) -> List<Remark> {
 
   if not plan.invalid_must_runs.is_empty() {
     count = plan.invalid_must_runs.size.with_noun("must-run is", "must-runs are")
-    text = "{count} left out, because the forbidden pairs allow no such job."
-    warnings.push(Remark { text, style: styles.bad })
+    why: Text = if plan.off_values.is_empty() {
+      "the forbidden pairs allow no such job"
+    } else {
+      "any such job has {obstacle(plan)}"
+    }
+
+    warnings.push(Remark { text: "{count} left out, because {why}.", style: styles.bad })
   }
 
   warnings

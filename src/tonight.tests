@@ -3,7 +3,7 @@ import json { Json }
 import server/scenarios { CommandResult, read_file, run_command, write_file }
 import ./form { Form, RunCount }
 import ./main
-import ./samples { Sketch, picks, plain_form, with_slow_macos, with_stranded_s390x }
+import ./samples { Sketch, picks, plain_form, switch, with_slow_macos, with_stranded_s390x }
 
 // What's printed and what's exported, as a build system would read them.
 data ListedJob { run: Int, values: Map<Text, Text>, minutes: Int, must_run: Bool }
@@ -77,6 +77,24 @@ test "without answers or jobs, it only says why" with scenarios {
     }
 
     expect read_file("jobs.json") is none
+  })
+}
+
+test "a build has no value that's off, and says so" with scenarios {
+  scenarios.run(main.main, autostart: false, () => {
+    var form = with_slow_macos()
+    switch(edit form, "macos")
+    write_file("matrix.json", answers.encode(form))
+    list = exported(form)
+    expect list.run_minutes == [40] and list.jobs.all(job => job.values["os"] != "macos")
+    expect printed("--build 2") == Printed { run: 1, runs: 1, minutes: 40, jobs: list.jobs }
+    expect run_command("--build 2").stderr.lines()
+      == ["4 jobs, 40 min. Full coverage of 4 usable pairs.", "1 value in no job: os=macos (off)"]
+
+    switch(edit form, "macos x86 arm")
+    write_file("matrix.json", answers.encode(form))
+    expect run_command("--build 1")
+      == failure("there are no jobs. No job is possible: all of cpu's values are off.")
   })
 }
 

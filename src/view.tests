@@ -6,8 +6,8 @@ import ./cover
 import ./form { BaseMinutes, Form, Minutes, RunCount, Value }
 import ./model
 import ./samples {
-  Sketch, picks, plain_form, platforms, rotating, values, with_slow_macos, with_slow_oracle,
-  with_stranded_s390x,
+  Outage, Sketch, picks, plain_form, platforms, rotating, switch, values, with_slow_macos,
+  with_slow_oracle, with_stranded_s390x,
 }
 import ./typed
 
@@ -349,6 +349,7 @@ data Warnings is Json {
   run_minutes: List<Int>,
   allowance_minutes: Int?,
   invalid_must_runs: List<Map<Text, Text>>,
+  off_values: List<Map<Text, Text>>,
   impossible_values: List<Map<Text, Text>>,
   untested_values: List<Map<Text, Text>>,
   search_cut_short: Bool,
@@ -377,11 +378,13 @@ fn section(screen: Str, heading: Str) -> List<Text> {
 }
 
 // The Coverage page and the export both have just these values, in this order.
-fn Visit.expect_named(edit self, impossible: [Text], untested: [Text]) {
+fn Visit.expect_named(edit self, impossible: [Text], untested: [Text], off: [Text] = []) {
   screen = @press("6")
+  expect section(screen, "Values that are off") == off
   expect section(screen, "Impossible values") == impossible
   expect section(screen, "Untested values") == untested
   exported = @exported()
+  expect spelled(exported.off_values) == off
   expect spelled(exported.impossible_values) == impossible
   expect spelled(exported.untested_values) == untested
 }
@@ -450,18 +453,24 @@ test "each value is in a job or is named with the right reason, on the screen an
   sketch: Sketch,
   columns: Columns,
   most_runs: RunCount,
+  outage: Outage,
 ) {
-  var form = sketch.form()
+  var form = each(sketch.form(), outage.applied_to(sketch.form()))
   form.most_runs = each(1, most_runs)
   permitted = model.permitted_jobs(form)
-  var missing = List<Text>(), impossible = List<Text>()
+  off = model.values_that_are_off(form)
+  var missing = off, impossible = List<Text>()
   if form.dimensions.size >= 2 and permitted != [] {
     missing = model.values_missing_from(form, Plan(form).jobs)
-    impossible = model.values_missing_from(form, permitted)
+    impossible = model.values_missing_from(form, permitted).filter(name => not off.has(name))
   }
 
   var visit = Visit(form, (100, 50))
-  visit.expect_named(impossible, untested: missing.filter(name => not impossible.has(name)))
+  visit.expect_named(
+    impossible,
+    untested: missing.filter(name => not (off + impossible).has(name)),
+    off: off,
+  )
 
   visit = Visit(form, (columns, 50))
   screen = visit.press("5")
@@ -503,8 +512,9 @@ test "the export gives a warning exactly when the screen does" (
   sketch: Sketch,
   steps: u8,
   most_runs: RunCount,
+  outage: Outage,
 ) {
-  var form = sketch.form()
+  var form = each(sketch.form(), outage.applied_to(sketch.form()))
   form.most_runs = each(1, most_runs)
   var visit = Visit(form)
   visit.search_steps = steps
@@ -513,7 +523,7 @@ test "the export gives a warning exactly when the screen does" (
   expect exported.search_cut_short == screen.contains("cut short")
   expect (exported.coverage == "partial") == screen.contains("Partial coverage")
   expect (exported.invalid_must_runs != []) == screen.contains("left out")
-  expect (exported.impossible_values + exported.untested_values != [])
+  expect (exported.off_values + exported.impossible_values + exported.untested_values != [])
     == screen.contains("in no job")
   expect (exported.allowance_minutes is some(limit)
       and exported.run_minutes.any(minutes => minutes > limit))
@@ -616,4 +626,62 @@ test "the screen and the export have the same runs" (
   is_partial = visit.exported().coverage == "partial"
   expect visit.press("6").contains("More runs wouldn't help")
     == (is_partial and listed.run_minutes.size < most_runs)
+}
+
+test "a value that's off is named ahead of the others, and its pairs aren't listed" {
+  var form = with_stranded_s390x()
+  form.allowance = 20
+  switch(edit form, "windows")
+  var visit = Visit(form, (100, 24))
+  screen = visit.press("6")
+  expect screen.lines()
+    .has("3 values in no job: os=windows (off), cpu=s390x (impossible), os=macos (untested)")
+  expect section(screen, "Untested within") == ["os=macos, cpu=x86", "os=macos, cpu=arm"]
+  expect not screen.contains("os=windows,")
+  visit.expect_named(impossible: ["cpu=s390x"], untested: ["os=macos"], off: ["os=windows"])
+}
+
+test "full coverage is quoted without the values that are off" {
+  var form = with_slow_macos(allowance: 20, most_runs: 1)
+  switch(edit form, "macos")
+  var visit = Visit(form)
+  screen = visit.press("6")
+  expect screen.contains("2 of 4 usable pairs untested")
+    and screen.contains("An allowance of 40 min")
+}
+
+test "forbidden pairs alone aren't blamed for what a value that's off rules out" {
+  var form = platforms()
+  for names in ["linux arm", "windows arm"] { form.forbid(picks(form, names)) }
+  form.add_must_run(picks(form, each("macos", "arm")))
+  switch(edit form, "macos")
+  var visit = Visit(form, (120, 30))
+  why = "a forbidden pair or a value that's off"
+  var screen = visit.press("3")
+  expect screen.contains("(left out: any such job has {why})")
+  expect screen.lines().has("1 must-run is left out, because any such job has {why}.")
+  expect visit.exported().invalid_must_runs.size == 1
+  screen = visit.press("6")
+  expect section(screen, "Impossible values: any job with one would have {why}") == ["cpu=arm"]
+  expect section(screen, "Not usable, because any job with one would have {why}")
+    == ["cpu=arm, db=postgres", "cpu=arm, db=mysql", "cpu=arm, db=sqlite"]
+
+  switch(edit form, "x86")
+  visit = Visit(form, (120, 30))
+  screen = visit.press("6")
+  expect screen.lines().has("No job is possible: every combination has {why}.")
+  expect not screen.contains("Not usable")
+  visit.expect_named(impossible: [], untested: [], off: ["os=macos", "cpu=x86"])
+}
+
+test "the first dimension whose values are all off is given as the reason for no job" {
+  var form = plain_form(each([1, 2, 2], [1, 2]))
+  for choice in reverse cover.all_choices(form)[1..] { form.switch_value(choice) }
+  var visit = Visit(form)
+  expect visit.press("").lines().has("No job is possible: all of d1's values are off.")
+
+  form = plain_form([1])
+  switch(edit form, "v0.0")
+  visit = Visit(form)
+  expect visit.press("").lines().has("No job is possible: all of d0's values are off.")
 }
