@@ -162,6 +162,12 @@ fn fill_in(edit form: Form, prompt: Prompt) {
   }
 }
 
+pub fn App.switch_value(edit self, choice: Choice) {
+  var changed = @form
+  changed.switch_value(choice)
+  @change_to(changed)
+}
+
 pub fn App.remove_dimension(edit self, dimension: Size) {
   var changed = @form
   changed.remove_dimension(dimension)

@@ -17,6 +17,7 @@ data Model {
   dimensions: List<(Text, List<Text>)>,
   forbidden: List<Set<Text>> = [],
   must_runs: List<Set<Text>> = [],
+  off: Set<Text> = Set(),
 }
 
 type Small = Int where 0 <= it <= 11
@@ -26,6 +27,7 @@ type Step =
   | add_value(Small)
   | rename_dimension(Small)
   | rename_value(Small, Small)
+  | switch_value(Small, Small)
   | delete_dimension(Small)
   | delete_value(Small, Small)
   | forbid([Small; 4])
@@ -42,6 +44,7 @@ fn Model.row_of(self, dimension: Size) -> Int {
 fn Model.rename(edit self, from: Str, to: Str) {
   for edit rule in @forbidden { rule = renamed(rule, from, to) }
   for edit rule in @must_runs { rule = renamed(rule, from, to) }
+  @off = renamed(@off, from, to)
 }
 
 fn renamed(rule: Set<Text>, from: Str, to: Str) -> Set<Text> {
@@ -79,6 +82,12 @@ fn Model.apply(edit self, step: Step, fresh: Str) -> Text {
       @rename(replace(edit @dimensions[n % count].1[at], fresh), fresh)
       "1{down.repeat(@row_of(n % count) + 1 + at)}\r{clear_line}{fresh}\r"
     }
+    :switch_value(n, m) => {
+      at = m % @dimensions[n % count].1.size
+      name = @dimensions[n % count].1[at]
+      if @off.has(name) { _ = @off.swap_remove(name) } else { @off.add(name) }
+      "1{down.repeat(@row_of(n % count) + 1 + at)}o"
+    }
     :delete_dimension(n) if count > 2 => {
       gone = Set.of(@dimensions.remove(n % count).1)
       @forbidden.retain(rule => not rule.has_any(gone))
@@ -114,7 +123,9 @@ fn Model.permitted_jobs(self) -> List<Set<Text>> {
     jobs = jobs.flat_map(job => values.map(value => job + [value]))
   }
 
-  jobs.map(job => Set.of(job)).filter(job => not @forbidden.any(rule => job.has_all(rule)))
+  jobs
+    .map(job => Set.of(job))
+    .filter(job => not job.has_any(@off) and not @forbidden.any(rule => job.has_all(rule)))
 }
 
 fn pairs_of(jobs: [Set<Text>]) -> Set<(Text, Text)> {
@@ -128,6 +139,7 @@ data Listed is Json {
   coverage: Text,
   minutes: Int,
   jobs: List<ListedJob>,
+  off_values: List<Map<Text, Text>>,
   invalid_must_runs: List<Map<Text, Text>>,
 }
 
@@ -137,6 +149,8 @@ fn Model.check(self, exported: Str) {
   jobs = listed.jobs.map(job => Set.of(job.values.values()))
   expect jobs.all(job => permitted.has(job)) and pairs_of(jobs) == pairs_of(permitted)
   expect (listed.coverage == "full") == (permitted != []) and listed.minutes == 10 * jobs.size
+  expect listed.off_values.flat_map(entry => entry.values())
+    == @dimensions.flat_map(entry => entry.1.filter(name => @off.has(name)))
   for at, job in listed.jobs {
     expect @dimensions.all(((name, values)) => values.has(job.values[name]))
     expect job.must_run == @must_runs.any(rule => jobs[at].has_all(rule))

@@ -127,6 +127,16 @@ test "an empty list, or one that's canceled, doesn't replace the last export" {
     and Fs.files["jobs.json"] == "earlier"
 }
 
+test "nothing is exported while a dimension's values are all off" {
+  run_as_written()
+  Stdin.after(1s, "{two_dimensions}\x1b[Bo\x1b[Bo")
+  Stdin.after(2s, "e\r")
+  Stdin.after(3s, "\x03")
+  _ = main()
+  expect Stdout.out.contains("all of cpu's values are off") and Stdout.out.contains("Not exported")
+  expect not Fs.files.has("jobs.json")
+}
+
 test "an export that fails says so" {
   run_as_written()
   Env.arguments = ["--out", "missing/jobs.json"]

@@ -24,6 +24,10 @@ pub fn dimensions(edit app: App) {
   }
 
   if ui.is_pressed(:enter, help: "edit") { app.ask(field) }
+  if ui.is_pressed(:char('o'), help: "off/on") and field is :value(choice) {
+    app.switch_value(choice)
+  }
+
   if is_delete_pressed() {
     if field is :name_of(dimension) { app.remove_dimension(dimension) }
     if field is :value(choice) { app.remove_value(choice) }
@@ -89,7 +93,8 @@ fn field_row(app: App, field: Field) {
     :value(choice) => {
       value = app.form.value(choice)
       extra = if value.extra_minutes > 0 { "  +{value.extra_minutes} min" } else { "" }
-      ui.column(padding: (4, 0), children: () => ui.text("{value.name}{extra}"))
+      mark = if value.is_off { "  (off)" } else { "" }
+      ui.column(padding: (4, 0), children: () => ui.text("{value.name}{extra}{mark}"))
     }
     :base_minutes => answer_row("Each job takes", "{app.form.base_minutes} min")
     :allowance => {

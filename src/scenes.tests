@@ -40,6 +40,25 @@ test "the most runs is still there after a restart" with scenarios {
   })
 }
 
+test "a value stays off through an edit and a restart, and keeps its forbidden pair"
+    with scenarios {
+  scenarios.run(main.main, autostart: false, () => {
+    to_macos = "1{"\x1b[B".repeat(3)}"
+    first = start()
+    press(first, "aos: linux, windows, macos +15\racpu: x86, arm\r2a   \x1b[B  \r", "5 jobs")
+    press(first, "{to_macos}o\r\x15darwin +20\r", "darwin  +20 min  (off)")
+    first.type_text("q")
+    expect first.wait_for_exit(5s) == 0
+
+    second = start()
+    press(second, "", "darwin  +20 min  (off)")
+    press(second, "2", "os=darwin, cpu=arm")
+    press(second, "{to_macos}o", "5 jobs, 70 min.")
+    press(second, "5", "darwin   x86")
+    expect not screen(second).contains("darwin   arm")
+  })
+}
+
 test "of two copies that change one file at once, one is saved and the other is told"
     with scenarios {
   scenarios.run(main.main, autostart: false, () => {

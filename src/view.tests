@@ -685,3 +685,42 @@ test "the first dimension whose values are all off is given as the reason for no
   visit = Visit(form)
   expect visit.press("").lines().has("No job is possible: all of d0's values are off.")
 }
+
+const macos_and_arm = "aos: linux, windows, macos +15\racpu: x86, arm\r"
+
+// Returns the keys that select a row of the Dimensions page.
+fn to_row(row: Size) -> Text { "1{down.repeat(row)}" }
+
+test "o switches a value off, and on again" {
+  var visit = Visit(Form.new())
+  visit.press(macos_and_arm)
+  at_first = copy visit.app.form
+  var screen = visit.press("{to_row(3)}o")
+  expect page_rows(screen) == ["os", "linux", "windows", "macos +15 min (off)", "cpu", "x86", "arm"]
+  expect screen.contains("o off/on") and screen.contains("q quit")
+  expect screen.lines().has("4 jobs, 40 min. Full coverage of 4 usable pairs.")
+  expect screen.lines().has("1 value in no job: os=macos (off)")
+  expect not page_rows(visit.press("5")).any(row => row.contains("macos"))
+  visit.expect_named(impossible: [], untested: [], off: ["os=macos"])
+
+  screen = visit.press("{to_row(3)}o")
+  expect screen.contains("6 jobs, 90 min.") and visit.app.form == at_first
+  expect not screen.contains("in no job") and not screen.contains("(off)")
+  visit.expect_named(impossible: [], untested: [], off: [])
+}
+
+test "no job is possible while a dimension's values are all off, until that's undone" {
+  var visit = Visit(Form.new())
+  visit.press(macos_and_arm)
+  expect visit.press("{to_row(5)}o{down}o")
+    .contains("No job is possible: all of cpu's values are off.")
+  expect visit.press("u").contains("3 jobs, 45 min. Full coverage of 3 usable pairs.")
+  expect Plan(visit.app.form).jobs.sorted() == [[0, 1], [1, 1], [2, 1]]
+}
+
+test "o does nothing on a dimension's own line, on another page or in a dialog" {
+  var visit = Visit(platforms())
+  visit.press(each("o", "{down}4o", "{down}\ro", "{down}eo", "2ao"))
+  visit.press(escape)
+  expect visit.app.form == platforms() and visit.press("u").contains("nothing to undo")
+}
