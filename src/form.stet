@@ -5,7 +5,7 @@ import ./names {
   Name, forbids, keeps_all_but_values, keeps_names, keeps_rules, keeps_times, means_the_rest,
   means_the_same, name_of,
 }
-import ./terms { machine_time, minutes_for }
+import ./terms { are_on, machine_time, minutes_for }
 
 // The bound only keeps totals from overflowing. It's about 1,900 years.
 pub const max_minutes = 1_000_000_000
@@ -136,6 +136,8 @@ pub fn Form.picks_for(self, pair: Pair) -> Combination {
 }
 
 pub fn Form.picks_only_on(self, combination: Combination) -> Bool {
+  claim result == are_on(self, combination)
+
   for dimension, pick in combination {
     if pick is some(value) and not @is_on(Choice { dimension, value }) { return false }
   }

@@ -1,7 +1,7 @@
 // Decides exactly whether some picks can be completed to a job. Avoiding each forbidden pair isn't
 // enough, since two values can between them rule out every value of a third dimension.
 import ./form { Choice, Combination, Form, Job }
-import ./terms { has_combination, is_permitted, is_valid }
+import ./terms { are_on, has_combination, is_permitted, is_valid }
 
 // Returns a permitted job that has these picks, or none if there isn't one.
 pub fn complete(form: Form, picks: Combination) -> Job? {
@@ -32,7 +32,7 @@ pub fn switch(form: Form, job: Job, picks: Combination, choice: Choice) -> Job? 
 }
 
 fn backtrack(form: Form, picks: Combination, edit dead_ends: List<Int>) -> Job? {
-  proved require form.can_pick(picks) and form.picks_only_on(picks)
+  proved require form.can_pick(picks) and are_on(form, picks)
   claim if result is some(job) { is_permitted(form, job) and has_combination(job, picks) }
   claim if result is none {
     every job: List<Size> {

@@ -19,6 +19,16 @@ pub spec fn is_off(form: Form, choice: Choice) -> Bool {
     and form.dimensions[choice.dimension].values[choice.value].is_off
 }
 
+// Each value that's picked is on the form, and isn't off.
+pub spec fn are_on(form: Form, combination: [Size?]) -> Bool {
+  every dimension, pick in combination {
+    if pick is some(value) {
+      has_value(form.dimensions, Choice { dimension, value })
+        and not form.dimensions[dimension].values[value].is_off
+    }
+  }
+}
+
 // The job has one of each dimension's values, none that's off, and no forbidden pair.
 pub spec fn is_permitted(form: Form, job: [Size]) -> Bool {
   job.size == form.dimensions.size
