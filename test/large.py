@@ -16,12 +16,14 @@ import time
 class Run:
     """The program on a terminal of its own, started on these answers."""
 
-    def __init__(self, sizes, forbidden, must_run=(), allowance=None, runs=1, slow=True):
+    def __init__(self, sizes, forbidden, must_run=(), allowance=None, runs=1, slow=True, off=()):
         dimensions = [
             {"name": f"d{at}",
              "values": [{"name": f"v{n}", "extra_minutes": n % 3 if slow else 0} for n in range(size)]}
             for at, size in enumerate(sizes)
         ]
+        for at, n in off:
+            dimensions[at]["values"][n]["off"] = True
         with open("matrix.json", "w") as file:
             json.dump({"dimensions": dimensions, "forbidden": forbidden, "must_run": must_run,
                        "base_minutes": 10, "allowance_minutes": allowance, "runs": runs}, file)
@@ -139,6 +141,23 @@ def large_rotation(slow, must_run):
     assert files == {name: os.stat(name).st_mtime_ns for name in os.listdir()}
 
 
+def large_outage():
+    """Twenty dimensions of ten values, with one of each switched off."""
+    off = [(at, at % 10) for at in range(20)]
+    names = [{f"d{at}": f"v{n}"} for at, n in off]
+    for allowance in None, 100:
+        exported = export_of([10] * 20, [], [{"d0": "v0"}, {"d0": "v1"}], allowance, 31, True, off)
+        assert exported["off_values"] == names and exported["invalid_must_runs"] == [{"d0": "v0"}]
+        assert exported["coverage"] == ("partial" if allowance else "full")
+        printed = subprocess.run([os.environ["PROGRAM"], "--build", "2"],
+                                 stdin=subprocess.DEVNULL, capture_output=True, check=True)
+        assert printed.stderr.count(b"(off)") == 20
+        jobs = [job["values"] for job in exported["jobs"] + json.loads(printed.stdout)["jobs"]]
+        for values in jobs + exported["untested_pairs"] + exported["untested_values"]:
+            assert not any(name.items() <= values.items() for name in names)
+        assert len(set().union(*map(pairs_of, jobs))) + len(exported["untested_pairs"]) == 190 * 81
+
+
 def tangled_form():
     """Sixteen dimensions have to differ and have fifteen values, which would take years to refute."""
     forbidden = [
@@ -160,4 +179,5 @@ def tangled_form():
 large_form()
 large_rotation(slow=False, must_run=[])
 large_rotation(slow=True, must_run=[{"d0": "v2"}, {"d0": "v1", "d5": "v5"}])
+large_outage()
 tangled_form()
