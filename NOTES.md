@@ -39,7 +39,7 @@ None.
   left out and reported as invalid until the value is on again. A value, pair or must-run that could
   only run beside one is impossible, unusable or invalid meanwhile. While anything is off, the reason
   that's given for these is "a forbidden pair or a value that's off".
-- The jobs are those that I'd get by deleting the values that are off. Rules can still name them.
+- The jobs are those that I'd get by deleting the values that are off. A new rule can still name one.
 - Must-runs stay in the list when they alone exceed the allowance, and the form says by how much.
 - A search for jobs that fit the allowance stops after 500,000 steps, and the form then says that
   there may be quicker jobs.

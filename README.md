@@ -18,7 +18,7 @@ the jobs, and `e` and Enter to export them.
 
 | Page | What's on it | Keys |
 |-|-|-|
-| 1 Dimensions | What varies. `+15` is the minutes that a value adds to a job | `a` add, `v` add values, Enter edit, `d` delete |
+| 1 Dimensions | What varies. `+15` is the minutes that a value adds to a job | `a` add, `v` add values, Enter edit, `o` off or on, `d` delete |
 | 2 Forbidden | Pairs of values that no job may have | `a` add, `d` delete |
 | 3 Must run | Combinations that have to be on the list, whole or partial | `a` add, `d` delete |
 | 4 Time | The minutes that each job takes, the allowance for one run, and the most runs in the rotation | Enter edit |
@@ -32,9 +32,13 @@ looks like a time in a name, put `+0` after it, as in `gcc + 13 +0`.
 The number keys, Left and Right change the page, and Up and Down move within it. `u` undoes, `e`
 exports and `q` quits.
 
-A value that's in no job is *impossible* if no permitted job could have it, and otherwise *untested*,
-for want of allowance. The summary warns of such values, and page 6 names them all. Coverage can be
-full although a value is impossible.
+While a value's machines are down, press `o` on it to switch it *off*, and later again to switch it
+on. It keeps its place, its time and its rules, and is saved with `"off": true`. Meanwhile no job has
+it and its pairs aren't usable. **A must-run that needs it is left out,** with a warning.
+
+Any other value that's in no job is *impossible* if no permitted job could have it, and otherwise
+*untested*, for want of allowance. The summary warns of all three kinds, and page 6 names them all.
+Coverage can be full although a value is off or impossible.
 
 If the allowance is too small for full coverage, the form tries two lists, one of which starts from
 quick must-run jobs, and keeps the one that tests more pairs within it. Both are built greedily, so
@@ -57,12 +61,12 @@ with 2 for a bad N or with `--out`.
 
 ### The export
 The export is JSON. It has `coverage` (such as `"full"` or `"partial"`), `minutes`, `run_minutes`,
-`allowance_minutes` if there's an allowance, `search_cut_short`, `jobs`, `impossible_values`,
-`untested_values`, `untested_pairs` and `invalid_must_runs`. `run_minutes` has each run's minutes,
-which is what the allowance limits, and `minutes` is their total. `jobs` has every run's jobs in
-order, and the rest is about the whole rotation. `search_cut_short` is true when the screen warns
-that there may be quicker jobs. The two lists of values have entries such as `{"cpu": "s390x"}`, in
-the form's order. A job looks like this, with runs counted from 1:
+`allowance_minutes` if there's an allowance, `search_cut_short`, `jobs`, `off_values`,
+`impossible_values`, `untested_values`, `untested_pairs` and `invalid_must_runs`. `run_minutes` has
+each run's minutes, which is what the allowance limits, and `minutes` is their total. `jobs` has
+every run's jobs in order, and the rest is about the whole rotation. `search_cut_short` is true when
+the screen warns that there may be quicker jobs. The three lists of values have entries such as
+`{"cpu": "s390x"}`, in the form's order. A job looks like this, with runs counted from 1:
 
     {"run": 1, "values": {"os": "macos", "cpu": "x86"}, "minutes": 25, "must_run": false}
 
@@ -70,16 +74,18 @@ the form's order. A job looks like this, with runs counted from 1:
 **The plan.** These hold for every plan that's worked out, whatever the answers. The claims are in
 src/plan.stet, and the words that they use are defined in src/terms.stet. "In a job" means in a job of
 any run.
-- Every job has one value for each dimension, and no forbidden pair.
+- Every job has one value for each dimension, no forbidden pair and no value that's off. Such a job
+  is called permitted.
 - Every must-run that any permitted job could hold is in every run. Just the others are reported as
   invalid.
 - Coverage is called full only when every usable pair is in a job, and the pairs that are reported as
   untested are exactly the usable ones that aren't. Without an allowance, there are none. "No job is
   possible" is the verdict exactly when that's so, with two or more dimensions. A list that misses
-  a usable pair is called partial, and every pair that's neither usable nor forbidden is reported.
-- With two or more dimensions and a possible job, the values that are reported as impossible are
-  exactly those that no permitted job has, and the untested ones are exactly the others that are in
-  no job. Otherwise none is reported.
+  a usable pair is called partial. Every pair that's neither usable nor forbidden is reported,
+  unless it has a value that's off, and then it never is.
+- Exactly the values that are off are reported as off. With two or more dimensions and a possible job,
+  those reported as impossible are exactly the others that no permitted job has, and the untested
+  ones are exactly the rest that are in no job. Otherwise none is called impossible or untested.
 - The estimate is the sum of the jobs' times. If a run is over the allowance, it's the only run, each
   job has a must-run that no other job has, and *no list with the must-runs is quicker*.
 - No job of the full list is left out of run 1 if it would fit in the time that's left and test a new
@@ -106,18 +112,22 @@ and their words are defined in names.stet.
   none is lost that didn't name what was deleted.
 - Adding, renaming or deleting a dimension, a value or a rule leaves the other values, their times, a
   job's time, the allowance and the most runs as they were.
+- Switching a value changes only whether it's off, and switching it twice gives the same answers.
+  Editing its name or time leaves it off or on.
 - Undo brings back exactly the answers before the last change.
-- If saved answers load, they have the same dimensions, values, rules, times and most runs. A file
-  that's written by hand loads as just what it says, with its dimensions' and values' names trimmed.
+- If saved answers load, they have the same dimensions, values, rules, times and most runs, and the
+  same values are off. A file that's written by hand loads as just what it says, with its dimensions'
+  and values' names trimmed.
 - The text that's exported is JSON for the plan's runs, jobs, minutes, coverage, missing values,
   untested pairs and invalid must-runs, and for whether its search was cut short. By the file's own
-  names, no job has a forbidden pair, every valid must-run is in every run, only a lone run can be
-  over the allowance, and "full" means that every usable pair is in a job. With two or more
-  dimensions and a possible job, each value is in a job or is named as missing, and never both. The
-  file is only written after checks that it's neither the answers' file nor their path.
+  names, no job has a forbidden pair or a value that's off, every valid must-run is in every run,
+  only a lone run can be over the allowance, and "full" means that every usable pair is in a job.
+  `off_values` has just the values that are off, and the other two lists have none of them. With two
+  or more dimensions and a possible job, each value is in a job or is named as missing, and never
+  both. The file is only written after checks that it's neither the answers' file nor their path.
 - The run that `--build` prints is the plan's run for that build number, with the same rules about
-  forbidden pairs, must-runs and the allowance. The code that reads the answers and prints it changes
-  no file.
+  forbidden pairs, values that are off, must-runs and the allowance. The code that reads the answers
+  and prints it changes no file.
 
 The compiler also checks that planning uses no clock, file or outside randomness, so the same answers
 give the same list, and that only a save of the answers or an export can change a file.
@@ -132,6 +142,8 @@ give the same list, and that only a save of the answers or an export can change 
   examples.
 - That run 1 is the list that a single run would have, and that raising the most runs never changes
   the earlier ones.
+- That switching values off gives the runs that deleting them would, that a value which is typed in
+  is on, and the reason that's given when all of a dimension's values are off.
 - That a rotation is quick to plan. Twenty dimensions of ten values, with an allowance of 100 and at
   most 31 runs, take under a second, even with 500 forbidden pairs and 50 must-runs.
 - That `--build` plans for the answers in the file and opens no form, and what it says and exits with.
