@@ -71,63 +71,72 @@ the screen warns that there may be quicker jobs. The three lists of values have 
     {"run": 1, "values": {"os": "macos", "cpu": "x86"}, "minutes": 25, "must_run": false}
 
 ## What's proved
+The proofs are about the plan, the edits to the answers, and the JSON. That the keys make the right
+edits, and that the screens show the right plan, is only tested.
+
+A *permitted* job has one value for each dimension, no forbidden pair and no value that's off. A pair
+is *usable*, and a must-run is *valid*, if some permitted job could have it. The *full list* is the
+list that you'd get with no allowance. "In a job" means in a job of any run.
+
 **The plan.** These hold for every plan that's worked out, whatever the answers. The claims are in
-src/plan.stet, and the words that they use are defined in src/terms.stet. "In a job" means in a job of
-any run.
-- Every job has one value for each dimension, no forbidden pair and no value that's off. Such a job
-  is called permitted.
-- Every must-run that any permitted job could hold is in every run. Just the others are reported as
-  invalid.
-- Coverage is called full only when every usable pair is in a job, and the pairs that are reported as
-  untested are exactly the usable ones that aren't. Without an allowance, there are none. "No job is
-  possible" is the verdict exactly when that's so, with two or more dimensions. A list that misses
-  a usable pair is called partial. Every pair that's neither usable nor forbidden is reported,
-  unless it has a value that's off, and then it never is.
-- Exactly the values that are off are reported as off. With two or more dimensions and a possible job,
-  those reported as impossible are exactly the others that no permitted job has, and the untested
-  ones are exactly the rest that are in no job. Otherwise none is called impossible or untested.
-- The estimate is the sum of the jobs' times. If a run is over the allowance, it's the only run, each
-  job has a must-run that no other job has, and *no list with the must-runs is quicker*.
-- No job of the full list is left out of run 1 if it would fit in the time that's left and test a new
-  pair. *Nor is any permitted job left out of any run in that way.*
+src/plan.stet, and the words that they use are defined in src/terms.stet.
+- Every job is permitted.
+- Every valid must-run is in every run. The others, including any that needs a value that's off, are
+  left out and reported as invalid.
+- Coverage is called full only when every usable pair is in a job, and partial if one isn't. Exactly
+  the usable pairs that are in no job are reported as untested. Without an allowance, there are none.
+- A pair that only the other rules make unusable is reported too, unless it has a value that's off.
+- With two or more dimensions, the verdict is "no job is possible" exactly when that's so.
+- Exactly the values that are off are reported as off. Any other value that's in no job is reported
+  as impossible if no permitted job could have it, and otherwise as untested. With fewer than two
+  dimensions or no possible job, none is called impossible or untested.
+- The estimate is the sum of the jobs' times.
+- A run is over the allowance only if it's the only run, and each of its jobs has a must-run that no
+  other job has. No list with the must-runs is then quicker.†
+- Run 1 has no time left for a job of the full list that would test a new pair. No run has time
+  left for any permitted job that would.†
 - Each later run tests a pair that no earlier run does. Each of its jobs is the only one in the run
   with some must-run, or tests a pair that no earlier job does.
-- There are never more runs than were asked for. *If there are fewer, no run that has the must-runs
-  and fits the allowance could test a pair that's untested.*
-- The choice between run 1's two lists, in src/allowance.stet, never takes one that's over the
-  allowance or that counts fewer tested pairs, when the other fits.
-- With the allowance that's quoted for full coverage, or a larger one, the same answers get every
-  usable pair tested within it, in one run.
+- There are never more runs than you asked for. If there are fewer, no run that has the must-runs
+  and fits the allowance could test a pair that's untested.†
+- If either of the two lists that are tried for run 1 fits the allowance, the one that's chosen fits,
+  and counts at least as many tested pairs (src/allowance.stet). The counting is only tested.
+- With the allowance that's quoted for full coverage, or a larger one, one run tests every usable
+  pair within it.
 - The background planner only hands out a plan for the very answers that it's asked about.
 
-The three parts in italics take a search that has a fixed number of steps. They're proved unless the
-plan is marked as cut short, which the form and the export then say.
+† This sentence may not hold if the search was cut short, which the form and the export then say.
 
-**The names.** These claims are in form.stet, app.stet, answers.stet, export.stet and tonight.stet,
-and their words are defined in names.stet.
+**The answers.** The claims are in form.stet, app.stet and answers.stet, and their words are defined
+in names.stet.
 - Every rule is about values that are on the form, and no name stands for two dimensions, or for two
   values of one.
 - Adding a dimension or a value changes no rule's meaning. After a rename, the rules that had the old
   name have the new one. After a delete, the rules that are left name the same values as before, and
-  none is lost that didn't name what was deleted.
+  the only rules that are lost are ones that named what was deleted.
 - Adding, renaming or deleting a dimension, a value or a rule leaves the other values, their times, a
   job's time, the allowance and the most runs as they were.
 - Switching a value changes only whether it's off, and switching it twice gives the same answers.
   Editing its name or time leaves it off or on.
 - Undo brings back exactly the answers before the last change.
 - If saved answers load, they have the same dimensions, values, rules, times and most runs, and the
-  same values are off. A file that's written by hand loads as just what it says, with its dimensions'
-  and values' names trimmed.
-- The text that's exported is JSON for the plan's runs, jobs, minutes, coverage, missing values,
-  untested pairs and invalid must-runs, and for whether its search was cut short. By the file's own
-  names, no job has a forbidden pair or a value that's off, every valid must-run is in every run,
-  only a lone run can be over the allowance, and "full" means that every usable pair is in a job.
-  `off_values` has just the values that are off, and the other two lists have none of them. With two
-  or more dimensions and a possible job, each value is in a job or is named as missing, and never
-  both. The file is only written after checks that it's neither the answers' file nor their path.
-- The run that `--build` prints is the plan's run for that build number, with the same rules about
-  forbidden pairs, values that are off, must-runs and the allowance. The code that reads the answers
-  and prints it changes no file.
+  same values are off. If a file that's written by hand loads, it means just what it says, with its
+  dimensions' and values' names trimmed.
+
+**The export and `--build`.** The claims are in export.stet and tonight.stet.
+- The export has the plan's runs, jobs, minutes, coverage, missing values, untested pairs and invalid
+  must-runs, and says whether its search was cut short.
+- In the export, no job has a forbidden pair or a value that's off, every valid must-run is in every
+  run, only a lone run can be over the allowance, and "full" means that every usable pair is in a job.
+- `off_values` has exactly the values that are off, and the other two lists of values have none of
+  them. With two or more dimensions and a possible job, each value is either in a job or in one of
+  the three lists, never both.
+- An export is only written after checking that its file isn't the answers' file. **The check misses
+  a symbolic link between the two while the answers' file is missing,** and the export then takes its
+  place (see REVIEWS.md).
+- `--build` prints the plan's run for that build number, with the same rules about forbidden pairs,
+  values that are off, must-runs and the allowance. The code that reads the answers and prints the
+  run changes no file.
 
 The compiler also checks that planning uses no clock, file or outside randomness, so the same answers
 give the same list, and that only a save of the answers or an export can change a file.
@@ -150,7 +159,7 @@ give the same list, and that only a save of the answers or an export can change 
 - That the search isn't cut short on small forms. With slow values it can be, when the must-runs
   don't fit the allowance: from about 15 of them on eight dimensions, or 30 on six. It then takes up
   to about a second more. The search for a later run can be cut short too, when many must-runs
-  only just fit.
+  only just fit. So can a search with no must-runs, when there are many hundreds of forbidden pairs.
 - That no pair or value is counted twice on the screen, and that missing values keep the form's order.
 - That the order in which rules were entered makes no difference, and that a reload keeps their order.
 - That fair edits are accepted, and that a file which the form saved does load.
