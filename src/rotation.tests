@@ -54,7 +54,7 @@ test "must-runs are shared out differently from run to run" {
   expect runs.has([[0, 0], [1, 1]]) and runs.has([[0, 1], [1, 0]])
 }
 
-test "a real project's slow processor gets its turn, unless no run has time for it" {
+fn real_project(allowance: Minutes, most_runs: RunCount) -> Form {
   lines: List<Str> = [
     "os: linux, windows +10, macos +25, freebsd +5",
     "cpu: x86_64, arm64 +5, s390x +60",
@@ -62,8 +62,13 @@ test "a real project's slow processor gets its turn, unless no run has time for 
     "python: 3.10, 3.11, 3.12, 3.13",
     "tls: openssl, libressl",
   ]
-  var form = rotating(lines, 300, 7)
+  var form = rotating(lines, allowance, most_runs)
   for name in ["windows", "macos", "freebsd", "mssql"] { form.forbid(picks(form, "s390x {name}")) }
+  form
+}
+
+test "a real project's slow processor gets its turn, unless no run has time for it" {
+  var form = real_project(300, 7)
   form.add_must_run(picks(form, "linux x86_64 postgres 3.13"))
   var plan = Plan(form)
   expect plan.runs.size == 3 and plan.coverage() is :full and plan.usable.size == 110
@@ -74,6 +79,33 @@ test "a real project's slow processor gets its turn, unless no run has time for 
   plan = Plan(form)
   expect plan.untested.size == 10 and untested_values(plan) == "cpu=s390x"
   expect plan.runs.size < 31 and not plan.was_cut_short
+}
+
+test "a value that's too slow ever to fit doesn't waste the other values' nights" {
+  lines: List<Str> = [
+    "os: linux, windows",
+    "cpu: x86, arm, s390x +60",
+    "db: pg, mysql, sqlite",
+    "python: 3.10, 3.11, 3.12, 3.13",
+  ]
+  var form = rotating(lines, 20, 31)
+  for name in ["linux", "windows"] { form.add_must_run(picks(form, name)) }
+  plan = Plan(form)
+  expect plan.runs[0] == [[0, 0, 0, 0], [1, 1, 1, 0]]
+  expect plan.usable.size == 53 and plan.untested.size == 9 and untested_values(plan) == "cpu=s390x"
+  expect plan.runs.size <= 8 and not plan.was_cut_short
+
+  form.most_runs = 7
+  expect untested_values(Plan(form)) == "cpu=s390x"
+}
+
+test "a real project's must-runs that nearly fill each run still take few nights" {
+  var form = real_project(70, 31)
+  for name in ["linux", "windows", "macos"] { form.add_must_run(picks(form, name)) }
+  plan = Plan(form)
+  expect plan.usable.size == 110 and plan.untested.size == 33
+  expect untested_values(plan) == "os=freebsd, cpu=s390x, db=mssql"
+  expect plan.runs.size <= 8 and not plan.was_cut_short
 }
 
 test "a search for a later run that's cut short is reported, even if it finds none" {
