@@ -123,6 +123,29 @@ pub fn expect_later_run(form: Form, earlier: [List<Size>], run: [List<Size>], al
     is_new = not pairs_of(earlier + run[..at]).has_all(pairs_of([job]))
     expect is_new or not has_must_runs(form, run[..at] + run[at + 1..])
   }
+
+  count = pairs_of(earlier + run).size
+  for changed in with_one_change(form, run) {
+    if minutes(form, changed) <= allowance and has_must_runs(form, changed) {
+      expect pairs_of(earlier + changed).size <= count
+    }
+  }
+}
+
+// Returns each run of permitted jobs that differs in one value of a job that has a must-run.
+fn with_one_change(form: Form, run: [List<Size>]) -> List<List<List<Size>>> {
+  var runs = List<List<List<Size>>>()
+  for at, job in run {
+    if not form.must_runs.any(picks => agrees(job, picks)) { continue }
+    for other in permitted_jobs(form) {
+      differences = List.filled_by(job.size, dimension => job[dimension] != other[dimension])
+      if differences.count(differs => differs) == 1 {
+        runs.push(run[..at] + [other] + run[at + 1..])
+      }
+    }
+  }
+
+  runs
 }
 
 pub fn nothing_new_fits(form: Form, jobs: [List<Size>], minutes_left: Int) -> Bool {

@@ -86,7 +86,8 @@ pub type Plan {
         and (@was_cut_short or must_runs_take_at_least(@form, machine_time(@form, run)))
     }
   }
-  // Each later run fits the allowance, tests a new pair, and has no job that's of no use.
+  // Each later run fits the allowance, tests a new pair, and has no job that's of no use. Nor
+  // could it test more by one changed value in a must-run's job.
   claim if @form.allowance is some(limit) {
     are_later_runs(@form, @runs, limit)
   } else {

@@ -146,6 +146,49 @@ pub spec fn has_no_idle_job(form: Form, earlier: [List<Size>], run: [List<Size>]
   }
 }
 
+// The run tests at least this many different pairs that the earlier jobs don't.
+pub spec fn has_new_pairs(earlier: [List<Size>], run: [List<Size>], count: Int) -> Bool {
+  any pairs: List<Pair> { pairs.size >= count and are_new_in(earlier, run, pairs) }
+}
+
+pub spec fn are_new_in(earlier: [List<Size>], run: [List<Size>], pairs: [Pair]) -> Bool {
+  pairs.all_distinct(pair => pair)
+    and every pair in pairs { is_tested(run, pair) and not is_tested(earlier, pair) }
+}
+
+// The rival doesn't test more new pairs than the run does.
+pub spec fn tests_as_much(earlier: [List<Size>], run: [List<Size>], rival: [List<Size>]) -> Bool {
+  every count: Int {
+    if has_new_pairs(earlier, rival, count) { has_new_pairs(earlier, run, count) }
+  }
+}
+
+// The run, with the choice in place of the value that its job at `at` has.
+pub spec fn with_choice(run: [List<Size>], at: Int, choice: Choice) -> [List<Size>] {
+  job = run.get(at) else return run
+  if choice.dimension >= job.size { return run }
+  run.with_item_at(at, job.with_item_at(choice.dimension, choice.value))
+}
+
+// Changing one value of a job that has a must-run never gives an acceptable run that fits the
+// allowance and tests more new pairs.
+pub spec fn no_change_tests_more(
+  form: Form,
+  earlier: [List<Size>],
+  run: [List<Size>],
+  allowance: Int,
+) -> Bool {
+  every at, job in run {
+    every choice: Choice {
+      if is_must_run_job(form, job)
+          and is_acceptable(form, with_choice(run, at, choice))
+          and machine_time(form, with_choice(run, at, choice)) <= allowance {
+        tests_as_much(earlier, run, with_choice(run, at, choice))
+      }
+    }
+  }
+}
+
 // The run may follow the earlier runs' jobs in a rotation.
 pub spec fn is_later_run(
   form: Form,
@@ -157,6 +200,7 @@ pub spec fn is_later_run(
     and machine_time(form, run) <= allowance
     and (any pair: Pair { is_tested(run, pair) and not is_tested(earlier, pair) })
     and has_no_idle_job(form, earlier, run)
+    and no_change_tests_more(form, earlier, run, allowance)
 }
 
 // Every run's jobs, in order.
