@@ -30,6 +30,9 @@ None.
     cut short. Raising my number never changes the earlier runs.
 13. `--build` gives the same runs as the screen and the export, in turn, and changes no file.
 14. Switching a value off and on again gives me the same answers and the same list as before.
+15. In a run after the first, changing one value of a job that has a must-run never gives a run that
+    tests more new pairs, and still has only permitted jobs, has every valid must-run and fits the
+    allowance.
 
 ## Other rules that a user would notice
 - A usable pair is two values, of different dimensions, that some whole permitted job has. So other
@@ -56,6 +59,9 @@ None.
   earlier runs left. If neither tests a new pair, the untested pairs are tried in the form's order,
   each with every way to fill in and share out the must-runs, until one fits. That search has its
   own 500,000 steps. If they run out, the rotation ends with the warning, even if it has one run.
+- Once a later run's list has spent its allowance, its must-run jobs' values are changed one at a time
+  while that tests more, to the value that tests the most and the quicker in a tie. That comes before
+  the two lists are compared, and is never cut short.
 - "More runs wouldn't help" is also said of a lone list that's empty or over the allowance, if I
   asked for more than one run. It's never said when the rotation has as many runs as I asked for.
 - With `--build`, the warning about values names them all, with their reasons. A lone list that's over

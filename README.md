@@ -47,8 +47,10 @@ quick must-run jobs, and keeps the one that tests more pairs within it. Both are
 ### Runs that take turns
 If one run can't test everything, raise "Most runs in the rotation" on page 4, up to 31. Run 1 stays
 as it was. Each later run has the must-runs, fits the allowance, and tests pairs that the earlier
-ones don't. The rotation ends at your number, or when no run could test anything more, and page 6
-says so if more runs wouldn't help. With an allowance of 40, the form above takes 3 runs.
+ones don't. It makes use of the dimensions that your must-runs leave open: changing one value in a
+must-run's job wouldn't test more. The rotation ends at your number, or when no run could test
+anything more, and page 6 says so if more runs wouldn't help. With an allowance of 40, the form above
+takes 3 runs.
 
 **Coverage is then for the runs together,** and a pair may be tested on just one night of the
 rotation. The runs are built greedily too, so there may be a rotation that needs fewer.
@@ -97,6 +99,9 @@ src/plan.stet, and the words that they use are defined in src/terms.stet.
   left for any permitted job that would.†
 - Each later run tests a pair that no earlier run does. Each of its jobs is the only one in the run
   with some must-run, or tests a pair that no earlier job does.
+- In a run after the first, changing one value of a job that has a must-run never gives a run that
+  tests more new pairs, and still has only permitted jobs, has every valid must-run and fits the
+  allowance.
 - There are never more runs than you asked for. If there are fewer, no run that has the must-runs
   and fits the allowance could test a pair that's untested.†
 - If either of the two lists that are tried for run 1 fits the allowance, the one that's chosen fits,

@@ -68,7 +68,7 @@ pub fn has_own_must_run(form: Form, built: [Job], at: Size) -> Bool {
   form.must_runs.any(must_run => is_only_in(must_run, built, at))
 }
 
-fn is_only_in(must_run: Combination, built: [Job], at: Size) -> Bool {
+pub fn is_only_in(must_run: Combination, built: [Job], at: Size) -> Bool {
   require at < built.size
   claim result
     == (has_combination(built[at], must_run)

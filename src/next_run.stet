@@ -3,10 +3,12 @@ import ./allowance { Selection }
 import ./cover
 import ./form { Form, Job, Minutes, Pair }
 import ./must_run
+import ./refine
 import ./regroup
 import ./terms {
-  has_no_idle_job, is_acceptable, is_later_run, is_needed, is_out_of_reach, is_permitted, is_tested,
-  machine_time, nothing_new_fits, tests_new_pair,
+  are_new_in, has_new_pairs, has_no_idle_job, is_acceptable, is_later_run, is_needed,
+  is_out_of_reach, is_permitted, is_tested, machine_time, no_change_tests_more, nothing_new_fits,
+  tests_as_much, tests_new_pair,
 }
 
 pub type Outcome = found(Selection) | none_fits | cut_short
@@ -52,7 +54,23 @@ pub fn find(
   var steps_left = steps
   start = regroup.make_room(form, untested, limit, edit steps_left)
     else return if steps_left == 0 { :cut_short } else { :none_fits }
-  :found(fill_up(form, earlier, start, candidates, limit, steps))
+  run = fill_up(form, earlier, start, candidates, limit, steps)
+  proof still_tests_a_new_pair(earlier, start, run.jobs)
+  :found(run)
+}
+
+proof fn still_tests_a_new_pair(earlier: List<Job>, start: List<Job>, run: List<Job>) {
+  require tests_as_much(earlier, run, start)
+  require any pair: Pair { is_tested(start, pair) and not is_tested(earlier, pair) }
+  claim any pair: Pair { is_tested(run, pair) and not is_tested(earlier, pair) }
+
+  prove every pair: Pair {
+    if is_tested(start, pair) and not is_tested(earlier, pair) { has_new_pairs(earlier, start, 1) }
+  } by {
+    prove are_new_in(earlier, start, [pair])
+  }
+
+  prove has_new_pairs(earlier, run, 1)
 }
 
 spec fn is_filled_up(form: Form, earlier: [List<Size>], run: Selection, limit: Int) -> Bool {
@@ -61,7 +79,8 @@ spec fn is_filled_up(form: Form, earlier: [List<Size>], run: Selection, limit: I
 }
 
 // A job that's added can have the must-runs of one that only repeats an earlier run. That one is
-// then dropped, and its time is spent again.
+// then dropped, and its time is spent again. Refining can also leave a job idle, free some time or
+// give up a pair, so it all goes round until nothing changes.
 fn fill_up(
   form: Form,
   earlier: [Job],
@@ -75,12 +94,15 @@ fn fill_up(
   proved require is_acceptable(form, start) and machine_time(form, start) <= limit
   claim is_acceptable(form, result.jobs) and machine_time(form, result.jobs) <= limit
   claim has_no_idle_job(form, earlier, result.jobs) and is_filled_up(form, earlier, result, limit)
-  claim keeps_new_pairs(earlier, start, result.jobs)
+  claim no_change_tests_more(form, earlier, result.jobs, limit)
+  claim tests_as_much(earlier, result.jobs, start)
 
   var jobs = copy start
   loop {
     run = allowance.spend_the_rest(form, earlier, jobs, candidates, limit, steps)
     jobs = without_idle_jobs(form, earlier, run.jobs)
+    if jobs != run.jobs { continue }
+    jobs = refine.must_run_jobs(form, earlier, jobs, limit)
     if jobs == run.jobs { return run }
   }
 }

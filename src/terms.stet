@@ -146,9 +146,13 @@ pub spec fn has_no_idle_job(form: Form, earlier: [List<Size>], run: [List<Size>]
   }
 }
 
+pub spec data PairList { pairs: List<Pair> }
+
 // The run tests at least this many different pairs that the earlier jobs don't.
 pub spec fn has_new_pairs(earlier: [List<Size>], run: [List<Size>], count: Int) -> Bool {
-  any pairs: List<Pair> { pairs.size >= count and are_new_in(earlier, run, pairs) }
+  any list: PairList {
+    list.pairs.size >= count and are_new_in(earlier, run, list.pairs)
+  }
 }
 
 pub spec fn are_new_in(earlier: [List<Size>], run: [List<Size>], pairs: [Pair]) -> Bool {

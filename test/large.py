@@ -114,6 +114,21 @@ def large_form():
     assert full["untested_pairs"] == [] and over["untested_values"] != []
 
 
+def check_no_change_tests_more(run, tested, must_run, minutes_left):
+    """Tries each other value in each job that has a must-run. Value vN adds N % 3 minutes."""
+    for at, job in enumerate(run):
+        if not any(picks.items() <= job.items() for picks in must_run):
+            continue
+        others = run[:at] + run[at + 1:]
+        elsewhere = tested.union(*map(pairs_of, others))
+        count = len(pairs_of(job) - elsewhere)
+        for dimension, n in itertools.product(job, range(10)):
+            changed = {**job, dimension: f"v{n}"}
+            fits = n % 3 - int(job[dimension][1:]) % 3 <= minutes_left
+            if fits and all(any(picks.items() <= one.items() for one in others + [changed]) for picks in must_run):
+                assert len(pairs_of(changed) - elsewhere) <= count
+
+
 def large_rotation(slow, must_run):
     """Twenty dimensions of ten values, with an allowance of 100 and at most 31 runs."""
     start = time.monotonic()
@@ -129,6 +144,8 @@ def large_rotation(slow, must_run):
         jobs = [job for job in exported["jobs"] if job["run"] == number]
         assert sum(job["minutes"] for job in jobs) == minutes <= 100
         assert all(any(picks.items() <= job["values"].items() for job in jobs) for picks in must_run)
+        if number > 1:
+            check_no_change_tests_more([job["values"] for job in jobs], tested, must_run, 100 - minutes)
         for job in jobs:
             assert job["must_run"] or not pairs_of(job["values"]) <= tested
             tested |= pairs_of(job["values"])
