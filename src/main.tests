@@ -3,6 +3,7 @@ import json
 import sockets { FakeSignals }
 import system { FakeDisk, FakeEnv, FakeLog, FakeStdin, FakeStdout }
 import unix { FakeTerminal }
+import ./samples { picks, small_form }
 
 with Env = FakeEnv.new(),
   Fs, Disk, FileInfo, FileControl = FakeDisk.new(),
@@ -243,4 +244,79 @@ test "whatever happens to the file, what was entered ends up in it or is printed
       == (was_edited or is_theirs or (has_file and meddlings == []))
     if was_edited { expect saved_dimensions("matrix.json") == entered }
   }
+}
+
+// Returns the file's text.
+fn write_small_form(path: Path = "matrix.json") -> Text {
+  text = answers.encode(small_form())
+  io.save(path, text)
+  text
+}
+
+// Runs main, and does something else after two seconds.
+fn run_beside<E>(outsider: fn() fails E) -> u8 {
+  (exit_code, _) = tasks.all(
+    () => main(),
+    () => {
+      _ = tasks.sleep(2s)
+      outsider()
+    },
+  )
+
+  exit_code
+}
+
+fn without_macos_on_arm() -> Text {
+  var form = small_form()
+  form.forbid(picks(form, "macos arm"))
+  answers.encode(form)
+}
+
+const switch_linux = "\x1b[Bo"
+
+fn exported_job_count() -> Int { json.parse(Fs.files["jobs.json"]).at("jobs").items().count() }
+
+test "a form whose answers file has changed exports nothing until it's started again" {
+  run_as_written()
+  _ = write_small_form()
+  Stdin.after(3s, "e\r")
+  Stdin.after(4s, "\x1b")
+  Stdin.after(5s, "q")
+  expect run_beside(() => io.save("matrix.json", without_macos_on_arm())) == 0
+  expect not Fs.files.has("jobs.json") and Fs.files["matrix.json"] == without_macos_on_arm()
+  expect Stdout.out.contains("Not exported: something else has changed the answers file")
+  expect Stdout.out.contains("start the form again")
+
+  Stdin.after(1s, "e\r")
+  Stdin.after(2s, "q")
+  expect main() == 0 and exported_job_count() == 5
+  expect json.parse(Fs.files["jobs.json"]).at("minutes").int() == 65
+}
+
+test "an edit after the answers file has changed doesn't let the export through" {
+  run_as_written()
+  _ = write_small_form()
+  io.save("jobs.json", "earlier")
+  Stdin.after(3s, switch_linux)
+  Stdin.after(4s, "e\r")
+  Stdin.after(5s, "\x03")
+  expect run_beside(() => io.save("matrix.json", without_macos_on_arm())) == 1
+  expect Fs.files["jobs.json"] == "earlier" and Fs.files["matrix.json"] == without_macos_on_arm()
+}
+
+test "an answers file that's written again as it was, or is deleted, doesn't stop the export" {
+  run_as_written()
+  text = write_small_form()
+  (keys, jobs) = each(("", 6), (switch_linux, 4))
+  is_deleted = each(false, true)
+  Stdin.after(3s, "{keys}e")
+  Stdin.after(4s, "\r")
+  Stdin.after(5s, "q")
+  exit_code = run_beside(() => if is_deleted {
+    io.remove("matrix.json")
+  } else {
+    io.save("matrix.json", text)
+  })
+
+  expect exit_code == 0 and exported_job_count() == jobs
 }

@@ -64,6 +64,12 @@ pub fn with_slow_macos(allowance: Minutes = 40, most_runs: RunCount = 5) -> Form
   rotating(["os: linux, windows, macos +15", "cpu: x86, arm"], allowance, most_runs)
 }
 
+pub fn small_form() -> Form {
+  var form = with_slow_macos(most_runs: 1)
+  form.allowance = none
+  form
+}
+
 // Returns a form with no rules, whose dimensions have so many values each.
 pub fn plain_form(sizes: [Int]) -> Form {
   var form = Form.new()
