@@ -3,6 +3,7 @@ import json
 import sockets { FakeSignals }
 import system { FakeDisk, FakeEnv, FakeLog, FakeStdin, FakeStdout }
 import unix { FakeTerminal }
+import ./plan { Plan }
 import ./samples { picks, small_form }
 
 with Env = FakeEnv.new(),
@@ -319,4 +320,86 @@ test "an answers file that's written again as it was, or is deleted, doesn't sto
   })
 
   expect exit_code == 0 and exported_job_count() == jobs
+}
+
+type Contents = linux_on | linux_off | another_rule | garbage
+type Action = switch | export | delete | put(Contents)
+type Actions = List<Action> where it.size <= 8
+
+fn Contents.text(self) -> Text {
+  var form = small_form()
+  match self {
+    :linux_on => {}
+    :linux_off => samples.switch(edit form, "linux")
+    :another_rule => return without_macos_on_arm()
+    :garbage => return "<<<<<<< HEAD"
+  }
+
+  answers.encode(form)
+}
+
+// The actions are all over before a failed save is retried.
+const turn = 400ms
+
+fn expect_exports_only_beside_own_answers(actions: [Action]) {
+  run_as_written()
+  _ = write_small_form()
+  Stdin.after(1s, "\x1b[B")
+  for at, action in actions {
+    time = 2s + turn * at
+    if action is :switch { Stdin.after(time + 100ms, "o") }
+    if action is :export {
+      Stdin.after(time + 100ms, "e\r")
+      Stdin.after(time + 200ms, "\x1b")
+    }
+  }
+
+  Stdin.after(10s, "\x03")
+  _ = run_beside(() => act_and_check(actions))
+}
+
+// `shown` is on the form, `held` is in the file, and `own` is what the form last read or saved.
+fn act_and_check(actions: [Action]) {
+  var shown = Contents.linux_on, own = shown, held: Contents? = shown
+  for action in actions {
+    io.remove("jobs.json")
+    match action {
+      :switch => {
+        shown = if shown is :linux_on { :linux_off } else { :linux_on }
+        if held is none or held == own or held == shown { (held, own) = (shown, shown) }
+      }
+      :export => {}
+      :delete => {
+        io.remove("matrix.json")
+        held = none
+      }
+      :put(contents) => {
+        io.save("matrix.json", contents.text())
+        held = contents
+      }
+    }
+
+    _ = tasks.sleep(turn)
+    expect Fs.files.get("matrix.json").map(bytes => bytes.utf8_lossy())
+      == held.map(contents => contents.text())
+    expect Fs.files.has("jobs.json") == (action is :export and (held is none or held == own))
+    if Fs.files.get("jobs.json") is some(exported) {
+      expect exported == export.encode(Plan(answers.decode((held else shown).text())))
+    }
+  }
+}
+
+test "an export is written just when the answers file is missing or holds the form's own answers" (
+  actions: Actions,
+) {
+  expect_exports_only_beside_own_answers(actions + [:export])
+}
+
+test "answers that the form once saved, or was refused to save, are someone else's when they come back" {
+  expect_exports_only_beside_own_answers(
+    each(
+      [:switch, :put(:linux_on), :export],
+      [:put(:another_rule), :switch, :switch, :put(:linux_off), :export],
+    )
+  )
 }
