@@ -33,6 +33,7 @@ None.
 15. In a run after the first, changing one value of a job that has a must-run never gives a run that
     tests more new pairs, and still has only permitted jobs, has every valid must-run and fits the
     allowance.
+16. An export is never written once something else has put other answers in the answers file.
 
 ## Other rules that a user would notice
 - A usable pair is two values, of different dimensions, that some whole permitted job has. So other
@@ -95,3 +96,6 @@ None.
   meanwhile comes back, and one that was replaced counts as a save that failed.
 - An export asks first, and replaces any file of its name except the answers. It's refused when there
   are no jobs, or while they're being worked out.
+- An export is refused unless the answers file is missing, or has the very bytes that the form last
+  read or saved there. So earlier answers that something else puts back stop it too, as does a file
+  that can't be read.

@@ -72,6 +72,9 @@ the screen warns that there may be quicker jobs. The three lists of values have 
 
     {"run": 1, "values": {"os": "macos", "cpu": "x86"}, "minutes": 25, "must_run": false}
 
+The form doesn't reload. If something else, such as a pull, changes the answers file while it's open,
+the export is refused until you start the form again. A missing answers file doesn't stop it.
+
 ## What's proved
 The proofs are about the plan, the edits to the answers, and the JSON. That the keys make the right
 edits, and that the screens show the right plan, is only tested.
@@ -128,7 +131,7 @@ in names.stet.
   same values are off. If a file that's written by hand loads, it means just what it says, with its
   dimensions' and values' names trimmed.
 
-**The export and `--build`.** The claims are in export.stet and tonight.stet.
+**The export and `--build`.** The claims are in export.stet, answers_file.stet and tonight.stet.
 - The export has the plan's runs, jobs, minutes, coverage, missing values, untested pairs and invalid
   must-runs, and says whether its search was cut short.
 - In the export, no job has a forbidden pair or a value that's off, every valid must-run is in every
@@ -139,6 +142,9 @@ in names.stet.
 - An export is only written after checking that its file isn't the answers' file. **The check misses
   a symbolic link between the two while the answers' file is missing,** and the export then takes its
   place (see REVIEWS.md).
+- An export is only written after finding that the answers file is missing, or holds what the form
+  counts as its own. That this is just what it last read or saved is only tested, and a change in the
+  instant between that check and the write isn't seen.
 - `--build` prints the plan's run for that build number, with the same rules about forbidden pairs,
   values that are off, must-runs and the allowance. The code that reads the answers and prints the
   run changes no file.

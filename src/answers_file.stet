@@ -39,14 +39,28 @@ pub fn AnswersFile.save(edit self, form: Form) {
   if @untouched == form { return }
   bytes = answers.encode(form).into_bytes()
   @untouched = none
-  @own_versions.push_unique(bytes)
   io.update(@path, wait: turn_wait, f: current => {
-    if current is some(found) and not @own_versions.any(version => version == found) {
-      fail ChangedElsewhere {}
-    }
-
+    if current is some(found) and found != bytes and not @is_own(found) { fail ChangedElsewhere {} }
     bytes
-  })
+  }) catch io.Error(e) {
+    @own_versions.push_unique(bytes)
+    fail e
+  }
 
   @own_versions = [bytes]
+}
+
+pub fn AnswersFile.is_own(self, contents: [u8]) -> Bool {
+  @own_versions.any(version => version == contents)
+}
+
+// Looks at the file now. One that's missing holds nobody else's answers.
+pub fn AnswersFile.is_changed_elsewhere(self) -> Bool {
+  claim if succeeds and not result {
+    io.read(@path, _) failed io.Error { reason: :missing, .. }
+      or any io.read(path, _) returned found { path == @path and @is_own(found) }
+  }
+
+  found = io.read(@path) catch io.Error { reason: :missing, .. } { return false }
+  not @is_own(found)
 }

@@ -2,6 +2,7 @@
 import io
 import json { Json }
 import ./answers { by_name, pair_by_name, picks_by_name }
+import ./answers_file { AnswersFile }
 import ./form { Choice, Form, Job, Pair, is_picked }
 import ./names { lists, spells_job, spells_pair, spells_picks, spells_value }
 import ./plan { Coverage, Plan }
@@ -290,13 +291,15 @@ pub fn encode_turn(plan: Plan, build: BuildNumber) -> Text {
 
 pub data NotExported { reason: Text }
 
-pub fn save(plan: Plan, out: Path, answers_path: Path) {
-  // All that's written is the plan's list, and only to a file that isn't the answers.
+pub fn save(plan: Plan, out: Path, file: AnswersFile) {
+  // All that's written is the plan's list, only to a file that isn't the answers, and only while
+  // nothing else has changed those.
   claim before io.save(path, text, _) {
     path == out
       and reports(text, plan)
-      and io.is_same_file(out, answers_path) returned false
-      and io.is_within(out, answers_path) returned false
+      and io.is_same_file(out, file.path) returned false
+      and io.is_within(out, file.path) returned false
+      and last AnswersFile.is_changed_elsewhere(file) returned false
   }
 
   claim never uses files except [files.read, io.save]
@@ -305,11 +308,18 @@ pub fn save(plan: Plan, out: Path, answers_path: Path) {
   if plan.jobs.is_empty() { fail NotExported { reason: "there are no jobs." } }
   {
     // The first sees through a hard link, and the second works even if the file is missing.
-    if io.is_same_file(out, answers_path) or io.is_within(out, answers_path) {
+    if io.is_same_file(out, file.path) or io.is_within(out, file.path) {
       fail NotExported { reason: "that file holds the answers. Name another with --out." }
     }
 
-    io.save(out, encode(plan))
+    text = encode(plan)
+    if file.is_changed_elsewhere() {
+      fail NotExported {
+        reason: "something else has changed the answers file.\nQuit, and start the form again.",
+      }
+    }
+
+    io.save(out, text)
   } catch io.Error(e) {
     fail NotExported { reason: "{e}" }
   }

@@ -50,7 +50,7 @@ fn run_view(edit state: State, out: Path) -> ui.Ending {
   ui.run(edit state, options, (edit draft, edit provider) => with ui.View = edit provider {
     autosave(edit draft)
     plan = Planner.plan_for(draft.app.form)
-    view.show(edit draft.app, plan, ready => export.save(ready, out, draft.file.path))
+    view.show(edit draft.app, plan, ready => export.save(ready, out, draft.file))
   })
 }
 

@@ -403,3 +403,14 @@ test "answers that the form once saved, or was refused to save, are someone else
     )
   )
 }
+
+test "answers that appear in a file which was missing, or that can't be read, stop the export" {
+  run_as_written()
+  is_new = each(true, false)
+  if not is_new { _ = write_small_form() }
+  if is_new { Stdin.after(2500ms, two_dimensions) }
+  Stdin.after(3s, "e\r")
+  Stdin.after(4s, "\x03")
+  _ = run_beside(() => if is_new { _ = write_small_form() } else { Fs.denied = ["matrix.json"] })
+  expect Stdout.out.contains("Not exported") and not Fs.files.has("jobs.json")
+}
