@@ -1,4 +1,5 @@
 // These tests run the real main on a fake terminal. Time is simulated, so waiting takes no time.
+import file_details
 import json
 import sockets { FakeSignals }
 import system { FakeDisk, FakeEnv, FakeLog, FakeStdin, FakeStdout }
@@ -413,4 +414,20 @@ test "answers that appear in a file which was missing, or that can't be read, st
   Stdin.after(4s, "\x03")
   _ = run_beside(() => if is_new { _ = write_small_form() } else { Fs.denied = ["matrix.json"] })
   expect Stdout.out.contains("Not exported") and not Fs.files.has("jobs.json")
+}
+
+test "the export can't take the missing answers' place by way of a link" {
+  run_as_written()
+  (link, target, out): (Path, Path, Str) =
+    each(("jobs.json", "matrix.json", "jobs.json"), ("matrix.json", "real.json", "real.json"))
+  Env.arguments = ["--out", out]
+  _ = write_small_form(target)
+  file_details.make_symlink(target, link)
+  Stdin.after(1s, switch_linux)
+  Stdin.after(3s, "e\r")
+  Stdin.after(4s, "\x1b")
+  Stdin.after(5s, "q")
+  exit_code = run_beside(() => io.remove(target))
+  expect Stdout.out.contains("Not exported: that file holds the answers")
+  expect exit_code == 0 and io.read_text(target) == Contents.linux_off.text()
 }
