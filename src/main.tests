@@ -431,3 +431,50 @@ test "the export can't take the missing answers' place by way of a link" {
   expect Stdout.out.contains("Not exported: that file holds the answers")
   expect exit_code == 0 and io.read_text(target) == Contents.linux_off.text()
 }
+
+// The answers' name, the export's, and two others.
+const places: List<Text> = ["matrix.json", "jobs.json", "other.json", "sub/matrix.json"]
+
+type Place = Int where 0 <= it <= 3
+type Spelling = relative | absolute | through_folder_link
+
+// Returns none if the links go round in a circle.
+fn end_of(links: [(Place, Spelling)?], start: Place) -> Place? {
+  var place = start
+  for _ in places { place = (links[place] else return place).0 }
+  none
+}
+
+test "however the names are linked, the export is refused just when it would land on the answers" (
+  links: [(Place, Spelling)?; 4],
+  is_deleted: Bool,
+) {
+  run_as_written()
+  answers_place = end_of(links, 0) else return
+  io.make_folders("sub")
+  file_details.make_symlink("/here", "shortcut")
+  for at, link in links {
+    (to, spelling) = link else continue
+    start: Str = match spelling {
+      :relative => if at == 3 { "../" } else { "" }
+      :absolute => "/here/"
+      :through_folder_link => "/here/shortcut/"
+    }
+
+    file_details.make_symlink(system.any_path("{start}{places[to]}"), system.any_path(places[at]))
+  }
+
+  home = system.any_path(places[answers_place])
+  _ = write_small_form(home)
+  Stdin.after(1s, switch_linux)
+  Stdin.after(3s, "e\r")
+  Stdin.after(4s, "\x03")
+  expect run_beside(() => if is_deleted { io.remove(home) }) == 130
+  expect io.read_text(home) == Contents.linux_off.text()
+
+  export_place = end_of(links, 1)
+  expect Stdout.out.contains("that file holds the answers") == (export_place == answers_place)
+  if export_place is some(place) and place != answers_place {
+    expect Fs.files[places[place]] == export.encode(Plan(answers.decode(io.read(home))))
+  }
+}
