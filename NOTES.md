@@ -33,7 +33,8 @@ None.
 15. In a run after the first, changing one value of a job that has a must-run never gives a run that
     tests more new pairs, and still has only permitted jobs, has every valid must-run and fits the
     allowance.
-16. An export is never written once something else has put other answers in the answers file.
+16. An export never takes the answers' place, even by a link while their file is missing, and is
+    never written once something else has put other answers in that file.
 
 ## Other rules that a user would notice
 - A usable pair is two values, of different dimensions, that some whole permitted job has. So other

@@ -139,9 +139,8 @@ in names.stet.
 - `off_values` has exactly the values that are off, and the other two lists of values have none of
   them. With two or more dimensions and a possible job, each value is either in a job or in one of
   the three lists, never both.
-- An export is only written after checking that its file isn't the answers' file. **The check misses
-  a symbolic link between the two while the answers' file is missing,** and the export then takes its
-  place (see REVIEWS.md).
+- An export is only written after checking that its file isn't the answers' file. That the check sees
+  through symbolic links, even while that file is missing, is only tested.
 - An export is only written after finding that the answers file is missing, or holds what the form
   counts as its own. That this is just what it last read or saved is only tested, and a change in the
   instant between that check and the write isn't seen.

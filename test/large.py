@@ -1,5 +1,5 @@
 #!/usr/bin/env python3
-"""Runs the built program, $PROGRAM, on large and tangled forms, and checks what it exports."""
+"""Runs the built program, $PROGRAM, on large, tangled and linked forms, and checks what it exports."""
 import fcntl
 import itertools
 import json
@@ -193,8 +193,28 @@ def tangled_form():
         run.quit()
 
 
+def linked_answers():
+    """The real runtime judges links by the program's limits, which a fake disk doesn't."""
+    os.mkdir("kept")
+    os.remove("matrix.json")
+    os.symlink("kept/real.json", "matrix.json")
+    with Run([3, 2], []) as run:
+        run.press_until(b"", lambda: b"Full coverage" in run.output)
+        os.remove("kept/real.json")
+        os.symlink("kept/real.json", "jobs.json")
+        run.press_until(b"e\r", lambda: b"that file holds the answers" in run.output)
+        assert os.listdir("kept") == []
+
+        # Answers that are missing with their whole folder don't stop an export.
+        os.remove("jobs.json")
+        os.rmdir("kept")
+        assert len(run.export()["jobs"]) == 6
+    os.remove("matrix.json")
+
+
 large_form()
 large_rotation(slow=False, must_run=[])
 large_rotation(slow=True, must_run=[{"d0": "v2"}, {"d0": "v1", "d5": "v5"}])
 large_outage()
 tangled_form()
+linked_answers()
