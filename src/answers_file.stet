@@ -61,6 +61,8 @@ pub fn AnswersFile.is_changed_elsewhere(self) -> Bool {
       or any io.read(path, _) returned found { path == @path and @is_own(found) }
   }
 
+  // Reading a pipe would freeze the form.
+  if io.stat(@path) is some(stat) and stat.kind is not :file { return true }
   found = io.read(@path) catch io.Error { reason: :missing, .. } { return false }
   not @is_own(found)
 }

@@ -205,8 +205,13 @@ def linked_answers():
         run.press_until(b"e\r", lambda: b"that file holds the answers" in run.output)
         assert os.listdir("kept") == []
 
-        # Answers that are missing with their whole folder don't stop an export.
+        # A pipe in the answers' place isn't waited for.
+        os.mkfifo("kept/real.json")
         os.remove("jobs.json")
+        run.press_until(b"\r", lambda: b"start the form again" in run.output)
+
+        # Answers that are missing with their whole folder don't stop an export.
+        os.remove("kept/real.json")
         os.rmdir("kept")
         assert len(run.export()["jobs"]) == 6
     os.remove("matrix.json")
