@@ -3,7 +3,9 @@ import json { Json }
 import server/scenarios { CommandResult, read_file, run_command, write_file }
 import ./form { Form, RunCount }
 import ./main
-import ./samples { Sketch, picks, plain_form, switch, with_slow_macos, with_stranded_s390x }
+import ./samples {
+  Sketch, picks, plain_form, small_form, switch, with_slow_macos, with_stranded_s390x,
+}
 
 // What's printed and what's exported, as a build system would read them.
 data ListedJob { run: Int, values: Map<Text, Text>, minutes: Int, must_run: Bool }
@@ -95,6 +97,39 @@ test "a build has no value that's off, and says so" with scenarios {
     write_file("matrix.json", answers.encode(form))
     expect run_command("--build 1")
       == failure("there are no jobs. No job is possible: all of cpu's values are off.")
+  })
+}
+
+// Returns what `--build 1` prints for the form, without its spaces.
+fn compact_run(form: Form) -> Text {
+  write_file("matrix.json", answers.encode(form))
+  ended = run_command("--build 1")
+  expect ended.exit_code == 0
+  ended.stdout.words().list().join("")
+}
+
+test "a build's JSON names a must-run that's left out" with scenarios {
+  scenarios.run(main.main, autostart: false, () => {
+    var form = small_form()
+    form.add_must_run(picks(form, "macos arm"))
+    switch(edit form, "macos")
+    text = compact_run(form)
+    expect text.contains(`"invalid_must_runs":[{"os":"macos","cpu":"arm"}]`)
+    expect not text.contains("allowance_minutes") and json.decode<Printed>(text).jobs.size == 4
+  })
+}
+
+test "a build's JSON shows that its run is over the allowance" with scenarios {
+  scenarios.run(main.main, autostart: false, () => {
+    var form = small_form()
+    form.add_must_run(picks(form, "macos"))
+    form.allowance = 20
+    expect compact_run(form)
+      == [
+        `{"run":1,"runs":1,"minutes":25,"allowance_minutes":20,"jobs":[`,
+        `{"run":1,"values":{"os":"macos","cpu":"x86"},"minutes":25,"must_run":true}],`,
+        `"invalid_must_runs":[]}`,
+      ].join("")
   })
 }
 
