@@ -4,7 +4,7 @@ import server/scenarios { CommandResult, read_file, run_command, write_file }
 import ./form { Form, RunCount }
 import ./main
 import ./samples {
-  Sketch, picks, plain_form, small_form, switch, with_slow_macos, with_stranded_s390x,
+  Outage, Sketch, picks, plain_form, small_form, switch, with_slow_macos, with_stranded_s390x,
 }
 
 // What's printed and what's exported, as a build system would read them.
@@ -165,5 +165,30 @@ test "builds get the export's runs in order, however often they have gone round"
     text = export.encode_turn(plan, BuildNumber(Int(rounds) * runs + at + 1))
     jobs = list.jobs.filter(job => job.run == at + 1)
     expect json.decode<Printed>(text) == Printed { run: at + 1, runs, minutes, jobs }
+  }
+}
+
+// What tells a build script that its run falls short.
+data Shortfalls is Json { allowance_minutes: Int?, invalid_must_runs: List<Map<Text, Text>> }
+
+test "a build's JSON has the allowance, and has each must-run in a job or else names it" (
+  sketch: Sketch,
+  outage: Outage,
+  most_runs: RunCount,
+  build: BuildNumber,
+) {
+  var form = outage.applied_to(sketch.form())
+  form.most_runs = most_runs
+  plan = Plan(form)
+  text = export.encode_turn(plan, build)
+  told = json.decode<Shortfalls>(text)
+  expect told == json.decode<Shortfalls>(export.encode(plan))
+  expect told.allowance_minutes == form.allowance
+
+  jobs = json.decode<Printed>(text).jobs
+  for must_run in form.must_runs {
+    names = answers.picks_by_name(form, must_run)
+    is_run = jobs.any(job => names.all((dimension, value) => job.values[dimension] == value))
+    expect is_run != told.invalid_must_runs.has(names)
   }
 }
