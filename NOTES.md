@@ -28,7 +28,8 @@ None.
 12. The rotation has at most my number of runs. It ends sooner with a pair untested only if no run
     that has my must-runs and fits the allowance could test it, unless I'm told that the search was
     cut short. Raising my number never changes the earlier runs.
-13. `--build` gives the same runs as the screen and the export, in turn, and changes no file.
+13. `--build` gives the same runs as the screen and the export, in turn, and changes no file. Its
+    JSON has the export's invalid must-runs and allowance, so a script can tell if a run falls short.
 14. Switching a value off and on again gives me the same answers and the same list as before.
 15. In a run after the first, changing one value of a job that has a must-run never gives a run that
     tests more new pairs, and still has only permitted jobs, has every valid must-run and fits the

@@ -61,6 +61,10 @@ there are), that run's `minutes` and its `jobs` as JSON, and the summary and its
 standard error. It exits with 1 if the answers are missing or unreadable, or there are no jobs, and
 with 2 for a bad N or with `--out`.
 
+**A run that falls short still exits with 0.** So that a script can tell, the JSON always has
+`invalid_must_runs`, the must-runs that are left out, and has `allowance_minutes` if there's an
+allowance. Both are as in the export.
+
 ### The export
 The export is JSON. It has `coverage` (such as `"full"` or `"partial"`), `minutes`, `run_minutes`,
 `allowance_minutes` if there's an allowance, `search_cut_short`, `jobs`, `off_values`,
@@ -145,8 +149,8 @@ in names.stet.
   counts as its own. That this is just what it last read or saved is only tested, and a change in the
   instant between that check and the write isn't seen.
 - `--build` prints the plan's run for that build number, with the same rules about forbidden pairs,
-  values that are off, must-runs and the allowance. The code that reads the answers and prints the
-  run changes no file.
+  values that are off, must-runs and the allowance, and with that allowance and the plan's invalid
+  must-runs. The code that reads the answers and prints the run changes no file.
 
 The compiler also checks that planning uses no clock, file or outside randomness, so the same answers
 give the same list, and that only a save of the answers or an export can change a file.

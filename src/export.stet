@@ -34,8 +34,16 @@ JobList is Json
 
 pub type BuildNumber = Int where 1 <= it <= 1_000_000_000_000
 
-// `runs` is how many there are.
-data OneRun { run: Int, runs: Int, minutes: Int, jobs: List<ExportedJob> }
+// `runs` is how many there are. The allowance and the must-runs that are left out go with the jobs,
+// so that a script can tell when its run falls short.
+data OneRun {
+  run: Int,
+  runs: Int,
+  minutes: Int,
+  allowance_minutes: Int?,
+  jobs: List<ExportedJob>,
+  invalid_must_runs: List<Map<Text, Text>>,
+}
 
 OneRun is Json
 
@@ -60,10 +68,12 @@ spec fn is_the_plans(list: JobList, plan: Plan) -> Bool {
     and spells_values(list.untested_values, plan.form, plan.untested_values)
     and list.untested_pairs.size == plan.untested.size
     and (every at, pair in plan.untested { spells_pair(list.untested_pairs[at], plan.form, pair) })
-    and list.invalid_must_runs.size == plan.invalid_must_runs.size
-    and every at, picks in plan.invalid_must_runs {
-      spells_picks(list.invalid_must_runs[at], plan.form, picks)
-    }
+    and spells_invalid_must_runs(list.invalid_must_runs, plan)
+}
+
+spec fn spells_invalid_must_runs(entries: [Map<Text, Text>], plan: Plan) -> Bool {
+  entries.size == plan.invalid_must_runs.size
+    and every at, picks in plan.invalid_must_runs { spells_picks(entries[at], plan.form, picks) }
 }
 
 spec fn spells_values(entries: [Map<Text, Text>], form: Form, choices: [Choice]) -> Bool {
@@ -271,6 +281,8 @@ pub spec fn reports_turn(text: [u8], plan: Plan, build: Int) -> Bool {
       and (build - 1) % one.runs == one.run - 1
       and describes_all(one.jobs, plan.form, plan.runs[one.run - 1])
       and (every job in one.jobs { job.run == one.run })
+      and one.allowance_minutes == plan.form.allowance
+      and spells_invalid_must_runs(one.invalid_must_runs, plan)
       and is_safe_run(one.jobs, one.minutes, one.runs, plan.form)
   }
 }
@@ -283,7 +295,9 @@ pub fn encode_turn(plan: Plan, build: BuildNumber) -> Text {
     run: at + 1,
     runs: plan.runs.size,
     minutes: plan.form.total_minutes(plan.runs[at]),
+    allowance_minutes: plan.form.allowance,
     jobs: exported_run(plan, at),
+    invalid_must_runs: plan.invalid_must_runs.map(picks => picks_by_name(plan.form, picks)),
   }
 
   proof the_plans_run_is_safe(one.jobs, plan, at)

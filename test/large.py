@@ -152,7 +152,8 @@ def large_rotation(slow, must_run):
         if number in (1, 2, count):
             printed = subprocess.run([os.environ["PROGRAM"], "--build", str(number + count * 10**10)],
                                      stdin=subprocess.DEVNULL, capture_output=True, check=True)
-            assert json.loads(printed.stdout) == {"run": number, "runs": count, "minutes": minutes, "jobs": jobs}
+            assert json.loads(printed.stdout) == {"run": number, "runs": count, "minutes": minutes, "jobs": jobs,
+                                                  "allowance_minutes": 100, "invalid_must_runs": []}
             assert printed.stderr.startswith(f"{count} runs, ".encode())
     assert len(tested) + len(exported["untested_pairs"]) == 19000
     assert files == {name: os.stat(name).st_mtime_ns for name in os.listdir()}
