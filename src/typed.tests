@@ -4,6 +4,13 @@ test "a dimension is a name, a colon and values" {
   expect dimension("linux, macos") fails :no_colon
 }
 
+test "a comma that isn't inside a time starts another value" {
+  expect dimension("size: n +1, 5").1
+    == [Value { name: "n", extra_minutes: 1 }, Value { name: "5" }]
+  expect dimension("size: n +5,m").1 == [Value { name: "n", extra_minutes: 5 }, Value { name: "m" }]
+  expect dimension("threads: 1,2,4").1.map(value => value.name) == ["1", "2", "4"]
+}
+
 test "a plus that doesn't give a time is part of the name" {
   name = each(
     "c++17",

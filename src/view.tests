@@ -51,6 +51,20 @@ test "an answer that's refused stays, to be corrected or canceled" {
   expect not visit.press("a").contains("already")
 }
 
+test "a line with a comma in a time is refused whole, and stays to be corrected" {
+  (key, line) = each(
+    ("a", "size: n +1,000"),
+    ("a", "size: n + 1,000"),
+    ("a", "size: m, n +1,5"),
+    ("v", "n +1,000"),
+  )
+  var visit = Visit(platforms())
+  screen = visit.press("{key}{line}\r")
+  expect visit.app.form == platforms() and screen.contains("> {line}")
+  expect screen.contains("A time has no commas.")
+  expect screen.contains("A space after the comma starts another value.")
+}
+
 test "a name and a value can be edited" {
   var visit = Visit(platforms())
   screen = visit.press("\r{clear_line}system\r{down}\r\x7f15\r")
