@@ -11,6 +11,49 @@ test "a comma that isn't inside a time starts another value" {
   expect dimension("threads: 1,2,4").1.map(value => value.name) == ["1", "2", "4"]
 }
 
+// Names that start or end with a digit, or that only look as if they had a time.
+const tricky_names: List<Text> = ["n", "000", "5x", "x86", "c++17", "macos+15", "+5"]
+
+type NameAt = Int where 0 <= it <= 6
+type Time { minutes: Minutes, has_gap: Bool, has_unit: Bool }
+type Entry { name: NameAt, time: Time?, has_space_before: Bool, has_space_after: Bool }
+
+fn spaced(has_space: Bool) -> Str {
+  if has_space { " " } else { "" }
+}
+
+fn Entry.text(self) -> Text {
+  time: Text = if @time is some(given) {
+    " +{spaced(given.has_gap)}{given.minutes}{if given.has_unit { " min" } else { "" }}"
+  } else {
+    ""
+  }
+
+  "{spaced(@has_space_before)}{tricky_names[@name]}{time}{spaced(@has_space_after)}"
+}
+
+fn Entry.runs_into(self, next: Entry) -> Bool {
+  @time?.has_unit == false
+    and not (@has_space_after or next.has_space_before)
+    and tricky_names[next.name][0].is_digit()
+}
+
+test "a line gives the values that were meant, or is refused if a time could go on past a comma" (
+  entries: List<Entry>,
+) {
+  line = entries.map(entry => entry.text()).join(",")
+  found: List<Value>? =
+    each(values(line) catch _ { none }, dimension("d +1,2:{line}").1 catch _ { none })
+  if any at in 1..entries.size { entries[at - 1].runs_into(entries[at]) } {
+    expect found is none
+  } else {
+    expect found == entries.map(entry => Value {
+      name: tricky_names[entry.name],
+      extra_minutes: entry.time?.minutes else 0,
+    })
+  }
+}
+
 test "a plus that doesn't give a time is part of the name" {
   name = each(
     "c++17",
