@@ -29,6 +29,10 @@ A value's time is a word of its own after the name, as in `macos +15` or `macos 
 a word, as in `c++17` or `macos+15`, is part of the name and adds no time. To keep something that
 looks like a time in a name, put `+0` after it, as in `gcc + 13 +0`.
 
+A time has no commas. Where you add a dimension or values, the whole line is refused if a comma comes
+straight after a time's last digit and straight before another digit, as in `macos +1,000`. A space
+after the comma starts another value, so `n +1, 5` gives `n` and `5`.
+
 The number keys, Left and Right change the page, and Up and Down move within it. `u` undoes, `e`
 exports and `q` quits.
 
@@ -179,8 +183,8 @@ give the same list, and that only a save of the answers or an export can change 
 - That fair edits are accepted, and that a file which the form saved does load.
 - That each key makes the right edit, that the screens show what the plan says, and that the plan
   which is shown or exported is the one for the answers on the form now.
-- That a time means the same when it's typed as it's shown, or with spaces after its plus, and that
-  long names are shown whole on a screen of 40 columns or more.
+- That a time means the same when it's typed as it's shown, or with spaces after its plus, that one
+  with a comma is refused, and that long names are shown whole on a screen of 40 columns or more.
 - That the answers reach their file or are printed at the end, survive a crash or a failed save, and
   never overwrite what someone else put there.
 
