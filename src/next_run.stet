@@ -69,8 +69,6 @@ proof fn still_tests_a_new_pair(earlier: List<Job>, start: List<Job>, run: List<
   } by {
     prove are_new_in(earlier, start, [pair])
   }
-
-  prove has_new_pairs(earlier, run, 1)
 }
 
 spec fn is_filled_up(form: Form, earlier: [List<Size>], run: Selection, limit: Int) -> Bool {

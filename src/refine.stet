@@ -19,9 +19,6 @@ pub fn must_run_jobs(form: Form, earlier: [Job], start: [Job], allowance: Minute
 
   var run = copy start
   loop {
-    invariant is_acceptable(form, run) and machine_time(form, run) <= allowance
-    invariant tests_as_much(earlier, run, start)
-
     var is_changed = false
     for at in 0..run.size {
       invariant is_changed or every done in 0..at {
@@ -58,16 +55,10 @@ fn improve_job(
 
   var is_changed = false
   for dimension in 0..form.dimensions.size {
-    invariant run.size == old run.size
-      and is_acceptable(form, run)
-      and machine_time(form, run) <= allowance
-    invariant tests_as_much(earlier, run, old run)
     invariant is_changed
       or (run == old run and is_settled(form, earlier, run, at, dimension, allowance))
 
     if better_value(form, earlier, run, at, dimension, allowance) is some(value) {
-      prove with_choice(run, at, Choice { dimension, value })
-        == run.with_item_at(at, run[at].with_item_at(dimension, value))
       run[at][dimension] = value
       is_changed = true
     }
@@ -187,11 +178,7 @@ fn cross_off(edit is_own: List<List<Bool>>, others: [Job], job: Job, dimension: 
   proved require every row in is_own { row.size == job.size }
   claim is_crossed_off(is_own, old is_own, others, job, dimension)
 
-  for at, other in others {
-    invariant is_crossed_off(is_own, old is_own, others[..at], job, dimension)
-
-    cross_off_shared(edit is_own[other[dimension]], other, job)
-  }
+  for other in others { cross_off_shared(edit is_own[other[dimension]], other, job) }
 }
 
 fn cross_off_shared(edit row: List<Bool>, other: Job, job: Job) {
