@@ -385,7 +385,7 @@ fn act_and_check(actions: [Action]) {
       == held.map(contents => contents.text())
     expect Fs.files.has("jobs.json") == (action is :export and (held is none or held == own))
     if Fs.files.get("jobs.json") is some(exported) {
-      expect exported == export.encode(Plan(answers.decode((held else shown).text())))
+      expect exported == export.encode(Plan(answers.decode(shown.text())))
     }
   }
 }
@@ -394,6 +394,10 @@ test "an export is written just when the answers file is missing or holds the fo
   actions: Actions,
 ) {
   expect_exports_only_beside_own_answers(actions + [:export])
+}
+
+test "once an outside change is taken back, the export has the edit that's waiting to be saved" {
+  expect_exports_only_beside_own_answers([:put(:garbage), :switch, :put(:linux_on), :export])
 }
 
 test "answers that the form once saved, or was refused to save, are someone else's when they come back" {
