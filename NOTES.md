@@ -99,5 +99,7 @@ None.
 - An export asks first, and replaces any file of its name except the answers. It's refused when there
   are no jobs, or while they're being worked out.
 - An export is refused unless the answers file is missing, or has the very bytes that the form last
-  read or saved there. So earlier answers that something else puts back stop it too, as does a file
-  that can't be read.
+  read or saved there, or those of a later save that failed but may have reached it. So earlier
+  answers that something else puts back stop it too, as does a file that can't be read.
+- A link that a save isn't allowed to follow, such as another user's in a shared temporary folder, is
+  taken to lead nowhere while its file is missing. The answers can't be saved through one either.

@@ -5,9 +5,8 @@ part refine_lemmas
 import ./form { Choice, Form, Job, Minutes, Pair }
 import ./must_run
 import ./terms {
-  PairList, are_new_in, has_choice, has_combination, has_new_pairs, has_pair, is_acceptable,
-  is_must_run_job, is_permitted, is_tested, machine_time, minutes_for, no_change_tests_more,
-  tests_as_much, with_choice,
+  PairList, are_new_in, has_choice, has_new_pairs, is_acceptable, is_must_run_job, is_tested,
+  machine_time, no_change_tests_more, tests_as_much, with_choice,
 }
 
 // This needs no limit on its steps, since each change tests more of the pairs.
