@@ -239,6 +239,12 @@ pub fn Plan.coverage(self) -> Coverage {
 
   if @form.dimensions.size < 2 { return :too_few_dimensions }
   if @usable.is_empty() { return :no_job_possible }
+
+  // Naming one pair that's missed keeps the proof quick.
+  prove if @untested.first() is some(missed) {
+    is_usable(@form, missed) and not is_tested(@jobs, missed)
+  }
+
   if @untested.is_empty() { :full } else { :partial }
 }
 
