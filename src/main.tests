@@ -41,6 +41,14 @@ test "it says so if there's no terminal" {
   expect main() == 1 and Log.lines.any(line => line.contains("can't use the terminal"))
 }
 
+test "--build says so if standard output has no room" {
+  run_as_written()
+  Env.arguments = ["--build", "1"]
+  _ = write_small_form()
+  Stdout.write_unbuffered.answer_next(:failed(:full))
+  expect main() == 1 and Log.lines.any(line => line.contains("can't print the run"))
+}
+
 fn saved_dimensions(path: Str) -> List<Text> {
   answers.decode(Fs.files[path]).dimensions.map(dimension => dimension.name)
 }
@@ -434,6 +442,17 @@ test "the export can't take the missing answers' place by way of a link" {
   exit_code = run_beside(() => io.remove(target))
   expect Stdout.out.contains("Not exported: that file holds the answers")
   expect exit_code == 0 and io.read_text(target) == Contents.linux_off.text()
+}
+
+test "the export can't replace the answers by way of a hard link" {
+  run_as_written()
+  Env.arguments = ["-o", "ci.json"]
+  text = write_small_form()
+  file_details.make_hard_link("matrix.json", "ci.json")
+  Stdin.after(1s, "e\r")
+  Stdin.after(2s, "\x03")
+  expect main() == 130 and Stdout.out.contains("Not exported: that file holds the answers")
+  expect io.read_text("matrix.json") == text and io.read_text("ci.json") == text
 }
 
 // The answers' name, the export's, and two others.

@@ -1,7 +1,12 @@
 // These tests run whole copies of the program on a simulated machine.
+import json
 import extra/tui
-import server/scenarios { HostProcess, becomes_true, main_host, start_command }
+import server/scenarios {
+  HostProcess, becomes_true, main_host, read_file, start_command, write_file,
+}
+import ./answers
 import ./main
+import ./samples { picks, small_form }
 
 fn screen(app: HostProcess) -> Text {
   var pane = tui.Pane.new(80, 24, 0)
@@ -20,6 +25,8 @@ fn start() -> HostProcess {
   press(app, "", "Dimensions")
   app
 }
+
+data SavedRules is json.Json { must_run: List<Map<Text, Text>> }
 
 test "an answer survives a kill" with scenarios {
   scenarios.run(main.main, autostart: false, () => {
@@ -56,6 +63,30 @@ test "a value stays off through an edit and a restart, and keeps its forbidden p
     press(second, "{to_macos}o", "5 jobs, 70 min.")
     press(second, "5", "darwin   x86")
     expect not screen(second).contains("darwin   arm")
+  })
+}
+
+test "names that are edited to have a colon and a comma mean the same after a restart"
+    with scenarios {
+  scenarios.run(main.main, autostart: false, () => {
+    var form = small_form()
+    form.add_must_run(picks(form, "linux"))
+    write_file("matrix.json", answers.encode(form))
+    first = start()
+    press(first, "\r\x15os: family\r\x1b[B\r\x15linux, musl +2\r", "6 jobs, 94 min.")
+    press(first, "e\r", "Exported 6 jobs")
+    first.type_text("q")
+    expect first.wait_for_exit(5s) == 0
+    saved = read_file("matrix.json") else panic("the answers weren't saved")
+    expect json.decode<SavedRules>(saved).must_run
+      == [Map.of_pairs([("os: family", "linux, musl")])]
+
+    exported = read_file("jobs.json") else panic("nothing was exported")
+    write_file("jobs.json", "earlier")
+    second = start()
+    press(second, "", "6 jobs, 94 min.")
+    press(second, "e\r", "Exported 6 jobs")
+    expect read_file("jobs.json") == exported
   })
 }
 

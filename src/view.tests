@@ -6,14 +6,15 @@ import ./cover
 import ./form { BaseMinutes, Form, Minutes, RunCount, Value }
 import ./model
 import ./samples {
-  Outage, Sketch, picks, plain_form, platforms, rotating, switch, values, with_slow_macos,
-  with_slow_oracle, with_stranded_s390x,
+  Outage, Sketch, picks, plain_form, platforms, rotating, small_form, switch, values,
+  with_slow_macos, with_slow_oracle, with_stranded_s390x,
 }
 import ./typed
 
 const down = "\x1b[B"
 const right = "\x1b[C"
 const left = "\x1b[D"
+const delete = "\x1b[3~"
 const escape = "\x1b"
 const clear_line = "\x15"
 
@@ -34,6 +35,17 @@ fn Visit.press(edit self, keys: Str) -> ignorable Text {
       show(edit app, plan, _ => {})
     })
     .text()
+}
+
+// Clicks where the screen first shows the text, and returns the screen.
+fn Visit.click(edit self, text: Str) -> Text {
+  for row, line in @press("").lines() {
+    (before, some(_)) = line.cut_text(text) else continue
+    place = "{before.char_count() + 1};{row + 1}"
+    return @press("\x1b[<0;{place}M\x1b[<0;{place}m")
+  }
+
+  panic("the screen doesn't show {text}")
 }
 
 test "dimensions are typed in a line each" {
@@ -272,6 +284,17 @@ test "deleting a value says which rules went with it" {
   expect visit.app.form == form
 }
 
+test "the Delete key on a dimension counts must-runs that become alike as one, and can be undone" {
+  var form = small_form()
+  form.forbid(picks(form, "macos arm"))
+  for names in ["linux x86", "linux arm"] { form.add_must_run(picks(form, names)) }
+  var visit = Visit(form)
+  expect visit.press("{to_row(4)}{delete}")
+    .contains("That also deleted 1 forbidden pair and 1 must-run.")
+  expect page_rows(visit.press("3")) == ["os=linux"]
+  expect visit.press("u").contains("5 jobs, 65 min.") and visit.app.form == form
+}
+
 test "no keys or clicks make the form panic, on a screen of any size" (
   columns: u8,
   rows: u8,
@@ -312,6 +335,20 @@ test "an allowance that's too small shows what goes untested, and never says ful
   expect screen.contains("Untested within the allowance (1)")
   expect screen.contains(restricted().describe_pair(Plan(visit.app.form).untested[0]))
   expect visit.press("4{down}\r{clear_line}3\r").contains("7 min over the allowance")
+}
+
+test "a click opens the Jobs page, which says so if no job fits" {
+  var visit = Visit(with_slow_macos(allowance: 9, most_runs: 1))
+  expect page_rows(visit.click("5 Jobs")) == ["No job on the list fits within the allowance."]
+  expect visit.app.page == :jobs
+}
+
+test "if full coverage takes longer than an allowance can be, the form says to clear it" {
+  var form = with_slow_macos(allowance: 0, most_runs: 1)
+  form.base_minutes = 200_000_000
+  var visit = Visit(form)
+  expect visit.press("6")
+    .contains("Clear the allowance to test every usable pair in one run of 1200000030 min.")
 }
 
 test "a search that was cut short says so" {
