@@ -1,4 +1,6 @@
-// Keeps the answers in their file, without ever overwriting what someone else has put there.
+// Keeps the answers in their file, without ever overwriting what someone else has put there. The
+// two checks that an export has to pass are here too, so this is all that protects the answers.
+import file_details
 import io
 import ./answers
 import ./form { Form }
@@ -65,4 +67,22 @@ pub fn AnswersFile.is_changed_elsewhere(self) -> Bool {
   if io.stat(@path) is some(stat) and stat.kind is not :file { return true }
   found = io.read(@path) catch io.Error { reason: :missing, .. } { return false }
   not @is_own(found)
+}
+
+// Returns whether a save to `out` would land on the answers. `is_same_file` sees through a hard
+// link, and `is_within` works even if the file is missing. But neither follows a symbolic link to a
+// missing file, as a save does.
+pub fn AnswersFile.would_be_replaced_by(self, out: Path) -> Bool {
+  claim if succeeds and not result {
+    io.is_same_file(out, @path) returned false and any io.is_within(written, home) returned false {
+      saved_at(out) returned written and saved_at(@path) returned home
+    }
+  }
+
+  io.is_same_file(out, @path) or io.is_within(saved_at(out), saved_at(@path))
+}
+
+// A save can't follow a link into a folder that's gone, for example, so that leads nowhere.
+fn saved_at(path: Path) -> Path {
+  file_details.resolve_link(path) catch io.Error { reason: :denied, .. } { path }
 }

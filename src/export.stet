@@ -1,5 +1,4 @@
 // The job list as JSON, for a build system to read: all of it in a file, or one build's run.
-import file_details
 import io
 import json { Json }
 import ./answers { by_name, pair_by_name, picks_by_name }
@@ -312,7 +311,7 @@ pub fn save(plan: Plan, out: Path, file: AnswersFile) {
   claim before io.save(path, text, _) {
     path == out
       and reports(text, plan)
-      and would_replace(out, file.path) returned false
+      and AnswersFile.would_be_replaced_by(file, out) returned false
       and last AnswersFile.is_changed_elsewhere(file) returned false
   }
 
@@ -321,7 +320,7 @@ pub fn save(plan: Plan, out: Path, file: AnswersFile) {
 
   if plan.jobs.is_empty() { fail NotExported { reason: "there are no jobs." } }
   {
-    if would_replace(out, file.path) {
+    if file.would_be_replaced_by(out) {
       fail NotExported { reason: "that file holds the answers. Name another with --out." }
     }
 
@@ -336,22 +335,4 @@ pub fn save(plan: Plan, out: Path, file: AnswersFile) {
   } catch io.Error(e) {
     fail NotExported { reason: "{e}" }
   }
-}
-
-// `is_same_file` sees through a hard link, and `is_within` works even if the file is missing. But
-// neither follows a symbolic link to a missing file, as a save does.
-fn would_replace(out: Path, answers_path: Path) -> Bool {
-  claim if succeeds and not result {
-    io.is_same_file(out, answers_path) returned false
-      and any io.is_within(written, home) returned false {
-        saved_at(out) returned written and saved_at(answers_path) returned home
-      }
-  }
-
-  io.is_same_file(out, answers_path) or io.is_within(saved_at(out), saved_at(answers_path))
-}
-
-// A save can't follow a link into a folder that's gone, for example, so that leads nowhere.
-fn saved_at(path: Path) -> Path {
-  file_details.resolve_link(path) catch io.Error { reason: :denied, .. } { path }
 }
