@@ -139,7 +139,7 @@ in names.stet.
   same values are off. If a file that's written by hand loads, it means just what it says, with its
   dimensions' and values' names trimmed.
 
-**The export and `--build`.** The claims are in export.stet, answers_file.stet and tonight.stet.
+**The export and `--build`.** The claims are in export.stet, answers_file.stet and build_run.stet.
 - The export has the plan's runs, jobs, minutes, coverage, missing values, untested pairs and invalid
   must-runs, and says whether its search was cut short.
 - In the export, no job has a forbidden pair or a value that's off, every valid must-run is in every

@@ -1,4 +1,4 @@
-// The job list as JSON, for a build system to read: all of it in a file, or one build's run.
+// Writes the whole job list to a file as JSON, for a build system to read.
 import io
 import json { Json }
 import ./answers { by_name, pair_by_name, picks_by_name }
@@ -10,9 +10,10 @@ import ./terms {
   has_pairs_to_test, is_acceptable, is_must_run_job, is_off, is_usable, is_valid, jobs_of,
   machine_time, minutes_for,
 }
+import ./build_run { BuildRun }
 
 // Runs are counted from 1.
-data ExportedJob { run: Int, values: Map<Text, Text>, minutes: Int, must_run: Bool }
+pub data ExportedJob { run: Int, values: Map<Text, Text>, minutes: Int, must_run: Bool }
 
 // What the list leaves out goes with it, so that nobody takes a partial list for a full one.
 data JobList {
@@ -30,21 +31,6 @@ data JobList {
 }
 
 JobList is Json
-
-pub type BuildNumber = Int where 1 <= it <= 1_000_000_000_000
-
-// `runs` is how many there are. The allowance and the must-runs that are left out go with the jobs,
-// so that a script can tell when its run falls short.
-data OneRun {
-  run: Int,
-  runs: Int,
-  minutes: Int,
-  allowance_minutes: Int?,
-  jobs: List<ExportedJob>,
-  invalid_must_runs: List<Map<Text, Text>>,
-}
-
-OneRun is Json
 
 // The text is JSON for a list that is the plan's, and that's safe to run.
 spec fn reports(text: [u8], plan: Plan) -> Bool {
@@ -230,7 +216,7 @@ fn exported_jobs(plan: Plan) -> List<ExportedJob> {
   jobs
 }
 
-fn exported_run(plan: Plan, at: Size) -> List<ExportedJob> {
+pub fn exported_run(plan: Plan, at: Size) -> List<ExportedJob> {
   require at < plan.runs.size
   claim describes_all(result, plan.form, plan.runs[at])
     and every job in result { job.run == at + 1 }
@@ -263,7 +249,7 @@ proof fn the_plans_list_is_safe(list: JobList, plan: Plan) {
   }
 }
 
-proof fn the_plans_run_is_safe(jobs: [ExportedJob], plan: Plan, at: Int) {
+pub proof fn the_plans_run_is_safe(jobs: [ExportedJob], plan: Plan, at: Int) {
   require 0 <= at < plan.runs.size and describes_all(jobs, plan.form, plan.runs[at])
   claim is_safe_run(jobs, machine_time(plan.form, plan.runs[at]), plan.runs.size, plan.form)
 
@@ -272,35 +258,18 @@ proof fn the_plans_run_is_safe(jobs: [ExportedJob], plan: Plan, at: Int) {
 }
 
 // The text is JSON for the run whose turn this build is, and that's safe to run.
-pub spec fn reports_turn(text: [u8], plan: Plan, build: Int) -> Bool {
-  any one: OneRun {
-    json.means(text, one)
-      and one.runs == plan.runs.size
-      and 1 <= one.run <= one.runs
-      and (build - 1) % one.runs == one.run - 1
-      and describes_all(one.jobs, plan.form, plan.runs[one.run - 1])
-      and (every job in one.jobs { job.run == one.run })
-      and one.allowance_minutes == plan.form.allowance
-      and spells_invalid_must_runs(one.invalid_must_runs, plan)
-      and is_safe_run(one.jobs, one.minutes, one.runs, plan.form)
+pub spec fn reports_build_run(text: [u8], plan: Plan, build: Int) -> Bool {
+  any printed: BuildRun {
+    json.means(text, printed)
+      and printed.runs == plan.runs.size
+      and 1 <= printed.run <= printed.runs
+      and (build - 1) % printed.runs == printed.run - 1
+      and describes_all(printed.jobs, plan.form, plan.runs[printed.run - 1])
+      and (every job in printed.jobs { job.run == printed.run })
+      and printed.allowance_minutes == plan.form.allowance
+      and spells_invalid_must_runs(printed.invalid_must_runs, plan)
+      and is_safe_run(printed.jobs, printed.minutes, printed.runs, plan.form)
   }
-}
-
-pub fn encode_turn(plan: Plan, build: BuildNumber) -> Text {
-  claim reports_turn(result, plan, build)
-
-  at = (build - 1) % plan.runs.size
-  one = OneRun {
-    run: at + 1,
-    runs: plan.runs.size,
-    minutes: plan.form.total_minutes(plan.runs[at]),
-    allowance_minutes: plan.form.allowance,
-    jobs: exported_run(plan, at),
-    invalid_must_runs: plan.invalid_must_runs.map(picks => picks_by_name(plan.form, picks)),
-  }
-
-  proof the_plans_run_is_safe(one.jobs, plan, at)
-  "{json.pretty(json.encode(one))}\n"
 }
 
 pub data NotExported { reason: Text }

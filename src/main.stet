@@ -12,10 +12,10 @@ import extra/term_ui as ui
 import ./answers
 import ./answers_file { AnswersFile }
 import ./app { App }
-import ./export { BuildNumber }
+import ./export
 import ./form { Form }
 import ./planner { Planner }
-import ./tonight
+import ./build_run
 import ./view
 
 // Only a save of the answers and an export can change a file.
@@ -23,9 +23,9 @@ claim never uses files except [files.read, AnswersFile.save, export.save]
 
 // Turns a project's platforms and options into a small set of test jobs.
 data Options {
-  file: cli.File?,      // where the answers are kept (default: matrix.json)
-  out: cli.File?,       // where the job list is exported to (default: jobs.json)
-  build: BuildNumber?,  // print this build's run as JSON, and show no form
+  file: cli.File?,                // where the answers are kept (default: matrix.json)
+  out: cli.File?,                 // where the job list is exported to (default: jobs.json)
+  build: build_run.BuildNumber?,  // print this build's run as JSON, and show no form
 } where build is none or out is none, "--build can't be used with --out"
 
 Options is cli.Cli { file as "FILE", out as "-o --out JOBS", build as "--build N" }
@@ -70,7 +70,7 @@ fn run_on_screen(edit state: State, out: Path) -> ui.Ending {
 fn main() -> u8 {
   options = cli.read<Options>("build-matrix") catch e { return cli.report(e) }
   path: Path = options.file?.path() else "matrix.json"
-  if options.build is some(build) { return tonight.print_run(path, build) }
+  if options.build is some(build) { return build_run.print(path, build) }
   out: Path = options.out?.path() else "jobs.json"
   (file, form) = answers_file.open(path) catch e {
     return io.report(1, "build-matrix: can't read the answers in {path.display()}: {e}")

@@ -162,7 +162,7 @@ test "builds get the export's runs in order, however often they have gone round"
   list = exported(form)
   runs = list.run_minutes.size
   for at, minutes in list.run_minutes {
-    text = export.encode_turn(plan, BuildNumber(Int(rounds) * runs + at + 1))
+    text = encode(plan, BuildNumber(Int(rounds) * runs + at + 1))
     jobs = list.jobs.filter(job => job.run == at + 1)
     expect json.decode<Printed>(text) == Printed { run: at + 1, runs, minutes, jobs }
   }
@@ -180,7 +180,7 @@ test "a build's JSON has the allowance, and has each must-run in a job or else n
   var form = outage.applied_to(sketch.form())
   form.most_runs = most_runs
   plan = Plan(form)
-  text = export.encode_turn(plan, build)
+  text = encode(plan, build)
   told = json.decode<Shortfalls>(text)
   expect told == json.decode<Shortfalls>(export.encode(plan))
   expect told.allowance_minutes == form.allowance
