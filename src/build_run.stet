@@ -4,7 +4,9 @@ import io
 import json { Json }
 import system
 import ./answers { picks_by_name }
-import ./export { ExportedJob, exported_run, reports_build_run, the_plans_run_is_safe }
+import ./export { ExportedJob, exported_run }
+import ./json_lemmas { the_plans_run_is_safe }
+import ./json_terms { reports_build_run }
 import ./plan { Plan }
 import ./summary
 
