@@ -42,8 +42,8 @@ pub fn fit(
 
   // Neither start, if it fits, would have got more pairs tested.
   claim every start in [
-    must_run_jobs(form, allowance, steps).jobs,
-    must_run.jobs(form, :least_time),
+    usual_start(form, allowance, steps).jobs,
+    must_run.make_jobs(form, :least_time),
   ] {
     if machine_time(form, start) <= allowance {
       machine_time(form, result.jobs) <= allowance
@@ -54,10 +54,10 @@ pub fn fit(
     }
   }
 
-  required = must_run_jobs(form, allowance, steps)
+  required = usual_start(form, allowance, steps)
   if form.total_minutes(required.jobs) > allowance { return required }
   usual = spend_the_rest(form, [], required.jobs, candidates, allowance, steps)
-  quick = must_run.jobs(form, :least_time)
+  quick = must_run.make_jobs(form, :least_time)
   if quick == required.jobs or form.total_minutes(quick) > allowance { return usual }
   thrifty = spend_the_rest(form, [], quick, candidates, allowance, steps)
   if cover.count_tested(form, thrifty.jobs) > cover.count_tested(form, usual.jobs) {
@@ -167,14 +167,15 @@ spec fn is_least_overrun(form: Form, selection: Selection) -> Bool {
       or must_runs_take_at_least(form, machine_time(form, selection.jobs)))
 }
 
-// Gives up testing new pairs in the must-run jobs only if they wouldn't fit otherwise.
-fn must_run_jobs(form: Form, allowance: Minutes, steps: Size) -> Selection {
+// Returns the must-run jobs that the usual list starts from. They give up testing new pairs only if
+// they wouldn't fit otherwise.
+fn usual_start(form: Form, allowance: Minutes, steps: Size) -> Selection {
   claim is_acceptable(form, result.jobs)
   claim if machine_time(form, result.jobs) > allowance { is_least_overrun(form, result) }
 
-  useful = must_run.jobs(form, :most_pairs)
+  useful = must_run.make_jobs(form, :most_pairs)
   if form.total_minutes(useful) <= allowance { return Selection { jobs: useful } }
-  quick = must_run.jobs(form, :least_time)
+  quick = must_run.make_jobs(form, :least_time)
   if form.total_minutes(quick) <= allowance { return Selection { jobs: quick } }
 
   var jobs = if form.total_minutes(quick) < form.total_minutes(useful) { quick } else { useful }

@@ -26,7 +26,7 @@ test "the jobs that test the most per minute are kept, up to the last minute" {
 test "must-runs take quick values when they wouldn't fit, and stay even if they still don't" {
   var form = with_slow_arm()
   for names in ["linux mysql", "linux sqlite"] { form.add_must_run(picks(form, names)) }
-  expect must_run_jobs(form, 50, search_steps).jobs == [[0, 0, 1], [0, 1, 2]]
+  expect usual_start(form, 50, search_steps).jobs == [[0, 0, 1], [0, 1, 2]]
   expect fit(form, [], 50).jobs == [[0, 0, 1], [0, 0, 2], [0, 0, 0], [1, 0, 0], [1, 0, 1]]
   expect fit(form, [], 49).jobs == [[0, 0, 1], [0, 0, 2], [0, 0, 0], [1, 0, 0]]
   expect fit(form, [], each(29, 20, 0)).jobs == [[0, 0, 1], [0, 0, 2]]
@@ -58,12 +58,12 @@ test "quick must-run jobs are used exactly when they fit and get more pairs test
   var form = each(sketch.form(), open.form())
 
   // The choice is closest when the must-run jobs only just fit.
-  tight = model.minutes(form, must_run.jobs(form, each(must_run.Goal.all)))
+  tight = model.minutes(form, must_run.make_jobs(form, each(must_run.Goal.all)))
   limit = Minutes(each(form.allowance else 45, tight, tight + 25))
   form.allowance = limit
   plan = Plan(form)
-  usual = filled_up(plan, must_run_jobs(form, limit, search_steps).jobs, limit)
-  quick = filled_up(plan, must_run.jobs(form, :least_time), limit)
+  usual = filled_up(plan, usual_start(form, limit, search_steps).jobs, limit)
+  quick = filled_up(plan, must_run.make_jobs(form, :least_time), limit)
   is_quick_better =
     model.minutes(form, quick) <= limit and model.pairs_of(quick).size > model.pairs_of(usual).size
   expect plan.jobs

@@ -77,7 +77,7 @@ fn choose_values(
       List.filled_by(form.dimensions[dimension].values.size, value => Choice { dimension, value })
     choices.sort_by(choice => (-score(choice, picks), form.value(choice).extra_minutes))
     for choice in choices {
-      job = search.switch(form, job, picks, choice) else continue
+      job = search.complete_with(form, job, picks, choice) else continue
       break
     }
 

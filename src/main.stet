@@ -12,10 +12,10 @@ import extra/term_ui as ui
 import ./answers
 import ./answers_file { AnswersFile }
 import ./app { App }
+import ./build_run
 import ./export
 import ./form { Form }
 import ./planner { Planner }
-import ./build_run
 import ./view
 
 // Only a save of the answers and an export can change a file.

@@ -12,7 +12,7 @@ import ./terms {
 pub type Goal = most_pairs | least_time
 
 // Pairs that the `earlier` runs' jobs test don't count toward the most pairs.
-pub fn jobs(form: Form, goal: Goal, earlier: [Job] = []) -> List<Job> {
+pub fn make_jobs(form: Form, goal: Goal, earlier: [Job] = []) -> List<Job> {
   claim every job in result { is_permitted(form, job) and is_must_run_job(form, job) }
   claim includes_must_runs(form, result)
 

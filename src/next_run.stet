@@ -33,8 +33,8 @@ pub fn find(
     every pair in untested { is_out_of_reach(form, pair, limit) }
   }
 
-  var starts: List<List<Job>> = [must_run.jobs(form, :most_pairs, earlier)]
-  starts.push_unique(must_run.jobs(form, :least_time))
+  var starts: List<List<Job>> = [must_run.make_jobs(form, :most_pairs, earlier)]
+  starts.push_unique(must_run.make_jobs(form, :least_time))
   var best: Selection? = none, most_pairs = 0
   for start in starts {
     invariant most_pairs >= 0
@@ -100,7 +100,7 @@ fn fill_up(
     run = allowance.spend_the_rest(form, earlier, jobs, candidates, limit, steps)
     jobs = without_idle_jobs(form, earlier, run.jobs)
     if jobs != run.jobs { continue }
-    jobs = refine.must_run_jobs(form, earlier, jobs, limit)
+    jobs = refine.improved_run(form, earlier, jobs, limit)
     if jobs == run.jobs { return run }
   }
 }

@@ -208,7 +208,7 @@ fn full_list(form: Form) -> List<Job> {
   claim includes_must_runs(form, result)
   claim every pair: Pair { is_tested(result, pair) == is_usable(form, pair) }
 
-  required = must_run.jobs(form, :most_pairs)
+  required = must_run.make_jobs(form, :most_pairs)
   required + cover.remaining_jobs(form, required)
 }
 

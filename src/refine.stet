@@ -10,7 +10,7 @@ import ./terms {
 }
 
 // This needs no limit on its steps, since each change tests more of the pairs.
-pub fn must_run_jobs(form: Form, earlier: [Job], start: [Job], allowance: Minutes) -> List<Job> {
+pub fn improved_run(form: Form, earlier: [Job], start: [Job], allowance: Minutes) -> List<Job> {
   proved require is_acceptable(form, start) and machine_time(form, start) <= allowance
   claim is_acceptable(form, result) and machine_time(form, result) <= allowance
   claim tests_as_much(earlier, result, start)

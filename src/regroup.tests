@@ -3,7 +3,7 @@ import ./model
 import ./samples { OpenSketch, Sketch, picks, plain_form, with_slow_oracle }
 
 fn improved(form: Form, steps: Size) -> (List<Job>, Size) {
-  var best = must_run.jobs(form, :most_pairs), steps_left = steps
+  var best = must_run.make_jobs(form, :most_pairs), steps_left = steps
   improve(form, edit best, edit steps_left)
   (best, steps_left)
 }

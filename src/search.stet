@@ -16,15 +16,15 @@ pub fn complete(form: Form, picks: Combination) -> Job? {
 
 // Returns a permitted job that has the picks and also the choice, or none if there isn't one.
 // Changing that one value in `job` is usually enough, which saves a search.
-pub fn switch(form: Form, job: Job, picks: Combination, choice: Choice) -> Job? {
+pub fn complete_with(form: Form, job: Job, picks: Combination, choice: Choice) -> Job? {
   proved require is_permitted(form, job) and has_combination(job, picks)
   proved require form.offers(choice) and picks[choice.dimension] is none
   claim if result is some(found) { is_permitted(form, found) and has_combination(found, picks) }
 
   if not form.is_on(choice) { return none }
-  var switched = copy job
-  switched[choice.dimension] = choice.value
-  if not form.forbidden.any(pair => pair.is_in(switched)) { return switched }
+  var changed = copy job
+  changed[choice.dimension] = choice.value
+  if not form.forbidden.any(pair => pair.is_in(changed)) { return changed }
 
   var extended = copy picks
   extended[choice.dimension] = choice.value
