@@ -116,7 +116,7 @@ src/plan.stet, and the words that they use are defined in src/terms.stet.
 - There are never more runs than you asked for. If there are fewer, no run that has the must-runs
   and fits the allowance could test a pair that's untested.†
 - If either of the two lists that are tried for run 1 fits the allowance, the one that's chosen fits,
-  and counts at least as many tested pairs (src/allowance.stet). The counting is only tested.
+  and counts at least as many tested pairs (src/selection.stet). The counting is only tested.
 - With the allowance that's quoted for full coverage, or a larger one, one run tests every usable
   pair within it.
 - The background planner only hands out a plan for the very answers that it's asked about.

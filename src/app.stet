@@ -94,7 +94,7 @@ pub fn App.ask(edit self, field: Field) {
     :name_of(dimension) => @form.dimensions[dimension].name
     :value(choice) => typed.line_for(@form.value(choice))
     :base_minutes => "{@form.base_minutes}"
-    :allowance => if @form.allowance is some(limit) { "{limit}" } else { "" }
+    :allowance => if @form.allowance is some(allowance) { "{allowance}" } else { "" }
     :most_runs => "{@form.most_runs}"
   }
 

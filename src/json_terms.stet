@@ -99,7 +99,7 @@ pub spec fn is_safe_run(jobs: [ExportedJob], minutes: Int, run_count: Int, form:
     and avoids_off_values(jobs, form)
     and has_must_runs(jobs, form)
     and minutes == jobs.sum(job => job.minutes)
-    and if form.allowance is some(limit) and minutes > limit { run_count == 1 }
+    and if form.allowance is some(allowance) and minutes > allowance { run_count == 1 }
 }
 
 pub spec fn avoids_forbidden_pairs(jobs: [ExportedJob], form: Form) -> Bool {

@@ -1,10 +1,10 @@
 // Builds a run that tests some of what the earlier runs of a rotation left.
-import ./allowance { Selection }
 import ./cover
 import ./form { Form, Job, Minutes, Pair }
 import ./must_run
 import ./refine
 import ./regroup
+import ./selection { Selection }
 import ./terms {
   are_new_in, has_new_pairs, has_no_idle_job, is_acceptable, is_later_run, is_needed,
   is_out_of_reach, is_permitted, is_tested, machine_time, no_change_tests_more, nothing_new_fits,
@@ -19,18 +19,18 @@ pub fn find(
   earlier: [Job],
   untested: [Pair],
   candidates: [Job],
-  limit: Minutes,
+  allowance: Minutes,
   steps: Size,
 ) -> Outcome {
   proved require every job in earlier { is_permitted(form, job) }
   proved require every job in candidates { is_permitted(form, job) }
   proved require every pair in untested { not is_tested(earlier, pair) }
   claim if result is :found(run) {
-    is_later_run(form, earlier, run.jobs, limit) and is_filled_up(form, earlier, run, limit)
+    is_later_run(form, earlier, run.jobs, allowance) and is_filled_up(form, earlier, run, allowance)
   }
 
   claim if result is :none_fits {
-    every pair in untested { is_out_of_reach(form, pair, limit) }
+    every pair in untested { is_out_of_reach(form, pair, allowance) }
   }
 
   var starts: List<List<Job>> = [must_run.make_jobs(form, :most_pairs, earlier)]
@@ -39,11 +39,12 @@ pub fn find(
   for start in starts {
     invariant most_pairs >= 0
     invariant if best is some(run) {
-      is_later_run(form, earlier, run.jobs, limit) and is_filled_up(form, earlier, run, limit)
+      is_later_run(form, earlier, run.jobs, allowance)
+        and is_filled_up(form, earlier, run, allowance)
     }
 
-    if form.total_minutes(start) > limit { continue }
-    run = fill_up(form, earlier, start, candidates, limit, steps)
+    if form.total_minutes(start) > allowance { continue }
+    run = fill_up(form, earlier, start, candidates, allowance, steps)
     new_pairs = untested.count(pair => cover.any_tests(run.jobs, pair))
     if new_pairs > most_pairs { (best, most_pairs) = (run, new_pairs) }
   }
@@ -52,9 +53,9 @@ pub fn find(
 
   // A new pair may still fit if the must-runs are filled in or shared out in some other way.
   var steps_left = steps
-  start = regroup.make_room(form, untested, limit, edit steps_left)
+  start = regroup.make_room(form, untested, allowance, edit steps_left)
     else return if steps_left == 0 { :cut_short } else { :none_fits }
-  run = fill_up(form, earlier, start, candidates, limit, steps)
+  run = fill_up(form, earlier, start, candidates, allowance, steps)
   proof still_tests_a_new_pair(earlier, start, run.jobs)
   :found(run)
 }
@@ -71,9 +72,9 @@ proof fn still_tests_a_new_pair(earlier: List<Job>, start: List<Job>, run: List<
   }
 }
 
-spec fn is_filled_up(form: Form, earlier: [List<Size>], run: Selection, limit: Int) -> Bool {
+spec fn is_filled_up(form: Form, earlier: [List<Size>], run: Selection, allowance: Int) -> Bool {
   run.was_cut_short
-    or nothing_new_fits(form, earlier + run.jobs, limit - machine_time(form, run.jobs))
+    or nothing_new_fits(form, earlier + run.jobs, allowance - machine_time(form, run.jobs))
 }
 
 // A job that's added can have the must-runs of one that only repeats an earlier run. That one is
@@ -84,23 +85,24 @@ fn fill_up(
   earlier: [Job],
   start: [Job],
   candidates: [Job],
-  limit: Minutes,
+  allowance: Minutes,
   steps: Size,
 ) -> Selection {
   proved require every job in earlier { is_permitted(form, job) }
   proved require every job in candidates { is_permitted(form, job) }
-  proved require is_acceptable(form, start) and machine_time(form, start) <= limit
-  claim is_acceptable(form, result.jobs) and machine_time(form, result.jobs) <= limit
-  claim has_no_idle_job(form, earlier, result.jobs) and is_filled_up(form, earlier, result, limit)
-  claim no_change_tests_more(form, earlier, result.jobs, limit)
+  proved require is_acceptable(form, start) and machine_time(form, start) <= allowance
+  claim is_acceptable(form, result.jobs) and machine_time(form, result.jobs) <= allowance
+  claim has_no_idle_job(form, earlier, result.jobs)
+    and is_filled_up(form, earlier, result, allowance)
+  claim no_change_tests_more(form, earlier, result.jobs, allowance)
   claim tests_as_much(earlier, result.jobs, start)
 
   var jobs = copy start
   loop {
-    run = allowance.spend_the_rest(form, earlier, jobs, candidates, limit, steps)
+    run = selection.spend_the_rest(form, earlier, jobs, candidates, allowance, steps)
     jobs = without_idle_jobs(form, earlier, run.jobs)
     if jobs != run.jobs { continue }
-    jobs = refine.improved_run(form, earlier, jobs, limit)
+    jobs = refine.improved_run(form, earlier, jobs, allowance)
     if jobs == run.jobs { return run }
   }
 }

@@ -2,10 +2,15 @@ import ./form { Choice, Value }
 import ./model
 import ./samples { OpenSketch, Sketch, picks, plain_form }
 
-fn after(form: Form, earlier: [Job], limit: Int, steps: Size = allowance.search_steps) -> Outcome {
+fn after(
+  form: Form,
+  earlier: [Job],
+  allowance: Int,
+  steps: Size = selection.search_steps,
+) -> Outcome {
   usable = model.pairs_of(model.permitted_jobs(form))
   untested = usable.difference(model.pairs_of(earlier)).keys().sorted()
-  find(form, earlier, untested, cover.remaining_jobs(form, []), Minutes(limit), steps)
+  find(form, earlier, untested, cover.remaining_jobs(form, []), Minutes(allowance), steps)
 }
 
 fn found(take jobs: List<Job>) -> Outcome { :found(Selection { jobs }) }
@@ -31,7 +36,7 @@ test "a must-run takes a slow value only if a quick one wouldn't leave time to t
 
 test "a must-run job that only repeats gives its time up to one that has the must-run too" {
   form = with_open_must_run()
-  run = fill_up(form, [[0, 0]], [[0, 0]], [[0, 1], [1, 0]], 20, allowance.search_steps)
+  run = fill_up(form, [[0, 0]], [[0, 0]], [[0, 1], [1, 0]], 20, selection.search_steps)
   expect run.jobs == [[0, 1], [1, 0]]
 }
 
@@ -49,13 +54,17 @@ test "after any jobs, there's a run exactly when trying every job finds one" (
   permitted = model.permitted_jobs(form)
   if permitted == [] { return }
   earlier = numbers.map(number => permitted[number % permitted.size])
-  limit = model.least_must_run_minutes(form) + Int(spare % 60)
-  can_add = not model.pairs_of(earlier).has_all(model.pairs_within_reach(form, limit))
-  match after(form, earlier, limit) {
+  allowance = model.least_must_run_minutes(form) + Int(spare % 60)
+  can_add = not model.pairs_of(earlier).has_all(model.pairs_within_reach(form, allowance))
+  match after(form, earlier, allowance) {
     :found(run) => {
       expect can_add and not run.was_cut_short
-      model.expect_later_run(form, earlier, run.jobs, limit)
-      expect model.nothing_new_fits(form, earlier + run.jobs, limit - model.minutes(form, run.jobs))
+      model.expect_later_run(form, earlier, run.jobs, allowance)
+      expect model.nothing_new_fits(
+        form,
+        earlier + run.jobs,
+        allowance - model.minutes(form, run.jobs),
+      )
     }
     :none_fits => expect not can_add
     :cut_short => panic("a small form needs few steps")

@@ -1,11 +1,11 @@
 // The answer to a form: its runs of jobs, their machine time, and what they leave untested.
-import ./allowance { Selection }
 import ./cover
 import ./form { Choice, Combination, Form, Job, Minutes, Pair }
 import ./must_run
 import ./names { keeps_rules }
 import ./rotation { Rotation }
 import ./search
+import ./selection { Selection }
 import ./terms {
   are_all_needed, are_later_runs, has_pairs_to_test, includes_must_runs, is_acceptable, is_built,
   is_must_run_job, is_off, is_permitted, is_possible, is_tested, is_usable, is_valid, jobs_of,
@@ -80,7 +80,7 @@ pub type Plan {
   // A run that's over its allowance is the only one, and would lose a must-run if any job were
   // dropped. Unless the search was cut short, no other list that has the must-runs is quicker.
   claim every run in @runs {
-    if @form.allowance is some(limit) and machine_time(@form, run) > limit {
+    if @form.allowance is some(allowance) and machine_time(@form, run) > allowance {
       @runs.size == 1
         and are_all_needed(@form, run)
         and (@was_cut_short or must_runs_take_at_least(@form, machine_time(@form, run)))
@@ -88,31 +88,31 @@ pub type Plan {
   }
   // Each later run fits the allowance, tests a new pair, and has no job that's of no use. Nor
   // could it test more by one changed value in a must-run's job.
-  claim if @form.allowance is some(limit) {
-    are_later_runs(@form, @runs, limit)
+  claim if @form.allowance is some(allowance) {
+    are_later_runs(@form, @runs, allowance)
   } else {
     @runs.size == 1
   }
   // No job of the full list that tests a new pair fits in the time that the first run leaves.
-  claim if @form.allowance is some(limit) {
-    no_candidate_fits(@form, @runs[0], @full_jobs, limit - machine_time(@form, @runs[0]))
+  claim if @form.allowance is some(allowance) {
+    no_candidate_fits(@form, @runs[0], @full_jobs, allowance - machine_time(@form, @runs[0]))
   }
   // Unless the search was cut short, no permitted job that tests a new pair fits in the time that
   // any run leaves, and the rotation only ends early if no other run could test a new pair.
-  claim if @form.allowance is some(limit) and not @was_cut_short {
-    leaves_no_room(@form, @runs, limit)
-      and (@runs.size == @form.most_runs or no_run_would_help(@form, @jobs, limit))
+  claim if @form.allowance is some(allowance) and not @was_cut_short {
+    leaves_no_room(@form, @runs, allowance)
+      and (@runs.size == @form.most_runs or no_run_would_help(@form, @jobs, allowance))
   }
   // The time that's quoted for full coverage is that of a list which has it.
   claim @full_minutes == machine_time(@form, @full_jobs) and is_acceptable(@form, @full_jobs)
   claim every pair in @usable { is_tested(@full_jobs, pair) }
   // Only an allowance that's too small leaves a pair untested.
-  claim @untested.is_empty() or (@form.allowance is some(limit) and limit < @full_minutes)
+  claim @untested.is_empty() or (@form.allowance is some(allowance) and allowance < @full_minutes)
   claim (@runs == [@full_jobs] and @jobs == @full_jobs)
-    or (@form.allowance is some(limit) and limit < @full_minutes)
+    or (@form.allowance is some(allowance) and allowance < @full_minutes)
 
 // This uses no clock and no outside randomness, so the same answers give the same plan.
-pub fn Plan.new(form: Form, search_steps: Size = allowance.search_steps) -> Plan uses nothing {
+pub fn Plan.new(form: Form, search_steps: Size = selection.search_steps) -> Plan uses nothing {
   claim result.form == form
   claim result.full_jobs == full_list(with_allowance(form, none))
 
@@ -120,10 +120,10 @@ pub fn Plan.new(form: Form, search_steps: Size = allowance.search_steps) -> Plan
   full_minutes = form.total_minutes(full)
   pairs = cover.all_pairs(form)
   usable = pairs.filter(pair => cover.any_tests(full, pair))
-  Rotation { runs, jobs, was_cut_short } = if form.allowance is some(limit)
-      and limit < full_minutes {
-    first = allowance.fit(form, full, limit, search_steps)
-    rotation.starting_with(form, first, usable, full, limit, search_steps)
+  Rotation { runs, jobs, was_cut_short } = if form.allowance is some(allowance)
+      and allowance < full_minutes {
+    first = selection.fit(form, full, allowance, search_steps)
+    rotation.starting_with(form, first, usable, full, allowance, search_steps)
   } else {
     rotation.of_one(Selection { jobs: full })
   }
@@ -184,21 +184,21 @@ proof fn pairs_stand_for_values(form: Form, full: [List<Size>], usable: [Pair]) 
 
 // With the allowance that the Coverage page quotes, or more, one run tests every usable pair in
 // time.
-pub proof fn quoted_allowance_is_enough(form: Form, limit: Minutes) {
+pub proof fn quoted_allowance_is_enough(form: Form, allowance: Minutes) {
   claim if Plan(form) returns quoted
-      and limit >= quoted.full_minutes
-      and Plan(with_allowance(form, limit)) returns raised {
-    raised.runs.size == 1 and raised.minutes <= limit and every pair: Pair {
+      and allowance >= quoted.full_minutes
+      and Plan(with_allowance(form, allowance)) returns raised {
+    raised.runs.size == 1 and raised.minutes <= allowance and every pair: Pair {
       if is_usable(form, pair) { is_tested(raised.jobs, pair) }
     }
   }
 }
 
-fn with_allowance(take form: Form, limit: Minutes?) -> Form {
-  claim result.allowance == limit and keeps_rules(result, old form)
+fn with_allowance(take form: Form, allowance: Minutes?) -> Form {
+  claim result.allowance == allowance and keeps_rules(result, old form)
   claim result.dimensions == old form.dimensions and result.base_minutes == old form.base_minutes
 
-  form.allowance = limit
+  form.allowance = allowance
   form
 }
 
@@ -250,23 +250,23 @@ pub fn Plan.coverage(self) -> Coverage {
 
 pub fn Plan.minutes_over_allowance(self) -> Int? {
   claim every run in @runs {
-    if @form.allowance is some(limit) and machine_time(@form, run) > limit {
-      result is some(over) and over == machine_time(@form, run) - limit
+    if @form.allowance is some(allowance) and machine_time(@form, run) > allowance {
+      result is some(over) and over == machine_time(@form, run) - allowance
     } else {
       result is none
     }
   }
 
-  limit = try @form.allowance
+  allowance = try @form.allowance
   minutes = @form.total_minutes(@runs[0])
-  if minutes > limit { minutes - limit } else { none }
+  if minutes > allowance { minutes - allowance } else { none }
 }
 
 // The rotation ended early with pairs untested, and not for want of steps.
 pub fn Plan.is_beyond_more_runs(self) -> Bool {
   claim result == (@runs.size < @form.most_runs and not @untested.is_empty() and not @was_cut_short)
   claim if result {
-    @form.allowance is some(limit) and no_run_would_help(@form, @jobs, limit)
+    @form.allowance is some(allowance) and no_run_would_help(@form, @jobs, allowance)
   }
 
   @runs.size < @form.most_runs and not @untested.is_empty() and not @was_cut_short

@@ -104,8 +104,8 @@ test "one more minute isn't wasted on a slow value that no must-run asked for" {
   arm = Choice { dimension: 1, value: 1 }
   form.change_value(arm, Value { name: "arm", extra_minutes: 30 })
   for names in ["linux postgres", "linux mysql"] { form.add_must_run(picks(form, names)) }
-  (limit, jobs, untested) = each((49, 4, 11), (50, 5, 10))
-  form.allowance = Minutes(limit)
+  (allowance, jobs, untested) = each((49, 4, 11), (50, 5, 10))
+  form.allowance = Minutes(allowance)
   plan = Plan(form)
   expect (plan.jobs.size, plan.minutes, plan.untested.size) == (jobs, 10 * jobs, untested)
   expect plan.usable.size == 21 and plan.untested_values == [arm] and plan.impossible_values == []
@@ -175,7 +175,7 @@ test "switching values off gives the runs that deleting them would" (
   tight = model.least_must_run_minutes(form) + Int(spare % 60)
   form.allowance = each(form.allowance, Minutes(tight))
   form.most_runs = most_runs
-  steps = each(allowance.search_steps, Size(few_steps))
+  steps = each(selection.search_steps, Size(few_steps))
   plan = Plan(form, steps)
   for choice in reverse plan.off_values {
     form.remove_value(choice) catch :no_values {

@@ -1,8 +1,8 @@
 // Adds runs to the first one, until the maintainer has enough or another wouldn't help.
-import ./allowance { Selection }
 import ./cover
 import ./form { Form, Job, Minutes, Pair }
 import ./next_run
+import ./selection { Selection }
 import ./terms {
   are_later_runs, is_permitted, is_tested, is_usable, jobs_of, leaves_no_room, machine_time,
   must_runs_take_at_least, no_run_would_help,
@@ -29,35 +29,35 @@ pub fn starting_with(
   first: Selection,
   usable: [Pair],
   candidates: [Job],
-  limit: Minutes,
+  allowance: Minutes,
   steps: Size,
 ) -> Rotation {
   proved require every job in first.jobs { is_permitted(form, job) }
   proved require every job in candidates { is_permitted(form, job) }
   proved require every pair: Pair { usable.has(pair) == is_usable(form, pair) }
-  proved require first.was_cut_short or leaves_no_room(form, [first.jobs], limit)
+  proved require first.was_cut_short or leaves_no_room(form, [first.jobs], allowance)
   proved require first.was_cut_short
-    or machine_time(form, first.jobs) <= limit
+    or machine_time(form, first.jobs) <= allowance
     or must_runs_take_at_least(form, machine_time(form, first.jobs))
   claim 1 <= result.runs.size <= form.most_runs and result.runs[0] == first.jobs
   claim result.jobs == jobs_of(result.runs) and every job in result.jobs { is_permitted(form, job) }
-  claim result.runs.size == 1 or machine_time(form, first.jobs) <= limit
-  claim are_later_runs(form, result.runs, limit)
+  claim result.runs.size == 1 or machine_time(form, first.jobs) <= allowance
+  claim are_later_runs(form, result.runs, allowance)
   claim result.was_cut_short
-    or (not first.was_cut_short and leaves_no_room(form, result.runs, limit))
+    or (not first.was_cut_short and leaves_no_room(form, result.runs, allowance))
   claim if result.runs.size < form.most_runs and not result.was_cut_short {
-    no_run_would_help(form, result.jobs, limit)
+    no_run_would_help(form, result.jobs, allowance)
   }
 
   var rotation = of_one(first)
-  if form.total_minutes(first.jobs) > limit { return rotation }
+  if form.total_minutes(first.jobs) > allowance { return rotation }
   var untested = usable.filter(pair => not cover.any_tests(first.jobs, pair))
   while rotation.runs.size < form.most_runs and not untested.is_empty() {
     invariant every pair: Pair {
       untested.has(pair) == (is_usable(form, pair) and not is_tested(rotation.jobs, pair))
     }
 
-    match next_run.find(form, rotation.jobs, untested, candidates, limit, steps) {
+    match next_run.find(form, rotation.jobs, untested, candidates, allowance, steps) {
       :found(run) => {
         rotation.add(run)
         untested.retain(pair => not cover.any_tests(run.jobs, pair))

@@ -133,21 +133,21 @@ test "a rotation agrees with trying every job" (
   most_runs: RunCount,
 ) {
   form = rotating_form(sketch, open, spare, most_runs)
-  limit = form.allowance else panic("it has an allowance")
+  allowance = form.allowance else panic("it has an allowance")
   plan = Plan(form)
   expect plan.runs.size <= most_runs and not plan.was_cut_short
-  expect plan.runs.size == 1 or model.minutes(form, plan.runs[0]) <= limit
+  expect plan.runs.size == 1 or model.minutes(form, plan.runs[0]) <= allowance
   var so_far = List<Job>()
   for at, run in plan.runs {
-    if at > 0 { model.expect_later_run(form, so_far, run, limit) }
+    if at > 0 { model.expect_later_run(form, so_far, run, allowance) }
     so_far.extend(run)
-    expect model.nothing_new_fits(form, so_far, limit - model.minutes(form, run))
+    expect model.nothing_new_fits(form, so_far, allowance - model.minutes(form, run))
   }
 
   tested = model.pairs_of(so_far)
   expect plan.jobs == so_far and plan.minutes == model.minutes(form, so_far)
   expect Set.of(plan.untested) == model.pairs_of(model.permitted_jobs(form)).difference(tested)
-  expect plan.runs.size == most_runs or tested.has_all(model.pairs_within_reach(form, limit))
+  expect plan.runs.size == most_runs or tested.has_all(model.pairs_within_reach(form, allowance))
 }
 
 test "raising the most runs never changes the earlier ones, however few steps a search has" (
@@ -158,7 +158,7 @@ test "raising the most runs never changes the earlier ones, however few steps a 
   few_steps: u8,
 ) {
   var form = rotating_form(sketch, open, spare, 31)
-  steps = each(allowance.search_steps, Size(few_steps))
+  steps = each(selection.search_steps, Size(few_steps))
   longest = Plan(form, steps)
   for count in [1, most_runs] {
     form.most_runs = RunCount(count)

@@ -1,6 +1,5 @@
 // A Session runs the view with no terminal.
 import json { Json }
-import ./allowance
 import ./answers
 import ./cover
 import ./form { BaseMinutes, Form, Minutes, RunCount, Value }
@@ -9,6 +8,7 @@ import ./samples {
   Outage, Sketch, picks, plain_form, platforms, rotating, small_form, switch, values,
   with_slow_macos, with_slow_oracle, with_stranded_s390x,
 }
+import ./selection
 import ./typed
 
 const down = "\x1b[B"
@@ -18,7 +18,7 @@ const delete = "\x1b[3~"
 const escape = "\x1b"
 const clear_line = "\x15"
 
-type Visit { app: App, session: ui.Session, search_steps: Size = allowance.search_steps }
+type Visit { app: App, session: ui.Session, search_steps: Size = selection.search_steps }
 
 fn Visit.new(form: Form, size: (Int, Int) = (80, 24)) -> Visit {
   Visit { app: App(form), session: ui.Session.new(size) }
@@ -179,13 +179,13 @@ test "the allowance that's quoted can be entered, however large the times" {
 test "any time that the form shows means the same when it's typed back" (
   base_minutes: BaseMinutes,
   extra_minutes: BaseMinutes,
-  limit: Minutes,
+  allowance: Minutes,
 ) {
   var form = Form.new()
   form.add_dimension("os", [Value { name: "macos", extra_minutes }])
   form.add_dimension("cpu", values("x86 arm"))
   form.base_minutes = base_minutes
-  form.allowance = limit
+  form.allowance = allowance
   var shown = Visit(form), retyped = Visit(Form.new())
   extra = between(shown.press(""), "macos", "│") else panic("the value isn't shown")
   base = between(shown.press("4"), "Each job takes", "│") else panic("the time isn't shown")
@@ -576,8 +576,8 @@ test "the export gives a warning exactly when the screen does" (
   expect (exported.invalid_must_runs != []) == screen.contains("left out")
   expect (exported.off_values + exported.impossible_values + exported.untested_values != [])
     == screen.contains("in no job")
-  expect (exported.allowance_minutes is some(limit)
-      and exported.run_minutes.any(minutes => minutes > limit))
+  expect (exported.allowance_minutes is some(allowance)
+      and exported.run_minutes.any(minutes => minutes > allowance))
     == screen.contains("over the allowance")
 }
 
@@ -652,8 +652,8 @@ test "the screen and the export have the same runs" (
   spare: u8,
 ) {
   var form = sketch.form()
-  limit = model.least_must_run_minutes(form) + Int(spare % 60)
-  form.allowance = Minutes(limit)
+  allowance = model.least_must_run_minutes(form) + Int(spare % 60)
+  form.allowance = Minutes(allowance)
   form.most_runs = most_runs
   listed = json.decode<ListedRuns>(export.encode(Plan(form)))
   if listed.jobs == [] { return }

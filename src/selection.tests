@@ -43,11 +43,11 @@ test "no job that would fit and test something new is left out" (sketch: Sketch)
   }
 }
 
-fn filled_up(plan: Plan, take jobs: List<Job>, limit: Minutes) -> List<Job> {
-  if model.minutes(plan.form, jobs) > limit { return jobs }
+fn filled_up(plan: Plan, take jobs: List<Job>, allowance: Minutes) -> List<Job> {
+  if model.minutes(plan.form, jobs) > allowance { return jobs }
   var steps_left = search_steps
-  add_candidates(plan.form, [], plan.full_jobs, limit, edit jobs)
-  top_up(plan.form, [], limit, edit jobs, edit steps_left)
+  add_candidates(plan.form, [], plan.full_jobs, allowance, edit jobs)
+  top_up(plan.form, [], allowance, edit jobs, edit steps_left)
   jobs
 }
 
@@ -59,15 +59,15 @@ test "quick must-run jobs are used exactly when they fit and get more pairs test
 
   // The choice is closest when the must-run jobs only just fit.
   tight = model.minutes(form, must_run.make_jobs(form, each(must_run.Goal.all)))
-  limit = Minutes(each(form.allowance else 45, tight, tight + 25))
-  form.allowance = limit
+  allowance = Minutes(each(form.allowance else 45, tight, tight + 25))
+  form.allowance = allowance
   plan = Plan(form)
-  usual = filled_up(plan, usual_start(form, limit, search_steps).jobs, limit)
-  quick = filled_up(plan, must_run.make_jobs(form, :least_time), limit)
-  is_quick_better =
-    model.minutes(form, quick) <= limit and model.pairs_of(quick).size > model.pairs_of(usual).size
+  usual = filled_up(plan, usual_start(form, allowance, search_steps).jobs, allowance)
+  quick = filled_up(plan, must_run.make_jobs(form, :least_time), allowance)
+  is_quick_better = model.minutes(form, quick) <= allowance
+    and model.pairs_of(quick).size > model.pairs_of(usual).size
   expect plan.jobs
-    == if limit >= plan.full_minutes {
+    == if allowance >= plan.full_minutes {
       plan.full_jobs
     } else if is_quick_better {
       quick
