@@ -2,8 +2,8 @@
 // survives a rename, and is renumbered when something before it is removed.
 import unicode
 import ./names {
-  Name, forbids, keeps_all_but_values, keeps_names, keeps_rules, keeps_times, means_the_rest,
-  means_the_same, name_of,
+  Name, forbids, keeps_all_but_values, keeps_names, keeps_rules, keeps_times_and_most_runs,
+  means_the_rest, means_the_same, name_of,
 }
 import ./terms { are_on, machine_time, minutes_for }
 
@@ -207,7 +207,7 @@ pub spec fn is_as_typed(dimension: Dimension, name: Str, values: [Value]) -> Boo
 }
 
 pub fn Form.add_dimension(edit self, typed_name: Str, typed_values: [Value]) {
-  claim keeps_times(self, old self)
+  claim keeps_times_and_most_runs(self, old self)
   claim if succeeds {
     @dimensions.size == old @dimensions.size + 1
       and (old @dimensions).is_prefix_of(@dimensions)
@@ -229,7 +229,7 @@ pub fn Form.add_dimension(edit self, typed_name: Str, typed_values: [Value]) {
 }
 
 pub fn Form.rename_dimension(edit self, dimension: Size, typed_name: Str) {
-  claim keeps_times(self, old self)
+  claim keeps_times_and_most_runs(self, old self)
 
   // The rules follow the new name, and nothing else is renamed.
   claim keeps_rules(self, old self) and @dimensions.size == old @dimensions.size
@@ -257,7 +257,8 @@ spec fn trimmed(typed: Value) -> Value { Value { ..typed, name: unicode.trim(typ
 
 pub fn Form.add_values(edit self, dimension: Size, added: [Value]) {
   claim keeps_rules(self, old self) and keeps_names(self, old self)
-  claim keeps_times(self, old self) and keeps_all_but_values(self, old self, dimension)
+  claim keeps_times_and_most_runs(self, old self)
+    and keeps_all_but_values(self, old self, dimension)
   claim if succeeds {
     is_extended((old @dimensions)[dimension].values, @dimensions[dimension].values, added)
   }
@@ -269,7 +270,8 @@ pub fn Form.add_values(edit self, dimension: Size, added: [Value]) {
 
 pub fn Form.change_value(edit self, choice: Choice, value: Value) {
   // The value takes the time that was typed, and stays off or on. No other time changes.
-  claim keeps_times(self, old self) and keeps_all_but_values(self, old self, choice.dimension)
+  claim keeps_times_and_most_runs(self, old self)
+    and keeps_all_but_values(self, old self, choice.dimension)
   claim if succeeds {
     @dimensions[choice.dimension].values
       == (old @dimensions)[choice.dimension].values.with_item_at(choice.value, Value {
@@ -296,7 +298,7 @@ pub fn Form.change_value(edit self, choice: Choice, value: Value) {
 
 // Switches the value off if it's on, and on if it's off.
 pub fn Form.switch_value(edit self, choice: Choice) {
-  claim keeps_rules(self, old self) and keeps_times(self, old self)
+  claim keeps_rules(self, old self) and keeps_times_and_most_runs(self, old self)
   claim keeps_all_but_values(self, old self, choice.dimension)
   claim @dimensions[choice.dimension].values
     == (old @dimensions)[choice.dimension].values.with_item_at(choice.value, Value {
@@ -307,7 +309,8 @@ pub fn Form.switch_value(edit self, choice: Choice) {
   @dimensions[choice.dimension].values[choice.value].is_off = not @value(choice).is_off
 }
 
-// A value that's switched off and on again leaves the answers as they were.
+// A value that's switched off and on again leaves the answers as they were. Nothing calls this:
+// it's here for its claim, which is about two edits in a row and so can't go on `switch_value`.
 pub fn is_same_after_switching_twice(form: Form, choice: Choice) -> Bool {
   claim result
 
@@ -396,7 +399,8 @@ pub fn Form.remove_value(edit self, removed: Choice) {
   }
 
   // No other value is lost, and no time changes.
-  claim keeps_times(self, old self) and keeps_all_but_values(self, old self, removed.dimension)
+  claim keeps_times_and_most_runs(self, old self)
+    and keeps_all_but_values(self, old self, removed.dimension)
   claim if succeeds {
     @dimensions[removed.dimension].values
       == (old @dimensions)[removed.dimension].values.without(removed.value)
@@ -440,7 +444,8 @@ pub fn Form.remove_value(edit self, removed: Choice) {
 
 // Removes the dimension and its forbidden pairs. A must-run keeps the values that it has in others.
 pub fn Form.remove_dimension(edit self, removed: Size) {
-  claim @dimensions == (old @dimensions).without(removed) and keeps_times(self, old self)
+  claim @dimensions == (old @dimensions).without(removed)
+    and keeps_times_and_most_runs(self, old self)
 
   // The forbidden pairs are the earlier ones, by name, apart from those that had this dimension.
   claim every names: (Name, Name) {

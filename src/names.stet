@@ -63,7 +63,7 @@ pub spec fn keeps_rules(form: Form, earlier: Form) -> Bool {
   form.forbidden == earlier.forbidden and form.must_runs == earlier.must_runs
 }
 
-pub spec fn keeps_times(form: Form, earlier: Form) -> Bool {
+pub spec fn keeps_times_and_most_runs(form: Form, earlier: Form) -> Bool {
   form.base_minutes == earlier.base_minutes
     and form.allowance == earlier.allowance
     and form.most_runs == earlier.most_runs
