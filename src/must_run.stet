@@ -3,10 +3,7 @@ import ./form { Combination, Form, Job }
 import ./greedy
 import ./search
 import ./tally { Tally }
-import ./terms {
-  are_all_needed, has_combination, includes_must_runs, is_acceptable, is_must_run_job, is_needed,
-  is_permitted, machine_time,
-}
+import ./terms { has_combination, includes_must_runs, is_must_run_job, is_permitted }
 
 // What to aim for in the dimensions that the must-runs leave open.
 pub type Goal = most_pairs | least_time
@@ -32,40 +29,6 @@ pub fn make_jobs(form: Form, goal: Goal, earlier: [Job] = []) -> List<Job> {
   }
 
   built
-}
-
-// Drops jobs until each one has a must-run that no other has.
-pub fn drop_spare_jobs(form: Form, edit built: List<Job>) {
-  proved require is_acceptable(form, built)
-  claim is_acceptable(form, built) and are_all_needed(form, built)
-  claim machine_time(form, built) <= machine_time(form, old built)
-
-  while find_spare_job(form, built) is some(at) {
-    invariant machine_time(form, built) <= machine_time(form, old built)
-
-    _ = built.remove(at)
-  }
-}
-
-fn find_spare_job(form: Form, built: [Job]) -> Size? {
-  claim if result is some(at) {
-    at < built.size and not is_needed(form, built, at)
-  } else {
-    are_all_needed(form, built)
-  }
-
-  for at in 0..built.size {
-    if not has_own_must_run(form, built, at) { return at }
-  }
-
-  none
-}
-
-pub fn has_own_must_run(form: Form, built: [Job], at: Size) -> Bool {
-  require at < built.size
-  claim result == is_needed(form, built, at)
-
-  form.must_runs.any(must_run => is_only_in(must_run, built, at))
 }
 
 pub fn is_only_in(must_run: Combination, built: [Job], at: Size) -> Bool {

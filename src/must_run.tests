@@ -41,11 +41,3 @@ test "a must-run is included exactly when some permitted job has it" (sketch: Sk
       == permitted.any(job => model.agrees(job, must_run))
   }
 }
-
-test "a job is dropped if the others have all of its must-runs" {
-  var form = platforms()
-  for names in ["linux", "arm"] { form.add_must_run(picks(form, names)) }
-  var built: List<Job> = [[0, 0, 0], [1, 0, 0], [0, 0, 1], [2, 1, 0]]
-  drop_spare_jobs(form, edit built)
-  expect built == [[0, 0, 1], [2, 1, 0]]
-}

@@ -1,14 +1,14 @@
 // Builds a run that tests some of what the earlier runs of a rotation left.
 import ./cover
 import ./form { Form, Job, Minutes, Pair }
+import ./idle
 import ./must_run
 import ./refine
 import ./regroup
 import ./selection { Selection }
 import ./terms {
-  are_new_in, has_new_pairs, has_no_idle_job, is_acceptable, is_later_run, is_needed,
-  is_out_of_reach, is_permitted, is_tested, machine_time, no_change_tests_more, nothing_new_fits,
-  tests_as_much, tests_new_pair,
+  are_new_in, has_new_pairs, has_no_idle_job, is_acceptable, is_later_run, is_out_of_reach,
+  is_permitted, is_tested, machine_time, no_change_tests_more, nothing_new_fits, tests_as_much,
 }
 
 pub type Outcome = found(Selection) | none_fits | cut_short
@@ -100,48 +100,10 @@ fn fill_up(
   var jobs = copy start
   loop {
     run = selection.spend_the_rest(form, earlier, jobs, candidates, allowance, steps)
-    jobs = without_idle_jobs(form, earlier, run.jobs)
+    jobs = copy run.jobs
+    idle.drop_jobs(form, edit jobs, keep_for: :must_runs_or_new_pairs(earlier))
     if jobs != run.jobs { continue }
     jobs = refine.improved_run(form, earlier, jobs, allowance)
     if jobs == run.jobs { return run }
   }
-}
-
-spec fn keeps_new_pairs(earlier: [List<Size>], before: [List<Size>], after: [List<Size>]) -> Bool {
-  every pair: Pair {
-    if is_tested(before, pair) { is_tested(earlier, pair) or is_tested(after, pair) }
-  }
-}
-
-fn without_idle_jobs(form: Form, earlier: [Job], run: [Job]) -> List<Job> {
-  proved require is_acceptable(form, run)
-  claim is_acceptable(form, result) and machine_time(form, result) <= machine_time(form, run)
-  claim has_no_idle_job(form, earlier, result) and keeps_new_pairs(earlier, run, result)
-
-  var jobs = copy run
-  while find_idle_job(form, earlier, jobs) is some(at) {
-    invariant is_acceptable(form, jobs) and machine_time(form, jobs) <= machine_time(form, run)
-
-    _ = jobs.remove(at)
-  }
-
-  jobs
-}
-
-fn find_idle_job(form: Form, earlier: [Job], run: [Job]) -> Size? {
-  claim if result is some(at) {
-    at < run.size
-      and not is_needed(form, run, at)
-      and not tests_new_pair(earlier + run[..at], run[at])
-  } else {
-    has_no_idle_job(form, earlier, run)
-  }
-
-  for at, job in run {
-    if not (must_run.has_own_must_run(form, run, at) or cover.adds_pair(earlier + run[..at], job)) {
-      return at
-    }
-  }
-
-  none
 }

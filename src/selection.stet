@@ -1,6 +1,7 @@
 // Chooses the jobs to keep when the full list takes too long.
 import ./cover
 import ./form { Form, Job, Minutes, Pair }
+import ./idle
 import ./must_run
 import ./quickest
 import ./regroup
@@ -181,7 +182,7 @@ fn usual_start(form: Form, allowance: Minutes, steps: Size) -> Selection {
   var jobs = if form.total_minutes(quick) < form.total_minutes(useful) { quick } else { useful }
   var steps_left = steps
   regroup.improve(form, edit jobs, edit steps_left)
-  must_run.drop_spare_jobs(form, edit jobs)
+  idle.drop_jobs(form, edit jobs, keep_for: :must_runs)
   Selection { jobs, was_cut_short: steps_left == 0 }
 }
 
