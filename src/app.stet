@@ -28,7 +28,7 @@ pub type Rule = forbidden_pair | must_run
 // A rule that's being put together. `row` is the dimension that the cursor is on.
 pub data Picker { rule: Rule, picks: Combination, row: Size = 0 }
 
-pub type Dialog = prompt(Prompt) | picker(Picker)
+pub type Dialog = prompt(Prompt) | picker(Picker) | export
 
 // Moves the pick through the dimension's values, with "any" between the last and the first.
 pub fn Picker.step(edit self, form: Form, steps: Int) {
@@ -54,7 +54,6 @@ pub type App {
   pub readonly answers_name: Text,
   pub save_problem: Text? = none,
   pub readonly export_name: Text,
-  pub is_confirming_export: Bool = false,
 }
   // Whatever changes the answers keeps the earlier ones for undo, and nothing else is kept or lost.
   claim every method except [undo] {
@@ -111,21 +110,13 @@ pub fn App.start_rule(edit self, rule: Rule) {
 
 pub fn App.close_dialog(edit self) {
   @dialog = none
-  @is_confirming_export = false
   @problem.clear()
 }
 
-// Applies the open dialog's answer. If that's refused, the dialog stays open to be corrected.
-pub fn App.submit(edit self) {
-  dialog = @dialog else return
+// If the answer is refused, here or in a picker, the dialog stays open to be corrected.
+pub fn App.submit_prompt(edit self, prompt: Prompt) {
   var changed = @form
-  match dialog {
-    :prompt(prompt) => fill_in(edit changed, prompt)
-    :picker(picker) => match picker.rule {
-      :forbidden_pair => changed.forbid(picker.picks)
-      :must_run => changed.add_must_run(picker.picks)
-    }
-  } catch e {
+  fill_in(edit changed, prompt) catch e {
     @problem = match e {
       Refusal(refusal) => refusal.message
       typed.Mistake(mistake) => mistake.message
@@ -134,6 +125,23 @@ pub fn App.submit(edit self) {
     return
   }
 
+  @accept(changed)
+}
+
+pub fn App.submit_picker(edit self, picker: Picker) {
+  var changed = @form
+  match picker.rule {
+    :forbidden_pair => changed.forbid(picker.picks)
+    :must_run => changed.add_must_run(picker.picks)
+  } catch refusal {
+    @problem = refusal.message
+    return
+  }
+
+  @accept(changed)
+}
+
+fn App.accept(edit self, take changed: Form) {
   @row = @row_added_in(changed) else @row
   @change_to(changed)
   @close_dialog()

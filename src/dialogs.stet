@@ -9,7 +9,7 @@ import ./styles
 
 const width: ui.Length = :fixed(70)
 
-pub fn show(edit app: App) {
+pub fn show(edit app: App, plan: Frozen<Plan>?, export: fn(Plan) fails NotExported) {
   edit dialog = app.dialog else return
   var is_submitted = false, is_canceled = false
   match edit dialog {
@@ -28,10 +28,25 @@ pub fn show(edit app: App) {
       is_submitted = ui.is_pressed(:enter)
       is_canceled = footer(app.problem)
     })
+    :export => ui.dialog("export", "Export", width, () => {
+      ui.text("Write the job list to {app.export_name}, in place of any file of that name?")
+      ui.column(padding: (0, 1), children: () => results.status(plan))
+      is_submitted = ui.is_pressed(:enter)
+      is_canceled = footer(app.problem)
+    })
   }
 
-  if is_submitted { app.submit() }
+  if is_submitted { submit(edit app, plan, export) }
   if is_canceled { app.close_dialog() }
+}
+
+fn submit(edit app: App, plan: Frozen<Plan>?, export: fn(Plan) fails NotExported) {
+  dialog = app.dialog else return
+  match dialog {
+    :prompt(prompt) => app.submit_prompt(prompt)
+    :picker(picker) => app.submit_picker(picker)
+    :export => export_now(edit app, plan, export)
+  }
 }
 
 fn pick_values(edit picker: Picker, form: Form) {
@@ -59,15 +74,6 @@ fn pick_values(edit picker: Picker, form: Form) {
 
   if ui.is_pressed(:right) or ui.is_pressed(:char(' ')) { picker.step(form, 1) }
   if ui.is_pressed(:left) { picker.step(form, -1) }
-}
-
-pub fn confirm_export(edit app: App, plan: Frozen<Plan>?, export: fn(Plan) fails NotExported) {
-  ui.dialog("export", "Export", width, () => {
-    ui.text("Write the job list to {app.export_name}, in place of any file of that name?")
-    ui.column(padding: (0, 1), children: () => results.status(plan))
-    if ui.is_pressed(:enter) { export_now(edit app, plan, export) }
-    if footer(app.problem) { app.close_dialog() }
-  })
 }
 
 fn export_now(edit app: App, plan: Frozen<Plan>?, export: fn(Plan) fails NotExported) {

@@ -35,13 +35,12 @@ pub fn show(edit app: App, plan: Frozen<Plan>?, export: fn(Plan) fails NotExport
 
   results.status(plan)
   if ui.is_pressed(:char('u'), help: "undo") { app.undo() }
-  if ui.is_pressed(:char('e'), help: "export") { app.is_confirming_export = true }
+  if ui.is_pressed(:char('e'), help: "export") { app.dialog = :export }
   if ui.is_pressed(:char('q'), help: "quit") { ui.quit() }
   if app.save_problem is some(problem) { ui.text("Not saved: {problem}", style: styles.bad) }
   if not app.notice.is_empty() { ui.text(app.notice, style: styles.caution) }
   ui.key_help()
-  dialogs.show(edit app)
-  if app.is_confirming_export { dialogs.confirm_export(edit app, plan, export) }
+  dialogs.show(edit app, plan, export)
 }
 
 fn page_tabs(edit app: App) {
