@@ -4,7 +4,7 @@ import server/scenarios { CommandResult, read_file, run_command, write_file }
 import ./form { Form, RunCount }
 import ./main
 import ./samples {
-  Outage, Sketch, picks, plain_form, small_form, switch, with_slow_macos, with_stranded_s390x,
+  Outage, Sketch, picks, plain_form, small_form, small_rotation, switch, with_stranded_s390x,
 }
 
 // What's printed and what's exported, as a build system would read them.
@@ -26,9 +26,9 @@ fn failure(message: Str) -> CommandResult {
 
 test "builds get the runs in turn, and no file changes" with scenarios {
   scenarios.run(main.main, autostart: false, () => {
-    saved = answers.encode(with_slow_macos())
+    saved = answers.encode(small_rotation())
     write_file("matrix.json", saved)
-    jobs = exported(with_slow_macos()).jobs
+    jobs = exported(small_rotation()).jobs
     first = Printed { run: 1, runs: 3, minutes: 40, jobs: copy jobs[..4] }
     for build in [1, 4, 1_000_000_000_000] { expect printed("--build {build}") == first }
     expect printed("--build 5") == Printed { run: 2, runs: 3, minutes: 25, jobs: [jobs[4]] }
@@ -70,7 +70,7 @@ test "without answers or jobs, it only says why" with scenarios {
     var impossible = plain_form([1, 1])
     impossible.forbid(picks(impossible, "v0.0 v1.0"))
     for (form, why) in [
-      (with_slow_macos(allowance: 5), "None fits within the allowance."),
+      (small_form(allowance: 5, most_runs: 5), "None fits within the allowance."),
       (plain_form([2]), "It takes at least two dimensions to make pairs."),
       (impossible, "No job is possible: every combination has a forbidden pair."),
     ] {
@@ -84,7 +84,7 @@ test "without answers or jobs, it only says why" with scenarios {
 
 test "a build has no value that's off, and says so" with scenarios {
   scenarios.run(main.main, autostart: false, () => {
-    var form = with_slow_macos()
+    var form = small_rotation()
     switch(edit form, "macos")
     write_file("matrix.json", answers.encode(form))
     list = exported(form)
@@ -134,14 +134,14 @@ test "a build's JSON shows that its run is over the allowance" with scenarios {
 }
 
 test "a search that was cut short isn't taken to show that no job fits" {
-  plan = Plan(with_slow_macos(allowance: 5), search_steps: 0)
+  plan = Plan(small_form(allowance: 5, most_runs: 5), search_steps: 0)
   expect plan.jobs == [] and summary.why_no_jobs(plan).contains("cut short")
   expect summary.in_full(plan).contains("The search was cut short")
 }
 
 test "a bad build number, or --build with --out, is a bad option" with scenarios {
   scenarios.run(main.main, autostart: false, () => {
-    write_file("matrix.json", answers.encode(with_slow_macos()))
+    write_file("matrix.json", answers.encode(small_rotation()))
     for rest in ["0", "x", "-1", "2.5", "1000000000001", "", "1 --out a.json"] {
       ended = run_command("--build {rest}")
       expect ended.exit_code == 2 and ended.stdout == "" and ended.stderr.contains("--build")

@@ -1,5 +1,5 @@
 import ./form { RunCount, Value }
-import ./samples { Sketch, picks, plain_form, rotating, switch, with_slow_macos }
+import ./samples { Sketch, picks, plain_form, real_project, small_rotation, switch }
 
 test "a partial list says what it leaves out" {
   var form = plain_form([2, 2])
@@ -20,7 +20,7 @@ test "a partial list says what it leaves out" {
 }
 
 test "each job has its run, and the other fields are about the whole rotation" {
-  list = json.decode<JobList>(encode(Plan(with_slow_macos())))
+  list = json.decode<JobList>(encode(Plan(small_rotation())))
   expect list.jobs.map(job => job.run) == [1, 1, 1, 1, 2, 3]
   expect list.run_minutes == [40, 25, 25] and list.minutes == 90 and list.allowance_minutes == 40
   expect list.coverage is :full and list.untested_pairs == [] and list.untested_values == []
@@ -45,16 +45,7 @@ test "the file has the plan's jobs and coverage" (sketch: Sketch, most_runs: Run
 }
 
 test "values that are off are listed in the form's order, and switching them on undoes it all" {
-  lines: List<Str> = [
-    "os: linux, windows +10, macos +25, freebsd +5",
-    "cpu: x86_64, arm64 +5, s390x +60",
-    "db: postgres, mysql, sqlite, mssql +8",
-    "python: 3.10, 3.11, 3.12, 3.13",
-    "tls: openssl, libressl",
-  ]
-  var form = rotating(lines, 0, 1)
-  form.allowance = none
-  for name in ["windows", "macos", "freebsd", "mssql"] { form.forbid(picks(form, "s390x {name}")) }
+  var form = real_project()
   at_first = Plan(form)
   expect at_first.usable.size == 110
 

@@ -1,6 +1,5 @@
-import ./form { Choice, Value }
 import ./model
-import ./samples { Sketch, picks, platforms }
+import ./samples { Sketch, picks, platforms, with_slow_arm }
 
 test "must-runs share a job where they can" {
   var form = platforms()
@@ -24,8 +23,7 @@ test "a must-run that can't be run gets no job" {
 }
 
 test "the open dimensions go to new pairs, or to quick values" {
-  var form = platforms()
-  form.change_value(Choice { dimension: 1, value: 1 }, Value { name: "arm", extra_minutes: 30 })
+  var form = with_slow_arm()
   for names in ["linux mysql", "linux sqlite"] { form.add_must_run(picks(form, names)) }
   expect make_jobs(form, :most_pairs) == [[0, 0, 1], [0, 1, 2]]
   expect make_jobs(form, :least_time) == [[0, 0, 1], [0, 0, 2]]

@@ -1,7 +1,7 @@
 import ./form { Choice, Minutes, RunCount, Value }
 import ./model
 import ./samples {
-  OpenSketch, Outage, Sketch, picks, plain_form, platforms, switch, with_slow_oracle,
+  OpenSketch, Outage, Sketch, picks, plain_form, platforms, switch, with_slow_arm, with_slow_oracle,
 }
 
 fn pairs_that_are_on(form: Form, pairs: [Pair]) -> List<Pair> {
@@ -100,15 +100,14 @@ test "must-runs that fit in separate jobs aren't put in one that's too slow" {
 }
 
 test "one more minute isn't wasted on a slow value that no must-run asked for" {
-  var form = platforms()
-  arm = Choice { dimension: 1, value: 1 }
-  form.change_value(arm, Value { name: "arm", extra_minutes: 30 })
+  var form = with_slow_arm()
   for names in ["linux postgres", "linux mysql"] { form.add_must_run(picks(form, names)) }
   (allowance, jobs, untested) = each((49, 4, 11), (50, 5, 10))
   form.allowance = Minutes(allowance)
   plan = Plan(form)
   expect (plan.jobs.size, plan.minutes, plan.untested.size) == (jobs, 10 * jobs, untested)
-  expect plan.usable.size == 21 and plan.untested_values == [arm] and plan.impossible_values == []
+  expect plan.usable.size == 21 and plan.impossible_values == []
+  expect form.describe(plan.untested_values) == "cpu=arm"
 }
 
 test "the list goes over its allowance only by what the must-runs have to take" (sketch: Sketch) {

@@ -1,8 +1,8 @@
-import ./samples { picks, rotating, switch }
+import ./samples { picks, switch, typed_form }
 
 // Linux has to run, and has already been tested with x86.
 fn with_linux_each_night() -> Form {
-  var form = rotating(["os: linux, windows", "cpu: x86, s390x +60, ppc +5, arm"], 0, 1)
+  var form = typed_form(["os: linux, windows", "cpu: x86, s390x +60, ppc +5, arm"])
   form.add_must_run(picks(form, "linux"))
   form
 }

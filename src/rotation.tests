@@ -1,28 +1,25 @@
 import ./form { RunCount }
 import ./model
 import ./plan { Plan }
-import ./samples { OpenSketch, Sketch, picks, rotating, with_slow_macos }
+import ./samples { OpenSketch, Sketch, picks, real_project, small_form, small_rotation, typed_form }
 
 fn untested_values(plan: Plan) -> Text { plan.form.describe(plan.untested_values) }
 
 test "slow jobs take turns, in as many runs as are allowed" {
-  plan = Plan(with_slow_macos())
+  plan = Plan(small_rotation())
   expect plan.run_minutes() == [40, 25, 25] and plan.minutes == 90 and plan.coverage() is :full
   expect plan.runs[0].sorted() == [[0, 0], [0, 1], [1, 0], [1, 1]]
   expect plan.runs[1..] == [[[2, 0]], [[2, 1]]] and plan.minutes_over_allowance() is none
 
-  two = Plan(with_slow_macos(most_runs: 2))
+  two = Plan(small_form(allowance: 40, most_runs: 2))
   expect two.run_minutes() == [40, 25] and two.untested.size == 1 and untested_values(two) == ""
-  one = Plan(with_slow_macos(most_runs: 1))
+  one = Plan(small_form(allowance: 40, most_runs: 1))
   expect one.run_minutes() == [40] and untested_values(one) == "os=macos"
-
-  var unlimited = with_slow_macos()
-  unlimited.allowance = none
-  expect Plan(unlimited).run_minutes() == [90]
+  expect Plan(small_form(most_runs: 5)).run_minutes() == [90]
 }
 
 test "a must-run is in every run, and a list that's over the allowance is the only run" {
-  var form = with_slow_macos()
+  var form = small_rotation()
   form.add_must_run(picks(form, "linux x86"))
   var plan = Plan(form)
   expect plan.run_minutes() == [40, 35, 35] and plan.minutes == 110 and plan.coverage() is :full
@@ -38,7 +35,8 @@ test "a must-run is in every run, and a list that's over the allowance is the on
 }
 
 test "a must-run that fills a run is filled in differently each time" {
-  var form = rotating(["os: linux, windows", "cpu: x86, arm, ppc +5"], 15, 31)
+  var form =
+    typed_form(["os: linux, windows", "cpu: x86, arm, ppc +5"], allowance: 15, most_runs: 31)
   form.add_must_run(picks(form, "linux"))
   plan = Plan(form)
   expect plan.runs.sorted() == [[[0, 0]], [[0, 1]], [[0, 2]]] and plan.minutes == 35
@@ -46,7 +44,7 @@ test "a must-run that fills a run is filled in differently each time" {
 }
 
 test "must-runs are shared out differently from run to run" {
-  var form = rotating(["os: linux, windows", "db: pg, mysql"], 20, 31)
+  var form = typed_form(["os: linux, windows", "db: pg, mysql"], allowance: 20, most_runs: 31)
   for name in ["linux", "pg", "mysql"] { form.add_must_run(picks(form, name)) }
   plan = Plan(form)
   runs = plan.runs.map(run => run.sorted())
@@ -54,21 +52,8 @@ test "must-runs are shared out differently from run to run" {
   expect runs.has([[0, 0], [1, 1]]) and runs.has([[0, 1], [1, 0]])
 }
 
-fn real_project(allowance: Minutes, most_runs: RunCount) -> Form {
-  lines: List<Str> = [
-    "os: linux, windows +10, macos +25, freebsd +5",
-    "cpu: x86_64, arm64 +5, s390x +60",
-    "db: postgres, mysql, sqlite, mssql +8",
-    "python: 3.10, 3.11, 3.12, 3.13",
-    "tls: openssl, libressl",
-  ]
-  var form = rotating(lines, allowance, most_runs)
-  for name in ["windows", "macos", "freebsd", "mssql"] { form.forbid(picks(form, "s390x {name}")) }
-  form
-}
-
 test "a real project's slow processor gets its turn, unless no run has time for it" {
-  var form = real_project(300, 7)
+  var form = real_project(allowance: 300, most_runs: 7)
   form.add_must_run(picks(form, "linux x86_64 postgres 3.13"))
   var plan = Plan(form)
   expect plan.runs.size == 3 and plan.coverage() is :full and plan.usable.size == 110
@@ -88,7 +73,7 @@ test "a value that's too slow ever to fit doesn't waste the other values' nights
     "db: pg, mysql, sqlite",
     "python: 3.10, 3.11, 3.12, 3.13",
   ]
-  var form = rotating(lines, 20, 31)
+  var form = typed_form(lines, allowance: 20, most_runs: 31)
   for name in ["linux", "windows"] { form.add_must_run(picks(form, name)) }
   plan = Plan(form)
   expect plan.runs[0] == [[0, 0, 0, 0], [1, 1, 1, 0]]
@@ -100,7 +85,7 @@ test "a value that's too slow ever to fit doesn't waste the other values' nights
 }
 
 test "a real project's must-runs that nearly fill each run still take few nights" {
-  var form = real_project(70, 31)
+  var form = real_project(allowance: 70, most_runs: 31)
   for name in ["linux", "windows", "macos"] { form.add_must_run(picks(form, name)) }
   plan = Plan(form)
   expect plan.usable.size == 110 and plan.untested.size == 33
@@ -109,7 +94,7 @@ test "a real project's must-runs that nearly fill each run still take few nights
 }
 
 test "a search for a later run that's cut short is reported, even if it finds none" {
-  var form = with_slow_macos(allowance: 34)
+  var form = small_form(allowance: 34, most_runs: 5)
   form.add_must_run(picks(form, "linux x86"))
   plan = Plan(form, search_steps: 2)
   expect plan.run_minutes() == [30, 20] and plan.was_cut_short

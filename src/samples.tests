@@ -25,6 +25,12 @@ pub fn platforms() -> Form {
   form
 }
 
+pub fn with_slow_arm() -> Form {
+  var form = platforms()
+  form.change_value(Choice { dimension: 1, value: 1 }, Value { name: "arm", extra_minutes: 30 })
+  form
+}
+
 // Windows and arm can only share a job by way of the slow database.
 pub fn with_slow_oracle() -> Form {
   var form = Form.new()
@@ -48,7 +54,7 @@ pub fn with_stranded_s390x() -> Form {
 }
 
 // Returns a form that has a dimension for each line, as it would be typed.
-pub fn rotating(lines: [Str], allowance: Minutes, most_runs: RunCount) -> Form {
+pub fn typed_form(lines: [Str], allowance: Minutes? = none, most_runs: RunCount = 1) -> Form {
   var form = Form.new()
   for line in lines {
     (name, typed_values) = typed.dimension(line)
@@ -60,13 +66,23 @@ pub fn rotating(lines: [Str], allowance: Minutes, most_runs: RunCount) -> Form {
   form
 }
 
-pub fn with_slow_macos(allowance: Minutes = 40, most_runs: RunCount = 5) -> Form {
-  rotating(["os: linux, windows, macos +15", "cpu: x86, arm"], allowance, most_runs)
+pub fn small_form(allowance: Minutes? = none, most_runs: RunCount = 1) -> Form {
+  typed_form(["os: linux, windows, macos +15", "cpu: x86, arm"], allowance, most_runs)
 }
 
-pub fn small_form() -> Form {
-  var form = with_slow_macos(most_runs: 1)
-  form.allowance = none
+// It takes three runs to test every pair.
+pub fn small_rotation() -> Form { small_form(allowance: 40, most_runs: 5) }
+
+pub fn real_project(allowance: Minutes? = none, most_runs: RunCount = 1) -> Form {
+  lines: List<Str> = [
+    "os: linux, windows +10, macos +25, freebsd +5",
+    "cpu: x86_64, arm64 +5, s390x +60",
+    "db: postgres, mysql, sqlite, mssql +8",
+    "python: 3.10, 3.11, 3.12, 3.13",
+    "tls: openssl, libressl",
+  ]
+  var form = typed_form(lines, allowance, most_runs)
+  for name in ["windows", "macos", "freebsd", "mssql"] { form.forbid(picks(form, "s390x {name}")) }
   form
 }
 

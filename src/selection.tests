@@ -1,14 +1,7 @@
 import ./cover
-import ./form { Choice, Value }
 import ./model
 import ./plan { Plan }
-import ./samples { OpenSketch, Sketch, picks, platforms }
-
-fn with_slow_arm() -> Form {
-  var form = platforms()
-  form.change_value(Choice { dimension: 1, value: 1 }, Value { name: "arm", extra_minutes: 30 })
-  form
-}
+import ./samples { OpenSketch, Sketch, picks, with_slow_arm }
 
 test "a job takes the base time plus its values' extra time" {
   expect with_slow_arm().total_minutes([[0, 0, 0], [0, 1, 0]]) == 10 + 40

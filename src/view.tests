@@ -5,8 +5,8 @@ import ./cover
 import ./form { BaseMinutes, Form, Minutes, RunCount, Value }
 import ./model
 import ./samples {
-  Outage, Sketch, picks, plain_form, platforms, rotating, small_form, switch, values,
-  with_slow_macos, with_slow_oracle, with_stranded_s390x,
+  Outage, Sketch, picks, plain_form, platforms, small_form, small_rotation, switch, typed_form,
+  values, with_slow_oracle, with_stranded_s390x,
 }
 import ./selection
 import ./typed
@@ -113,7 +113,7 @@ test "the most runs is refused unless it's from 1 to 31, and can be undone" {
 }
 
 test "the Time page's answers line up, and are shown whole" (columns: Columns) {
-  var form = with_slow_macos(allowance: 1_000_000_000, most_runs: 31)
+  var form = small_form(allowance: 1_000_000_000, most_runs: 31)
   form.base_minutes = 999_999_999
   var visit = Visit(form, (columns, 24))
   rows = visit.press("4").lines().filter(line => line.starts_with("│"))
@@ -300,7 +300,7 @@ test "no keys or clicks make the form panic, on a screen of any size" (
   rows: u8,
   choices: List<u8>,
 ) {
-  var visit = Visit(each(platforms(), with_slow_macos()), (Int(columns), Int(rows)))
+  var visit = Visit(each(platforms(), small_rotation()), (Int(columns), Int(rows)))
   visit.press("")
   for choice in choices.first_items(100) {
     events = visit.session.active_events()
@@ -338,13 +338,13 @@ test "an allowance that's too small shows what goes untested, and never says ful
 }
 
 test "a click opens the Jobs page, which says so if no job fits" {
-  var visit = Visit(with_slow_macos(allowance: 9, most_runs: 1))
+  var visit = Visit(small_form(allowance: 9, most_runs: 1))
   expect page_rows(visit.click("5 Jobs")) == ["No job on the list fits within the allowance."]
   expect visit.app.page == :jobs
 }
 
 test "if full coverage takes longer than an allowance can be, the form says to clear it" {
-  var form = with_slow_macos(allowance: 0, most_runs: 1)
+  var form = small_form(allowance: 0, most_runs: 1)
   form.base_minutes = 200_000_000
   var visit = Visit(form)
   expect visit.press("6")
@@ -590,7 +590,7 @@ fn page_rows(screen: Str) -> List<Text> {
 }
 
 test "a rotation is shown run by run, and its verdict is for the runs together" {
-  var visit = Visit(with_slow_macos())
+  var visit = Visit(small_rotation())
   screen = visit.press("5")
   expect screen.contains(
     "3 runs, 6 jobs, longest run 40 min. For the runs together, not one night:"
@@ -605,7 +605,7 @@ test "a rotation is shown run by run, and its verdict is for the runs together" 
 }
 
 test "a rotation that's too short shows what no run tests" {
-  var visit = Visit(with_slow_macos(most_runs: 2))
+  var visit = Visit(small_form(allowance: 40, most_runs: 2))
   screen = visit.press("6")
   expect screen.contains("2 runs, 5 jobs, longest run 40 min.") and not screen.contains("in no job")
   expect screen.lines().has("Partial coverage: 1 of 6 usable pairs untested.")
@@ -617,7 +617,7 @@ test "a rotation that's too short shows what no run tests" {
 }
 
 test "one run is shown in the same way, however many are allowed" {
-  var form = with_slow_macos(allowance: each(5, 90))
+  var form = small_form(allowance: each(5, 90), most_runs: 5)
   form.add_must_run(picks(form, "linux x86"))
   var several = Visit(form)
   form.most_runs = 1
@@ -627,7 +627,7 @@ test "one run is shown in the same way, however many are allowed" {
 }
 
 test "the Coverage page says that more runs wouldn't help, if the rotation ended early" {
-  var form = with_slow_macos(allowance: 34)
+  var form = small_form(allowance: 34, most_runs: 5)
   form.add_must_run(picks(form, "linux x86"))
   var visit = Visit(form)
   expect visit.press("6").contains("More runs wouldn't help")
@@ -635,7 +635,7 @@ test "the Coverage page says that more runs wouldn't help, if the rotation ended
   visit.search_steps = 2
   expect not visit.press("").contains("wouldn't help") and visit.press("").contains("cut short")
 
-  form = rotating(["os: linux, windows", "cpu: x86, arm, ppc +5"], 15, 31)
+  form = typed_form(["os: linux, windows", "cpu: x86, arm, ppc +5"], allowance: 15, most_runs: 31)
   form.add_must_run(picks(form, "linux"))
   visit = Visit(form)
   expect visit.press("6").contains("More runs wouldn't help")
@@ -693,7 +693,7 @@ test "a value that's off is named ahead of the others, and its pairs aren't list
 }
 
 test "full coverage is quoted without the values that are off" {
-  var form = with_slow_macos(allowance: 20, most_runs: 1)
+  var form = small_form(allowance: 20, most_runs: 1)
   switch(edit form, "macos")
   var visit = Visit(form)
   screen = visit.press("6")
