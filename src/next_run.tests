@@ -1,6 +1,6 @@
 import ./form { Choice, Value }
 import ./model
-import ./samples { OpenSketch, Sketch, picks, plain_form }
+import ./samples { OpenSketch, Sketch, SpareMinutes, picks, plain_form, tight_allowance }
 
 fn after(
   form: Form,
@@ -48,13 +48,13 @@ test "after any jobs, there's a run exactly when trying every job finds one" (
   sketch: Sketch,
   open: OpenSketch,
   numbers: List<u8>,
-  spare: u8,
+  spare: SpareMinutes,
 ) {
   form = each(sketch.form(), open.form())
   permitted = model.permitted_jobs(form)
   if permitted == [] { return }
   earlier = numbers.map(number => permitted[number % permitted.size])
-  allowance = model.least_must_run_minutes(form) + Int(spare % 60)
+  allowance = tight_allowance(form, spare)
   can_add = not model.pairs_of(earlier).has_all(model.pairs_within_reach(form, allowance))
   match after(form, earlier, allowance) {
     :found(run) => {

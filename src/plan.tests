@@ -1,7 +1,8 @@
 import ./form { Choice, Minutes, RunCount, Value }
 import ./model
 import ./samples {
-  OpenSketch, Outage, Sketch, picks, plain_form, platforms, switch, with_slow_arm, with_slow_oracle,
+  OpenSketch, Outage, Sketch, SpareMinutes, picks, plain_form, platforms, switch, tight_allowance,
+  with_slow_arm, with_slow_oracle,
 }
 
 fn pairs_that_are_on(form: Form, pairs: [Pair]) -> List<Pair> {
@@ -167,12 +168,12 @@ test "switching values off gives the runs that deleting them would" (
   open: OpenSketch,
   outage: Outage,
   most_runs: RunCount,
-  spare: u8,
+  spare: SpareMinutes,
   few_steps: u8,
 ) {
   var form = outage.applied_to(each(sketch.form(), open.form()))
-  tight = model.least_must_run_minutes(form) + Int(spare % 60)
-  form.allowance = each(form.allowance, Minutes(tight))
+  tight = tight_allowance(form, spare)
+  form.allowance = each(form.allowance, tight)
   form.most_runs = most_runs
   steps = each(selection.search_steps, Size(few_steps))
   plan = Plan(form, steps)

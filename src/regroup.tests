@@ -1,6 +1,8 @@
 import ./form { Choice }
 import ./model
-import ./samples { OpenSketch, Sketch, picks, plain_form, with_slow_oracle }
+import ./samples {
+  OpenSketch, Sketch, SpareMinutes, picks, plain_form, tight_allowance, with_slow_oracle,
+}
 
 fn improved(form: Form, steps: Size) -> (List<Job>, Size) {
   var best = must_run.make_jobs(form, :most_pairs), steps_left = steps
@@ -53,10 +55,10 @@ test "must-runs are shared out differently to make room for a pair" {
 test "there's room for a pair exactly when trying every job finds some" (
   sketch: Sketch,
   open: OpenSketch,
-  spare: u8,
+  spare: SpareMinutes,
 ) {
   form = each(sketch.form(), open.form())
-  allowance = model.least_must_run_minutes(form) + Int(spare % 60)
+  allowance = tight_allowance(form, spare)
   permitted = model.permitted_jobs(form)
   within_reach = model.pairs_within_reach(form, allowance)
   for pair in model.pairs_of(permitted) {

@@ -1,7 +1,10 @@
 import ./form { RunCount }
 import ./model
 import ./plan { Plan }
-import ./samples { OpenSketch, Sketch, picks, real_project, small_form, small_rotation, typed_form }
+import ./samples {
+  OpenSketch, Sketch, SpareMinutes, picks, real_project, small_form, small_rotation,
+  tight_allowance, typed_form,
+}
 
 fn untested_values(plan: Plan) -> Text { plan.form.describe(plan.untested_values) }
 
@@ -103,10 +106,15 @@ test "a search for a later run that's cut short is reported, even if it finds no
 }
 
 // Half of the allowances leave little room beside the must-runs.
-fn rotating_form(sketch: Sketch, open: OpenSketch, spare: u8, most_runs: RunCount) -> Form {
+fn rotating_form(
+  sketch: Sketch,
+  open: OpenSketch,
+  spare: SpareMinutes,
+  most_runs: RunCount,
+) -> Form {
   var form = each(sketch.form(), open.form())
-  tight = model.least_must_run_minutes(form) + Int(spare % 60)
-  form.allowance = Minutes(each(form.allowance else 45, tight))
+  tight = tight_allowance(form, spare)
+  form.allowance = each(form.allowance else 45, tight)
   form.most_runs = most_runs
   form
 }
@@ -114,7 +122,7 @@ fn rotating_form(sketch: Sketch, open: OpenSketch, spare: u8, most_runs: RunCoun
 test "a rotation agrees with trying every job" (
   sketch: Sketch,
   open: OpenSketch,
-  spare: u8,
+  spare: SpareMinutes,
   most_runs: RunCount,
 ) {
   form = rotating_form(sketch, open, spare, most_runs)
@@ -138,7 +146,7 @@ test "a rotation agrees with trying every job" (
 test "raising the most runs never changes the earlier ones, however few steps a search has" (
   sketch: Sketch,
   open: OpenSketch,
-  spare: u8,
+  spare: SpareMinutes,
   most_runs: RunCount,
   few_steps: u8,
 ) {

@@ -1,5 +1,6 @@
 // Forms for the other tests to use.
 import ./form { Choice, Combination, Form, Minutes, RunCount, Value, choices_in }
+import ./model
 import ./typed
 
 // Returns a value for each word.
@@ -169,6 +170,13 @@ pub fn Outage.applied_to(self, take form: Form) -> Form {
   }
 
   form
+}
+
+pub type SpareMinutes = Int where 0 <= it < 60
+
+// Returns an allowance that leaves little room beside the must-runs.
+pub fn tight_allowance(form: Form, spare: SpareMinutes) -> Minutes {
+  Minutes(model.least_must_run_minutes(form) + spare)
 }
 
 // Forbids any two of these dimensions to have values at the same position.

@@ -5,8 +5,8 @@ import ./cover
 import ./form { BaseMinutes, Form, Minutes, RunCount, Value }
 import ./model
 import ./samples {
-  Outage, Sketch, picks, plain_form, platforms, small_form, small_rotation, switch, typed_form,
-  values, with_slow_oracle, with_stranded_s390x,
+  Outage, Sketch, SpareMinutes, picks, plain_form, platforms, small_form, small_rotation, switch,
+  tight_allowance, typed_form, values, with_slow_oracle, with_stranded_s390x,
 }
 import ./selection
 import ./typed
@@ -649,11 +649,10 @@ data ListedRuns is Json { run_minutes: List<Int>, jobs: List<ListedJob> }
 test "the screen and the export have the same runs" (
   sketch: Sketch,
   most_runs: RunCount,
-  spare: u8,
+  spare: SpareMinutes,
 ) {
   var form = sketch.form()
-  allowance = model.least_must_run_minutes(form) + Int(spare % 60)
-  form.allowance = Minutes(allowance)
+  form.allowance = tight_allowance(form, spare)
   form.most_runs = most_runs
   listed = json.decode<ListedRuns>(export.encode(Plan(form)))
   if listed.jobs == [] { return }
