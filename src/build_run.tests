@@ -1,18 +1,11 @@
 // These tests run the real main on a simulated machine, with no terminal.
-import json { Json }
 import server/scenarios { CommandResult, read_file, run_command, write_file }
 import ./form { Form, RunCount }
 import ./main
+import ./read_back { Printed, export_of }
 import ./samples {
   Outage, Sketch, picks, plain_form, small_form, small_rotation, switch, with_stranded_s390x,
 }
-
-// What's printed and what's exported, as a build system would read them.
-data ListedJob { run: Int, values: Map<Text, Text>, minutes: Int, must_run: Bool }
-data Printed is Json { run: Int, runs: Int, minutes: Int, jobs: List<ListedJob> }
-data Exported is Json { run_minutes: List<Int>, jobs: List<ListedJob> }
-
-fn exported(form: Form) -> Exported { json.decode<Exported>(export.encode(Plan(form))) }
 
 fn printed(arguments: Str) -> Printed {
   ended = run_command(arguments)
@@ -28,10 +21,18 @@ test "builds get the runs in turn, and no file changes" with scenarios {
   scenarios.run(main.main, autostart: false, () => {
     saved = answers.encode(small_rotation())
     write_file("matrix.json", saved)
-    jobs = exported(small_rotation()).jobs
-    first = Printed { run: 1, runs: 3, minutes: 40, jobs: copy jobs[..4] }
+    jobs = export_of(Plan(small_rotation())).jobs
+    first = Printed {
+      run: 1,
+      runs: 3,
+      minutes: 40,
+      allowance_minutes: 40,
+      jobs: copy jobs[..4],
+      invalid_must_runs: [],
+    }
+
     for build in [1, 4, 1_000_000_000_000] { expect printed("--build {build}") == first }
-    expect printed("--build 5") == Printed { run: 2, runs: 3, minutes: 25, jobs: [jobs[4]] }
+    expect printed("--build 5") == Printed { ..first, run: 2, minutes: 25, jobs: [jobs[4]] }
     expect run_command("--build 3").stderr.lines() == [
       "3 runs, 6 jobs, longest run 40 min. For the runs together, not one night:",
       "Full coverage of 6 usable pairs.",
@@ -87,9 +88,17 @@ test "a build has no value that's off, and says so" with scenarios {
     var form = small_rotation()
     switch(edit form, "macos")
     write_file("matrix.json", answers.encode(form))
-    list = exported(form)
+    list = export_of(Plan(form))
     expect list.run_minutes == [40] and list.jobs.all(job => job.values["os"] != "macos")
-    expect printed("--build 2") == Printed { run: 1, runs: 1, minutes: 40, jobs: list.jobs }
+    expect printed("--build 2") == Printed {
+      run: 1,
+      runs: 1,
+      minutes: 40,
+      allowance_minutes: 40,
+      jobs: list.jobs,
+      invalid_must_runs: [],
+    }
+
     expect run_command("--build 2").stderr.lines()
       == ["4 jobs, 40 min. Full coverage of 4 usable pairs.", "1 value in no job: os=macos (off)"]
 
@@ -159,17 +168,21 @@ test "builds get the export's runs in order, however often they have gone round"
   var form = sketch.form()
   form.most_runs = most_runs
   plan = Plan(form)
-  list = exported(form)
+  list = export_of(plan)
   runs = list.run_minutes.size
   for at, minutes in list.run_minutes {
     text = encode(plan, BuildNumber(Int(rounds) * runs + at + 1))
     jobs = list.jobs.filter(job => job.run == at + 1)
-    expect json.decode<Printed>(text) == Printed { run: at + 1, runs, minutes, jobs }
+    expect json.decode<Printed>(text) == Printed {
+      run: at + 1,
+      runs,
+      minutes,
+      allowance_minutes: list.allowance_minutes,
+      jobs,
+      invalid_must_runs: list.invalid_must_runs,
+    }
   }
 }
-
-// What tells a build script that its run falls short.
-data Shortfalls is Json { allowance_minutes: Int?, invalid_must_runs: List<Map<Text, Text>> }
 
 test "a build's JSON has the allowance, and has each must-run in a job or else names it" (
   sketch: Sketch,
@@ -180,15 +193,14 @@ test "a build's JSON has the allowance, and has each must-run in a job or else n
   var form = outage.applied_to(sketch.form())
   form.most_runs = most_runs
   plan = Plan(form)
-  text = encode(plan, build)
-  told = json.decode<Shortfalls>(text)
-  expect told == json.decode<Shortfalls>(export.encode(plan))
-  expect told.allowance_minutes == form.allowance
+  told = json.decode<Printed>(encode(plan, build))
+  list = export_of(plan)
+  expect told.invalid_must_runs == list.invalid_must_runs
+  expect told.allowance_minutes == list.allowance_minutes == form.allowance
 
-  jobs = json.decode<Printed>(text).jobs
   for must_run in form.must_runs {
     names = answers.picks_by_name(form, must_run)
-    is_run = jobs.any(job => names.all((dimension, value) => job.values[dimension] == value))
+    is_run = told.jobs.any(job => names.all((dimension, value) => job.values[dimension] == value))
     expect is_run != told.invalid_must_runs.has(names)
   }
 }

@@ -1,11 +1,12 @@
 // Edits the form by its keys, beside a model that knows only names, and checks what's exported. No
 // proof covers the way from a key to an edit.
-import json { Json }
+import json
 import extra/term_ui as ui
 import ./answers
 import ./app { App }
 import ./export
 import ./plan { Plan }
+import ./read_back { Exported }
 import ./samples { platforms }
 import ./view
 
@@ -132,19 +133,8 @@ fn pairs_of(jobs: [Set<Text>]) -> Set<(Text, Text)> {
   Set.of(jobs.flat_map(job => job.keys().flat_map(a => job.keys().map(b => (a, b)))))
 }
 
-// The export, as a build system would read it.
-data ListedJob is Json { values: Map<Text, Text>, must_run: Bool }
-
-data Listed is Json {
-  coverage: Text,
-  minutes: Int,
-  jobs: List<ListedJob>,
-  off_values: List<Map<Text, Text>>,
-  invalid_must_runs: List<Map<Text, Text>>,
-}
-
 fn Model.check(self, exported: Str) {
-  listed = json.decode<Listed>(exported)
+  listed = json.decode<Exported>(exported)
   permitted = @permitted_jobs()
   jobs = listed.jobs.map(job => Set.of(job.values.values()))
   expect jobs.all(job => permitted.has(job)) and pairs_of(jobs) == pairs_of(permitted)

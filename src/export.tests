@@ -1,4 +1,5 @@
 import ./form { RunCount, Value }
+import ./read_back { export_of }
 import ./samples { Sketch, picks, plain_form, real_project, small_rotation, switch }
 
 test "a partial list says what it leaves out" {
@@ -20,17 +21,17 @@ test "a partial list says what it leaves out" {
 }
 
 test "each job has its run, and the other fields are about the whole rotation" {
-  list = json.decode<JobList>(encode(Plan(small_rotation())))
+  list = export_of(Plan(small_rotation()))
   expect list.jobs.map(job => job.run) == [1, 1, 1, 1, 2, 3]
   expect list.run_minutes == [40, 25, 25] and list.minutes == 90 and list.allowance_minutes == 40
-  expect list.coverage is :full and list.untested_pairs == [] and list.untested_values == []
+  expect list.coverage == "full" and list.untested_pairs == [] and list.untested_values == []
 }
 
 test "the file has the plan's jobs and coverage" (sketch: Sketch, most_runs: RunCount) {
   var form = sketch.form()
   form.most_runs = most_runs
   plan = Plan(form)
-  list = json.decode<JobList>(encode(plan))
+  list = export_of(plan)
   expect list.jobs.map(job => picks(form, job.values.values().join(" ")))
     == plan.jobs.map(job => job.map(value => some(value)))
   expect list.jobs.sum(job => job.minutes) == list.minutes
@@ -41,7 +42,7 @@ test "the file has the plan's jobs and coverage" (sketch: Sketch, most_runs: Run
     expect runs.map(run => run.sum(job => job.minutes)) == list.run_minutes
   }
 
-  expect list.coverage == plan.coverage() and list.untested_pairs.size == plan.untested.size
+  expect list.coverage == plan.coverage().name and list.untested_pairs.size == plan.untested.size
 }
 
 test "values that are off are listed in the form's order, and switching them on undoes it all" {
@@ -51,8 +52,8 @@ test "values that are off are listed in the form's order, and switching them on 
 
   switch(edit form, "s390x macos")
   plan = Plan(form)
-  list = json.decode<JobList>(encode(plan))
-  expect list.coverage is :full and plan.usable.size == 88
+  list = export_of(plan)
+  expect list.coverage == "full" and plan.usable.size == 88
   expect json.encode(list.off_values) == `[{"os":"macos"},{"cpu":"s390x"}]`
   expect list.impossible_values == [] and list.untested_values == []
   expect list.jobs.all(job => job.values["os"] != "macos" and job.values["cpu"] != "s390x")

@@ -1,9 +1,9 @@
 // A Session runs the view with no terminal.
-import json { Json }
 import ./answers
 import ./cover
 import ./form { BaseMinutes, Form, Minutes, RunCount, Value }
 import ./model
+import ./read_back { Exported, export_of }
 import ./samples {
   Outage, Sketch, SpareMinutes, picks, plain_form, platforms, small_form, small_rotation, switch,
   tight_allowance, typed_form, values, with_slow_oracle, with_stranded_s390x,
@@ -394,21 +394,7 @@ test "nothing is exported while the jobs are being worked out" {
   expect frame.text().contains("Working out the jobs") and frame.text().contains("Not exported")
 }
 
-// The parts of the export that warn of something, as a build system would read them.
-data Warnings is Json {
-  coverage: Text,
-  run_minutes: List<Int>,
-  allowance_minutes: Int?,
-  invalid_must_runs: List<Map<Text, Text>>,
-  off_values: List<Map<Text, Text>>,
-  impossible_values: List<Map<Text, Text>>,
-  untested_values: List<Map<Text, Text>>,
-  search_cut_short: Bool,
-}
-
-fn Visit.exported(self) -> Warnings {
-  json.decode<Warnings>(export.encode(Plan(@app.form, @search_steps)))
-}
+fn Visit.exported(self) -> Exported { export_of(Plan(@app.form, @search_steps)) }
 
 // Writes an export's entries as the screen does, such as "cpu=s390x".
 fn spelled(entries: [Map<Text, Text>]) -> List<Text> {
@@ -642,10 +628,6 @@ test "the Coverage page says that more runs wouldn't help, if the rotation ended
   expect not visit.press("4{down}{down}\r{clear_line}3\r6").contains("wouldn't help")
 }
 
-// The export's runs, as a build system would read them.
-data ListedJob is Json { run: Int, values: Map<Text, Text>, minutes: Int }
-data ListedRuns is Json { run_minutes: List<Int>, jobs: List<ListedJob> }
-
 test "the screen and the export have the same runs" (
   sketch: Sketch,
   most_runs: RunCount,
@@ -654,7 +636,7 @@ test "the screen and the export have the same runs" (
   var form = sketch.form()
   form.allowance = tight_allowance(form, spare)
   form.most_runs = most_runs
-  listed = json.decode<ListedRuns>(export.encode(Plan(form)))
+  listed = export_of(Plan(form))
   if listed.jobs == [] { return }
   var expected = List<Text>(), number = 0
   for at, minutes in listed.run_minutes {
