@@ -5,13 +5,11 @@ import extra/term_ui as ui
 import ./answers
 import ./app { App }
 import ./export
+import ./keyboard { clear_line, down, to_row }
 import ./plan { Plan }
 import ./read_back { Exported }
 import ./samples { platforms }
 import ./view
-
-const down = "\x1b[B"
-const clear_line = "\x15"
 
 // No name is used twice, so a rule is just a set of values' names.
 data Model {
@@ -72,35 +70,35 @@ fn Model.apply(edit self, step: Step, fresh: Str) -> Text {
     }
     :add_value(n) => {
       @dimensions[n % count].1.push(fresh)
-      "1{down.repeat(@row_of(n % count))}v{fresh}\r"
+      "{to_row(@row_of(n % count))}v{fresh}\r"
     }
     :rename_dimension(n) => {
       @dimensions[n % count].0 = fresh
-      "1{down.repeat(@row_of(n % count))}\r{clear_line}{fresh}\r"
+      "{to_row(@row_of(n % count))}\r{clear_line}{fresh}\r"
     }
     :rename_value(n, m) => {
       at = m % @dimensions[n % count].1.size
       @rename(replace(edit @dimensions[n % count].1[at], fresh), fresh)
-      "1{down.repeat(@row_of(n % count) + 1 + at)}\r{clear_line}{fresh}\r"
+      "{to_row(@row_of(n % count) + 1 + at)}\r{clear_line}{fresh}\r"
     }
     :switch_value(n, m) => {
       at = m % @dimensions[n % count].1.size
       name = @dimensions[n % count].1[at]
       if @off.has(name) { _ = @off.swap_remove(name) } else { @off.add(name) }
-      "1{down.repeat(@row_of(n % count) + 1 + at)}o"
+      "{to_row(@row_of(n % count) + 1 + at)}o"
     }
     :delete_dimension(n) if count > 2 => {
       gone = Set.of(@dimensions.remove(n % count).1)
       @forbidden.retain(rule => not rule.has_any(gone))
       @must_runs = @must_runs.map(rule => rule.difference(gone)).filter(rule => not rule.is_empty())
-      "1{down.repeat(@row_of(n % count))}d"
+      "{to_row(@row_of(n % count))}d"
     }
     :delete_value(n, m) if @dimensions[n % count].1.size > 1 => {
       at = m % @dimensions[n % count].1.size
       gone = @dimensions[n % count].1.remove(at)
       @forbidden.retain(rule => not rule.has(gone))
       @must_runs.retain(rule => not rule.has(gone))
-      "1{down.repeat(@row_of(n % count) + 1 + at)}d"
+      "{to_row(@row_of(n % count) + 1 + at)}d"
     }
     :forbid(numbers) => {
       (keys, rule) = @pick(numbers)

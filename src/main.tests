@@ -4,6 +4,7 @@ import json
 import sockets { FakeSignals }
 import system { FakeDisk, FakeEnv, FakeLog, FakeStdin, FakeStdout }
 import unix { FakeTerminal }
+import ./keyboard { ctrl_c, delete, down, escape }
 import ./plan { Plan }
 import ./samples { picks, small_form }
 
@@ -25,7 +26,7 @@ test "q quits, and the terminal is put back" {
 
 test "Ctrl-C isn't a success" {
   run_as_written()
-  Stdin.after(1s, "\x03")
+  Stdin.after(1s, ctrl_c)
   expect main() == 130
 }
 
@@ -56,7 +57,7 @@ fn saved_dimensions(path: Str) -> List<Text> {
 test "answers are saved however the program ends, and the next run starts from them" {
   run_as_written()
   Env.arguments = ["project.json"]
-  Stdin.after(1s, "aos: linux\r{each("q", "\x03")}")
+  Stdin.after(1s, "aos: linux\r{each("q", ctrl_c)}")
   _ = main()
   Stdin.after(1s, "acpu: arm\r")
   Signals.after(2s, :term)
@@ -109,7 +110,7 @@ test "a list that's out of date isn't exported by keys that are typed ahead" {
   run_as_written()
   Stdin.after(1s, two_dimensions)
   Stdin.after(2s, "vriscv\re\r")
-  Stdin.after(3s, "\x03")
+  Stdin.after(3s, ctrl_c)
   _ = main()
   expect Stdout.out.contains("Not exported") and not Fs.files.has("jobs.json")
 }
@@ -119,7 +120,7 @@ test "the export can't replace the answers" {
   Env.arguments = ["--out", "./matrix.json"]
   Stdin.after(1s, two_dimensions)
   Stdin.after(2s, "e\r")
-  Stdin.after(3s, "\x03")
+  Stdin.after(3s, ctrl_c)
   _ = main()
   expect Stdout.out.contains("holds the answers")
     and saved_dimensions("matrix.json") == ["os", "cpu"]
@@ -129,9 +130,9 @@ test "an empty list, or one that's canceled, doesn't replace the last export" {
   run_as_written()
   Fs.files["jobs.json"] = copy "earlier".bytes
   Stdin.after(1s, "e\r")
-  Stdin.after(2s, "\x1b")
+  Stdin.after(2s, escape)
   Stdin.after(3s, "{two_dimensions}e")
-  Stdin.after(4s, "\x1b")
+  Stdin.after(4s, escape)
   Stdin.after(5s, "q")
   expect main() == 0
     and Stdout.out.contains("there are no jobs")
@@ -140,9 +141,9 @@ test "an empty list, or one that's canceled, doesn't replace the last export" {
 
 test "nothing is exported while a dimension's values are all off" {
   run_as_written()
-  Stdin.after(1s, "{two_dimensions}\x1b[Bo\x1b[Bo")
+  Stdin.after(1s, "{two_dimensions}{down}o{down}o")
   Stdin.after(2s, "e\r")
-  Stdin.after(3s, "\x03")
+  Stdin.after(3s, ctrl_c)
   _ = main()
   expect Stdout.out.contains("all of cpu's values are off") and Stdout.out.contains("Not exported")
   expect not Fs.files.has("jobs.json")
@@ -153,7 +154,7 @@ test "an export that fails says so" {
   Env.arguments = ["--out", "missing/jobs.json"]
   Stdin.after(1s, two_dimensions)
   Stdin.after(2s, "e\r")
-  Stdin.after(3s, "\x03")
+  Stdin.after(3s, ctrl_c)
   _ = main()
   expect Stdout.out.contains("Not exported") and not Stdout.out.contains("Exported 4")
 }
@@ -205,7 +206,7 @@ test "the export can't take the answers' name while their file is missing" {
   Env.arguments = ["--out", each("matrix.json", "./matrix.json", "/here/matrix.json")]
   Stdin.after(1s, two_dimensions)
   Stdin.after(3s, "e\r")
-  Stdin.after(4s, "\x03")
+  Stdin.after(4s, ctrl_c)
   expect run_meddled([(2s, :delete)]) == 130 and Stdout.out.contains("holds the answers")
   expect saved_dimensions("matrix.json") == ["os", "cpu"]
 }
@@ -240,7 +241,7 @@ test "whatever happens to the file, what was entered ends up in it or is printed
     }
   }
 
-  Stdin.after(10s, if is_interrupted { "\x03" } else { "q" })
+  Stdin.after(10s, if is_interrupted { ctrl_c } else { "q" })
   exit_code = run_meddled(meddlings)
   is_theirs = meddlings.last()?.1 == :overwrite
   if is_theirs { expect Fs.files["matrix.json"] == "theirs" }
@@ -282,7 +283,7 @@ fn without_macos_on_arm() -> Text {
   answers.encode(form)
 }
 
-const switch_linux = "\x1b[Bo"
+const switch_linux = "{down}o"
 
 fn exported_job_count() -> Int { json.parse(Fs.files["jobs.json"]).at("jobs").items().count() }
 
@@ -290,7 +291,7 @@ test "a form whose answers file has changed exports nothing until it's started a
   run_as_written()
   _ = write_small_form()
   Stdin.after(3s, "e\r")
-  Stdin.after(4s, "\x1b")
+  Stdin.after(4s, escape)
   Stdin.after(5s, "q")
   expect run_beside(() => io.save("matrix.json", without_macos_on_arm())) == 0
   expect not Fs.files.has("jobs.json") and Fs.files["matrix.json"] == without_macos_on_arm()
@@ -309,7 +310,7 @@ test "an edit after the answers file has changed doesn't let the export through"
   io.save("jobs.json", "earlier")
   Stdin.after(3s, switch_linux)
   Stdin.after(4s, "e\r")
-  Stdin.after(5s, "\x03")
+  Stdin.after(5s, ctrl_c)
   expect run_beside(() => io.save("matrix.json", without_macos_on_arm())) == 1
   expect Fs.files["jobs.json"] == "earlier" and Fs.files["matrix.json"] == without_macos_on_arm()
 }
@@ -353,17 +354,17 @@ const turn = 400ms
 fn expect_exports_only_beside_own_answers(actions: [Action]) {
   run_as_written()
   _ = write_small_form()
-  Stdin.after(1s, "\x1b[B")
+  Stdin.after(1s, down)
   for at, action in actions {
     time = 2s + turn * at
     if action is :switch { Stdin.after(time + 100ms, "o") }
     if action is :export {
       Stdin.after(time + 100ms, "e\r")
-      Stdin.after(time + 200ms, "\x1b")
+      Stdin.after(time + 200ms, escape)
     }
   }
 
-  Stdin.after(10s, "\x03")
+  Stdin.after(10s, ctrl_c)
   _ = run_beside(() => act_and_check(actions))
 }
 
@@ -423,7 +424,7 @@ test "answers that appear in a file which was missing, or that can't be read, st
   if not is_new { _ = write_small_form() }
   if is_new { Stdin.after(2500ms, two_dimensions) }
   Stdin.after(3s, "e\r")
-  Stdin.after(4s, "\x03")
+  Stdin.after(4s, ctrl_c)
   _ = run_beside(() => if is_new { _ = write_small_form() } else { Fs.denied = ["matrix.json"] })
   expect Stdout.out.contains("Not exported") and not Fs.files.has("jobs.json")
 }
@@ -437,7 +438,7 @@ test "the export can't take the missing answers' place by way of a link" {
   file_details.make_symlink(target, link)
   Stdin.after(1s, switch_linux)
   Stdin.after(3s, "e\r")
-  Stdin.after(4s, "\x1b")
+  Stdin.after(4s, escape)
   Stdin.after(5s, "q")
   exit_code = run_beside(() => io.remove(target))
   expect Stdout.out.contains("Not exported: that file holds the answers")
@@ -450,7 +451,7 @@ test "the export can't replace the answers by way of a hard link" {
   text = write_small_form()
   file_details.make_hard_link("matrix.json", "ci.json")
   Stdin.after(1s, "e\r")
-  Stdin.after(2s, "\x03")
+  Stdin.after(2s, ctrl_c)
   expect main() == 130 and Stdout.out.contains("Not exported: that file holds the answers")
   expect io.read_text("matrix.json") == text and io.read_text("ci.json") == text
 }
@@ -491,7 +492,7 @@ test "however the names are linked, the export is refused just when it would lan
   _ = write_small_form(home)
   Stdin.after(1s, switch_linux)
   Stdin.after(3s, "e\r")
-  Stdin.after(4s, "\x03")
+  Stdin.after(4s, ctrl_c)
   expect run_beside(() => if is_deleted { io.remove(home) }) == 130
   expect io.read_text(home) == Contents.linux_off.text()
 

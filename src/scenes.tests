@@ -5,6 +5,7 @@ import server/scenarios {
   HostProcess, becomes_true, main_host, read_file, start_command, write_file,
 }
 import ./answers
+import ./keyboard { clear_line, down, to_row }
 import ./main
 import ./samples { picks, small_form }
 
@@ -40,7 +41,7 @@ test "an answer survives a kill" with scenarios {
 test "the most runs is still there after a restart" with scenarios {
   scenarios.run(main.main, autostart: false, () => {
     first = start()
-    press(first, "4\x1b[B\x1b[B\r\x7f3\r", "Most runs in the rotation    3")
+    press(first, "4{down}{down}\r\x7f3\r", "Most runs in the rotation    3")
     first.type_text("q")
     expect first.wait_for_exit(5s) == 0
     press(start(), "4", "Most runs in the rotation    3")
@@ -50,10 +51,10 @@ test "the most runs is still there after a restart" with scenarios {
 test "a value stays off through an edit and a restart, and keeps its forbidden pair"
     with scenarios {
   scenarios.run(main.main, autostart: false, () => {
-    to_macos = "1{"\x1b[B".repeat(3)}"
+    to_macos = to_row(3)
     first = start()
-    press(first, "aos: linux, windows, macos +15\racpu: x86, arm\r2a   \x1b[B  \r", "5 jobs")
-    press(first, "{to_macos}o\r\x15darwin +20\r", "darwin  +20 min  (off)")
+    press(first, "aos: linux, windows, macos +15\racpu: x86, arm\r2a   {down}  \r", "5 jobs")
+    press(first, "{to_macos}o\r{clear_line}darwin +20\r", "darwin  +20 min  (off)")
     first.type_text("q")
     expect first.wait_for_exit(5s) == 0
 
@@ -73,7 +74,11 @@ test "names that are edited to have a colon and a comma mean the same after a re
     form.add_must_run(picks(form, "linux"))
     write_file("matrix.json", answers.encode(form))
     first = start()
-    press(first, "\r\x15os: family\r\x1b[B\r\x15linux, musl +2\r", "6 jobs, 94 min.")
+    press(
+      first,
+      "\r{clear_line}os: family\r{down}\r{clear_line}linux, musl +2\r",
+      "6 jobs, 94 min.",
+    )
     press(first, "e\r", "Exported 6 jobs")
     first.type_text("q")
     expect first.wait_for_exit(5s) == 0

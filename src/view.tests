@@ -1,52 +1,15 @@
-// A Session runs the view with no terminal.
 import ./answers
 import ./cover
 import ./form { BaseMinutes, Form, Minutes, RunCount, Value }
+import ./keyboard { clear_line, delete, down, escape, left, right, to_row, up }
 import ./model
-import ./read_back { Exported, export_of }
+import ./read_back { export_of }
 import ./samples {
   Outage, Sketch, SpareMinutes, picks, plain_form, platforms, small_form, small_rotation, switch,
   tight_allowance, typed_form, values, with_slow_oracle, with_stranded_s390x,
 }
-import ./selection
 import ./typed
-
-const down = "\x1b[B"
-const right = "\x1b[C"
-const left = "\x1b[D"
-const delete = "\x1b[3~"
-const escape = "\x1b"
-const clear_line = "\x15"
-
-type Visit { app: App, session: ui.Session, search_steps: Size = selection.search_steps }
-
-fn Visit.new(form: Form, size: (Int, Int) = (80, 24)) -> Visit {
-  Visit { app: App(form), session: ui.Session.new(size) }
-}
-
-// Returns the text on the screen after these keys are typed.
-fn Visit.press(edit self, keys: Str) -> ignorable Text {
-  @session.send_keys(keys)
-  search_steps = @search_steps
-  edit app = @app
-  @session
-    .render((edit provider) => with ui.View = edit provider {
-      plan = Frozen.of(Plan(app.form, search_steps))
-      show(edit app, plan, _ => {})
-    })
-    .text()
-}
-
-// Clicks where the screen first shows the text, and returns the screen.
-fn Visit.click(edit self, text: Str) -> Text {
-  for row, line in @press("").lines() {
-    (before, some(_)) = line.cut_text(text) else continue
-    place = "{before.char_count() + 1};{row + 1}"
-    return @press("\x1b[<0;{place}M\x1b[<0;{place}m")
-  }
-
-  panic("the screen doesn't show {text}")
-}
+import ./visits { Columns, Visit, between, page_rows, section }
 
 test "dimensions are typed in a line each" {
   var visit = Visit(Form.new())
@@ -87,7 +50,7 @@ test "deleting can be undone, one change at a time" {
   var visit = Visit(platforms())
   expect visit.press("{down}ddd").contains("needs at least one value")
   expect visit.app.form.dimensions[0].values.size == 1
-  expect visit.press("\x1b[Addd").contains("Press a to add one")
+  expect visit.press("{up}ddd").contains("Press a to add one")
   expect visit.press("uuuuu").contains("undone") and visit.app.form == platforms()
   expect visit.press("u").contains("nothing to undo")
   expect not visit.press(down).contains("nothing to undo")
@@ -157,17 +120,6 @@ test "a saved name that looks like a time stays a name, through a reload and an 
   expect visit.app.form == form and visit.app.dialog is none
 }
 
-// Returns what the screen has between two pieces of text.
-fn between(screen: Str, before: Str, after: Str) -> Text? {
-  (try screen.cut_text(before).1).cut_text(after).0.trim()
-}
-
-// Follows the Coverage page's advice, and returns the screen.
-fn Visit.ask_for_full_coverage(edit self) -> Text {
-  quote = between(@press("6"), "An allowance of", "would") else ""
-  @press("4{down}\r{clear_line}{quote}\r")
-}
-
 test "the allowance that's quoted can be entered, however large the times" {
   var form = plain_form([2, 2])
   form.base_minutes = each(300, 300_000_000)
@@ -227,7 +179,6 @@ test "long values that start alike can be told apart while one is picked" {
 }
 
 type NameLength = Int where 1 <= it <= 100
-type Columns = Int where 40 <= it <= 120
 
 // Only the long names have an X or a Z, so these count what's shown of them however they're
 // wrapped.
@@ -394,38 +345,6 @@ test "nothing is exported while the jobs are being worked out" {
   expect frame.text().contains("Working out the jobs") and frame.text().contains("Not exported")
 }
 
-fn Visit.exported(self) -> Exported { export_of(Plan(@app.form, @search_steps)) }
-
-// Writes an export's entries as the screen does, such as "cpu=s390x".
-fn spelled(entries: [Map<Text, Text>]) -> List<Text> {
-  entries.map(entry => entry.map((dimension, value) => "{dimension}={value}").join(", "))
-}
-
-// Returns the rows that the Coverage page has under a heading.
-fn section(screen: Str, heading: Str) -> List<Text> {
-  rest = screen.cut_text(heading).1 else return []
-  var rows = List<Text>()
-  for line in rest.lines()[1..] {
-    row = line.replace("│", "").replace("┃", "")  // The border, and the scroll bar.
-    if row.is_blank() { break }
-    rows.push(row.trim())
-  }
-
-  rows
-}
-
-// The Coverage page and the export both have just these values, in this order.
-fn Visit.expect_named(edit self, impossible: [Text], untested: [Text], off: [Text] = []) {
-  screen = @press("6")
-  expect section(screen, "Values that are off") == off
-  expect section(screen, "Impossible values") == impossible
-  expect section(screen, "Untested values") == untested
-  exported = @exported()
-  expect spelled(exported.off_values) == off
-  expect spelled(exported.impossible_values) == impossible
-  expect spelled(exported.untested_values) == untested
-}
-
 test "a value that's forbidden with every system is named, though coverage is full" {
   var visit = Visit(with_stranded_s390x())
   screen = visit.press(each("1", "2", "3", "4", "5", "6"))
@@ -565,14 +484,6 @@ test "the export gives a warning exactly when the screen does" (
   expect (exported.allowance_minutes is some(allowance)
       and exported.run_minutes.any(minutes => minutes > allowance))
     == screen.contains("over the allowance")
-}
-
-// Returns the page's rows that aren't blank, with single spaces between their words.
-fn page_rows(screen: Str) -> List<Text> {
-  screen.lines()
-    .filter(line => line.starts_with("│"))
-    .map(line => line.replace("│", "").words().list().join(" "))
-    .filter(row => row != "")
 }
 
 test "a rotation is shown run by run, and its verdict is for the runs together" {
@@ -719,9 +630,6 @@ test "the first dimension whose values are all off is given as the reason for no
 }
 
 const macos_and_arm = "aos: linux, windows, macos +15\racpu: x86, arm\r"
-
-// Returns the keys that select a row of the Dimensions page.
-fn to_row(row: Size) -> Text { "1{down.repeat(row)}" }
 
 test "o switches a value off, and on again" {
   var visit = Visit(Form.new())
