@@ -26,6 +26,15 @@ pub fn platforms() -> Form {
   form
 }
 
+// No job can have windows and mysql, although nobody forbade that.
+pub fn restricted() -> Form {
+  var form = platforms()
+  form.forbid(picks(form, "windows arm"))
+  form.forbid(picks(form, "x86 mysql"))
+  form.add_must_run(picks(form, "macos arm sqlite"))
+  form
+}
+
 pub fn with_slow_arm() -> Form {
   var form = platforms()
   form.change_value(Choice { dimension: 1, value: 1 }, Value { name: "arm", extra_minutes: 30 })
