@@ -5,8 +5,8 @@ import sockets { FakeSignals }
 import system { FakeDisk, FakeEnv, FakeLog, FakeStdin, FakeStdout }
 import unix { FakeTerminal }
 import ./keyboard { ctrl_c, delete, down, escape }
+import ./outsider { Change, Contents, change_file, run_beside }
 import ./plan { Plan }
-import ./samples { picks, small_form }
 
 with Env = FakeEnv.new(),
   Fs, Disk, FileInfo, FileControl = FakeDisk.new(),
@@ -45,7 +45,7 @@ test "it says so if there's no terminal" {
 test "--build says so if standard output has no room" {
   run_as_written()
   Env.arguments = ["--build", "1"]
-  _ = write_small_form()
+  change_file(:put(:linux_on))
   Stdout.write_unbuffered.answer_next(:failed(:full))
   expect main() == 1 and Log.lines.any(line => line.contains("can't print the run"))
 }
@@ -159,37 +159,11 @@ test "an export that fails says so" {
   expect Stdout.out.contains("Not exported") and not Stdout.out.contains("Exported 4")
 }
 
-// What something else can do to the answers' file while the form is open.
-type Meddling = delete | overwrite
-
-fn meddle(meddling: Meddling) {
-  match meddling {
-    :delete => io.remove("matrix.json")
-    :overwrite => io.save("matrix.json", "theirs")
-  }
-}
-
-// Runs main, and meddles at each of these times from its start.
-fn run_meddled(events: [(Duration, Meddling)]) -> u8 {
-  start = Clock.monotonic()
-  (exit_code, _) = tasks.all(
-    () => main(),
-    () => {
-      for (time, meddling) in events {
-        _ = tasks.sleep(start + time - Clock.monotonic())
-        meddle(meddling)
-      }
-    },
-  )
-
-  exit_code
-}
-
 test "answers whose file is deleted after their last save are saved again at the end" {
   run_as_written()
   Stdin.after(1s, two_dimensions)
   Stdin.after(3s, "q")
-  expect run_meddled([(2s, :delete)]) == 0
+  expect run_beside(() => change_file(:delete)) == 0
   expect Fs.files.has("matrix.json") and saved_dimensions("matrix.json") == ["os", "cpu"]
 }
 
@@ -197,8 +171,8 @@ test "answers whose file is overwritten after their last save are printed at the
   run_as_written()
   Stdin.after(1s, two_dimensions)
   Stdin.after(3s, "q")
-  expect run_meddled([(2s, :overwrite)]) == 1
-  expect Fs.files["matrix.json"] == "theirs" and Stdout.out.contains(`"name": "cpu"`)
+  expect run_beside(() => change_file(:put(:garbage))) == 1
+  expect Fs.files["matrix.json"] == Contents.garbage.text() and Stdout.out.contains(`"name": "cpu"`)
 }
 
 test "the export can't take the answers' name while their file is missing" {
@@ -207,16 +181,16 @@ test "the export can't take the answers' name while their file is missing" {
   Stdin.after(1s, two_dimensions)
   Stdin.after(3s, "e\r")
   Stdin.after(4s, ctrl_c)
-  expect run_meddled([(2s, :delete)]) == 130 and Stdout.out.contains("holds the answers")
+  expect run_beside(() => change_file(:delete)) == 130 and Stdout.out.contains("holds the answers")
   expect saved_dimensions("matrix.json") == ["os", "cpu"]
 }
 
-type Event = add_dimension | undo | meddle(Meddling)
-type Events = List<Event> where it.size <= 6
+type SavingStep = add_dimension | undo | outside(Change)
+type SavingSteps = List<SavingStep> where it.size <= 6
 
 test "whatever happens to the file, what was entered ends up in it or is printed" (
   has_file: Bool,
-  events: Events,
+  steps: SavingSteps,
   is_interrupted: Bool,
 ) {
   run_as_written()
@@ -224,10 +198,10 @@ test "whatever happens to the file, what was entered ends up in it or is printed
     Fs.files["matrix.json"] = copy `{"dimensions":[],"base_minutes":10}`.bytes
   }
 
-  var entered = List<Text>(), was_edited = false, meddlings = List<(Duration, Meddling)>()
-  for at, event in events {
-    time = 1s * (at + 1)
-    match event {
+  var entered = List<Text>(), was_edited = false, last_change: Change? = none
+  for at, step in steps {
+    time = 2s + 1s * at
+    match step {
       :add_dimension => {
         Stdin.after(time, "ad{at}: x\r")
         entered.push("d{at}")
@@ -237,50 +211,30 @@ test "whatever happens to the file, what was entered ends up in it or is printed
         Stdin.after(time, "u")
         _ = entered.pop()
       }
-      :meddle(meddling) => meddlings.push((time, meddling))
+      :outside(change) => last_change = change
     }
   }
 
-  Stdin.after(10s, if is_interrupted { ctrl_c } else { "q" })
-  exit_code = run_meddled(meddlings)
-  is_theirs = meddlings.last()?.1 == :overwrite
-  if is_theirs { expect Fs.files["matrix.json"] == "theirs" }
-  if was_edited and is_theirs {
+  Stdin.after(11s, if is_interrupted { ctrl_c } else { "q" })
+  exit_code = run_beside(() => {
+    for step in steps {
+      if step is :outside(change) { change_file(change) }
+      _ = tasks.sleep(1s)
+    }
+  })
+
+  theirs = last_change?.leaves()
+  if theirs is some(contents) { expect Fs.files["matrix.json"] == contents.text() }
+  if was_edited and theirs is not none {
     printed = Stdout.out.cut_bytes("\{\n").1 else panic("nothing was printed")
     expect answers.decode(concat(["\{", printed])).dimensions.map(entry => entry.name) == entered
     expect exit_code == 1
   } else {
     expect exit_code == if is_interrupted { 130 } else { 0 }
     expect Fs.files.has("matrix.json")
-      == (was_edited or is_theirs or (has_file and meddlings == []))
+      == (was_edited or theirs is not none or (has_file and last_change is none))
     if was_edited { expect saved_dimensions("matrix.json") == entered }
   }
-}
-
-// Returns the file's text.
-fn write_small_form(path: Path = "matrix.json") -> Text {
-  text = answers.encode(small_form())
-  io.save(path, text)
-  text
-}
-
-// Runs main, and does something else after two seconds.
-fn run_beside<E>(outsider: fn() fails E) -> u8 {
-  (exit_code, _) = tasks.all(
-    () => main(),
-    () => {
-      _ = tasks.sleep(2s)
-      outsider()
-    },
-  )
-
-  exit_code
-}
-
-fn without_macos_on_arm() -> Text {
-  var form = small_form()
-  form.forbid(picks(form, "macos arm"))
-  answers.encode(form)
 }
 
 const switch_linux = "{down}o"
@@ -289,12 +243,13 @@ fn exported_job_count() -> Int { json.parse(Fs.files["jobs.json"]).at("jobs").it
 
 test "a form whose answers file has changed exports nothing until it's started again" {
   run_as_written()
-  _ = write_small_form()
+  change_file(:put(:linux_on))
   Stdin.after(3s, "e\r")
   Stdin.after(4s, escape)
   Stdin.after(5s, "q")
-  expect run_beside(() => io.save("matrix.json", without_macos_on_arm())) == 0
-  expect not Fs.files.has("jobs.json") and Fs.files["matrix.json"] == without_macos_on_arm()
+  expect run_beside(() => change_file(:put(:no_macos_on_arm))) == 0
+  expect not Fs.files.has("jobs.json")
+    and Fs.files["matrix.json"] == Contents.no_macos_on_arm.text()
   expect Stdout.out.contains("Not exported: something else has changed the answers file")
   expect Stdout.out.contains("start the form again")
 
@@ -306,93 +261,72 @@ test "a form whose answers file has changed exports nothing until it's started a
 
 test "an edit after the answers file has changed doesn't let the export through" {
   run_as_written()
-  _ = write_small_form()
+  change_file(:put(:linux_on))
   io.save("jobs.json", "earlier")
   Stdin.after(3s, switch_linux)
   Stdin.after(4s, "e\r")
   Stdin.after(5s, ctrl_c)
-  expect run_beside(() => io.save("matrix.json", without_macos_on_arm())) == 1
-  expect Fs.files["jobs.json"] == "earlier" and Fs.files["matrix.json"] == without_macos_on_arm()
+  expect run_beside(() => change_file(:put(:no_macos_on_arm))) == 1
+  expect Fs.files["jobs.json"] == "earlier"
+    and Fs.files["matrix.json"] == Contents.no_macos_on_arm.text()
 }
 
 test "an answers file that's written again as it was, or is deleted, doesn't stop the export" {
   run_as_written()
-  text = write_small_form()
+  change_file(:put(:linux_on))
   (keys, jobs) = each(("", 6), (switch_linux, 4))
-  is_deleted = each(false, true)
+  change: Change = each(:put(:linux_on), :delete)
   Stdin.after(3s, "{keys}e")
   Stdin.after(4s, "\r")
   Stdin.after(5s, "q")
-  exit_code = run_beside(() => if is_deleted {
-    io.remove("matrix.json")
-  } else {
-    io.save("matrix.json", text)
-  })
-
+  exit_code = run_beside(() => change_file(change))
   expect exit_code == 0 and exported_job_count() == jobs
 }
 
-type Contents = linux_on | linux_off | another_rule | garbage
-type Action = switch | export | delete | put(Contents)
-type Actions = List<Action> where it.size <= 8
+type ExportStep = switch | export | outside(Change)
+type ExportSteps = List<ExportStep> where it.size <= 8
 
-fn Contents.text(self) -> Text {
-  var form = small_form()
-  match self {
-    :linux_on => {}
-    :linux_off => samples.switch(edit form, "linux")
-    :another_rule => return without_macos_on_arm()
-    :garbage => return "<<<<<<< HEAD"
-  }
-
-  answers.encode(form)
-}
-
-// The actions are all over before a failed save is retried.
+// The steps are all over before a failed save is retried.
 const turn = 400ms
 
-fn expect_exports_only_beside_own_answers(actions: [Action]) {
+fn expect_exports_only_beside_own_answers(steps: [ExportStep]) {
   run_as_written()
-  _ = write_small_form()
+  change_file(:put(:linux_on))
   Stdin.after(1s, down)
-  for at, action in actions {
+  for at, step in steps {
     time = 2s + turn * at
-    if action is :switch { Stdin.after(time + 100ms, "o") }
-    if action is :export {
+    if step is :switch { Stdin.after(time + 100ms, "o") }
+    if step is :export {
       Stdin.after(time + 100ms, "e\r")
       Stdin.after(time + 200ms, escape)
     }
   }
 
   Stdin.after(10s, ctrl_c)
-  _ = run_beside(() => act_and_check(actions))
+  _ = run_beside(() => act_and_check(steps))
 }
 
 // `shown` is on the form, `held` is in the file, and `own` is what the form last read or saved.
-fn act_and_check(actions: [Action]) {
+fn act_and_check(steps: [ExportStep]) {
   var shown = Contents.linux_on, own = shown, held: Contents? = shown
-  for action in actions {
+  for step in steps {
     io.remove("jobs.json")
-    match action {
+    match step {
       :switch => {
         shown = if shown is :linux_on { :linux_off } else { :linux_on }
         if held is none or held == own or held == shown { (held, own) = (shown, shown) }
       }
       :export => {}
-      :delete => {
-        io.remove("matrix.json")
-        held = none
-      }
-      :put(contents) => {
-        io.save("matrix.json", contents.text())
-        held = contents
+      :outside(change) => {
+        change_file(change)
+        held = change.leaves()
       }
     }
 
     _ = tasks.sleep(turn)
     expect Fs.files.get("matrix.json").map(bytes => bytes.utf8_lossy())
       == held.map(contents => contents.text())
-    expect Fs.files.has("jobs.json") == (action is :export and (held is none or held == own))
+    expect Fs.files.has("jobs.json") == (step is :export and (held is none or held == own))
     if Fs.files.get("jobs.json") is some(exported) {
       expect exported == export.encode(Plan(answers.decode(shown.text())))
     }
@@ -400,20 +334,25 @@ fn act_and_check(actions: [Action]) {
 }
 
 test "an export is written just when the answers file is missing or holds the form's own answers" (
-  actions: Actions,
+  steps: ExportSteps,
 ) {
-  expect_exports_only_beside_own_answers(actions + [:export])
+  expect_exports_only_beside_own_answers(steps + [:export])
 }
 
 test "once an outside change is taken back, the export has the edit that's waiting to be saved" {
-  expect_exports_only_beside_own_answers([:put(:garbage), :switch, :put(:linux_on), :export])
+  expect_exports_only_beside_own_answers([
+    :outside(:put(:garbage)),
+    :switch,
+    :outside(:put(:linux_on)),
+    :export,
+  ])
 }
 
 test "answers that the form once saved, or was refused to save, are someone else's when they come back" {
   expect_exports_only_beside_own_answers(
     each(
-      [:switch, :put(:linux_on), :export],
-      [:put(:another_rule), :switch, :switch, :put(:linux_off), :export],
+      [:switch, :outside(:put(:linux_on)), :export],
+      [:outside(:put(:no_macos_on_arm)), :switch, :switch, :outside(:put(:linux_off)), :export],
     )
   )
 }
@@ -421,11 +360,16 @@ test "answers that the form once saved, or was refused to save, are someone else
 test "answers that appear in a file which was missing, or that can't be read, stop the export" {
   run_as_written()
   is_new = each(true, false)
-  if not is_new { _ = write_small_form() }
+  if not is_new { change_file(:put(:linux_on)) }
   if is_new { Stdin.after(2500ms, two_dimensions) }
   Stdin.after(3s, "e\r")
   Stdin.after(4s, ctrl_c)
-  _ = run_beside(() => if is_new { _ = write_small_form() } else { Fs.denied = ["matrix.json"] })
+  _ = run_beside(() => if is_new {
+    change_file(:put(:linux_on))
+  } else {
+    Fs.denied = ["matrix.json"]
+  })
+
   expect Stdout.out.contains("Not exported") and not Fs.files.has("jobs.json")
 }
 
@@ -434,13 +378,13 @@ test "the export can't take the missing answers' place by way of a link" {
   (link, target, out): (Path, Path, Str) =
     each(("jobs.json", "matrix.json", "jobs.json"), ("matrix.json", "real.json", "real.json"))
   Env.arguments = ["--out", out]
-  _ = write_small_form(target)
+  change_file(:put(:linux_on), target)
   file_details.make_symlink(target, link)
   Stdin.after(1s, switch_linux)
   Stdin.after(3s, "e\r")
   Stdin.after(4s, escape)
   Stdin.after(5s, "q")
-  exit_code = run_beside(() => io.remove(target))
+  exit_code = run_beside(() => change_file(:delete, target))
   expect Stdout.out.contains("Not exported: that file holds the answers")
   expect exit_code == 0 and io.read_text(target) == Contents.linux_off.text()
 }
@@ -448,12 +392,12 @@ test "the export can't take the missing answers' place by way of a link" {
 test "the export can't replace the answers by way of a hard link" {
   run_as_written()
   Env.arguments = ["-o", "ci.json"]
-  text = write_small_form()
+  change_file(:put(:linux_on))
   file_details.make_hard_link("matrix.json", "ci.json")
   Stdin.after(1s, "e\r")
   Stdin.after(2s, ctrl_c)
   expect main() == 130 and Stdout.out.contains("Not exported: that file holds the answers")
-  expect io.read_text("matrix.json") == text and io.read_text("ci.json") == text
+  expect io.read_text("matrix.json") == io.read_text("ci.json") == Contents.linux_on.text()
 }
 
 // The answers' name, the export's, and two others.
@@ -489,11 +433,11 @@ test "however the names are linked, the export is refused just when it would lan
   }
 
   home = system.any_path(places[answers_place])
-  _ = write_small_form(home)
+  change_file(:put(:linux_on), home)
   Stdin.after(1s, switch_linux)
   Stdin.after(3s, "e\r")
   Stdin.after(4s, ctrl_c)
-  expect run_beside(() => if is_deleted { io.remove(home) }) == 130
+  expect run_beside(() => if is_deleted { change_file(:delete, home) }) == 130
   expect io.read_text(home) == Contents.linux_off.text()
 
   export_place = end_of(links, 1)
