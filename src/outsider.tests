@@ -50,3 +50,7 @@ pub fn run_beside<E>(outsider: fn() fails E) -> u8 {
 
   exit_code
 }
+
+pub fn saved_dimensions(path: Path) -> List<Text> {
+  answers.decode(io.read(path)).dimensions.map(dimension => dimension.name)
+}
