@@ -11,5 +11,8 @@ pub const ctrl_c = "\x03"
 // Fills in a form that has four jobs.
 pub const two_dimensions = "aos: linux, macos\racpu: x86, arm\r"
 
+// Switches the small form's first value.
+pub const switch_linux = "{down}o"
+
 // Returns the keys that select a row of the Dimensions page.
 pub fn to_row(row: Size) -> Text { "1{down.repeat(row)}" }
