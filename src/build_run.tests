@@ -83,6 +83,14 @@ test "without answers or jobs, it only says why" with scenarios {
   })
 }
 
+test "--build says so if standard output has no room" with main {
+  run_as_written()
+  Env.arguments = ["--build", "1"]
+  io.save("matrix.json", answers.encode(small_form()))
+  Stdout.write_unbuffered.answer_next(:failed(:full))
+  expect main.main() == 1 and Log.lines.any(line => line.contains("can't print the run"))
+}
+
 test "a build has no value that's off, and says so" with scenarios {
   scenarios.run(main.main, autostart: false, () => {
     var form = small_rotation()

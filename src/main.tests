@@ -1,7 +1,6 @@
 // How the real main starts and ends. Its files are tested in saving.tests, exporting.tests and
 // export_target.tests.
 import ./keyboard { ctrl_c }
-import ./outsider { change_file }
 
 with main
 
@@ -29,12 +28,4 @@ test "the terminal is put back after SIGTERM" {
 test "it says so if there's no terminal" {
   Terminal.attached = false
   expect main() == 1 and Log.lines.any(line => line.contains("can't use the terminal"))
-}
-
-test "--build says so if standard output has no room" {
-  run_as_written()
-  Env.arguments = ["--build", "1"]
-  change_file(:put(:linux_on))
-  Stdout.write_unbuffered.answer_next(:failed(:full))
-  expect main() == 1 and Log.lines.any(line => line.contains("can't print the run"))
 }

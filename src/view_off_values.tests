@@ -1,7 +1,7 @@
 // Switching values off and on, and what the form says meanwhile.
 import ./cover
 import ./form { Form }
-import ./keyboard { down, escape, left, to_row }
+import ./keyboard { down, escape, to_row }
 import ./plan { Plan }
 import ./samples { picks, plain_form, platforms, small_form, switch, with_stranded_s390x }
 import ./visits { Visit, page_rows, section }
