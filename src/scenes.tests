@@ -2,10 +2,10 @@
 import json
 import extra/tui
 import server/scenarios {
-  HostProcess, becomes_true, main_host, read_file, start_command, write_file,
+  HostProcess, becomes_true, main_host, read_file, run_command, start_command, write_file,
 }
 import ./answers
-import ./keyboard { clear_line, down, to_row }
+import ./keyboard { clear_line, down, right, to_row }
 import ./main
 import ./samples { picks, small_form }
 
@@ -28,6 +28,27 @@ fn start() -> HostProcess {
 }
 
 data SavedRules is json.Json { must_run: List<Map<Text, Text>> }
+
+test "the example in README.md runs as it's shown" with scenarios {
+  scenarios.run(main.main, autostart: false, () => {
+    app = start()
+    press(app, "aos: linux, windows, macos +15\racpu: x86, arm\r", "6 jobs, 90 min. Full coverage")
+    press(app, "2a{right.repeat(3)}{down}{right.repeat(2)}\r", "5 jobs, 65 min.")
+    press(app, "3a{right}{down}{right}\r", "os=linux, cpu=x86")
+    press(app, "4{down}\r40\r", "4 jobs, 40 min. Partial coverage: 1 of 5 usable pairs untested.")
+    press(app, "{down}\r\x7f3\r5", "Run 2: 2 jobs, 35 min")
+    press(app, "e\r", "Exported 6 jobs to jobs.json.")
+    app.type_text("q")
+    expect app.wait_for_exit(5s) == 0
+    expect run_command("--build 412").stdout.words().list().join("")
+      == [
+        `{"run":2,"runs":2,"minutes":35,"allowance_minutes":40,"jobs":[`,
+        `{"run":2,"values":{"os":"linux","cpu":"x86"},"minutes":10,"must_run":true},`,
+        `{"run":2,"values":{"os":"macos","cpu":"x86"},"minutes":25,"must_run":false}],`,
+        `"invalid_must_runs":[]}`,
+      ].join("")
+  })
+}
 
 test "an answer survives a kill" with scenarios {
   scenarios.run(main.main, autostart: false, () => {
