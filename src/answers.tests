@@ -1,3 +1,4 @@
+import ./read_back { compact }
 import ./samples { Outage, Sketch, switch }
 
 fn file_with(rules: Str) -> Text {
@@ -30,7 +31,7 @@ test "a value is on unless its file says that it's off, and only true or false w
 
   switch(edit form, "macos")
   expect decode(earlier.replace(`"macos"`, `"macos","off":true`)) == form
-  expect encode(form).words().list().join("").contains(`{"name":"macos","off":true,`)
+  expect compact(encode(form)).contains(`{"name":"macos","off":true,`)
 
   wrong = each(`"yes"`, `"true"`, "1", "null")
   expect decode(earlier.replace(`"macos"`, "\"macos\",\"off\":{wrong}")) fails json.Error { .. }

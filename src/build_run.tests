@@ -2,7 +2,7 @@
 import server/scenarios { CommandResult, read_file, run_command, write_file }
 import ./form { Form, RunCount }
 import ./main
-import ./read_back { Printed, export_of }
+import ./read_back { Printed, compact, export_of }
 import ./samples {
   Outage, Sketch, picks, plain_form, small_form, small_rotation, switch, with_stranded_s390x,
 }
@@ -11,6 +11,14 @@ fn printed(arguments: Str) -> Printed {
   ended = run_command(arguments)
   expect ended.exit_code == 0
   json.decode<Printed>(ended.stdout)
+}
+
+// Returns what `--build 1` prints for the form, without its spaces.
+fn compact_run(form: Form) -> Text {
+  write_file("matrix.json", answers.encode(form))
+  ended = run_command("--build 1")
+  expect ended.exit_code == 0
+  compact(ended.stdout)
 }
 
 fn failure(message: Str) -> CommandResult {
@@ -115,14 +123,6 @@ test "a build has no value that's off, and says so" with scenarios {
     expect run_command("--build 1")
       == failure("there are no jobs. No job is possible: all of cpu's values are off.")
   })
-}
-
-// Returns what `--build 1` prints for the form, without its spaces.
-fn compact_run(form: Form) -> Text {
-  write_file("matrix.json", answers.encode(form))
-  ended = run_command("--build 1")
-  expect ended.exit_code == 0
-  ended.stdout.words().list().join("")
 }
 
 test "a build's JSON names a must-run that's left out" with scenarios {

@@ -1,5 +1,5 @@
 import ./form { RunCount, Value }
-import ./read_back { export_of }
+import ./read_back { compact, export_of }
 import ./samples { Sketch, picks, plain_form, real_project, small_rotation, switch }
 
 test "a partial list says what it leaves out" {
@@ -8,7 +8,7 @@ test "a partial list says what it leaves out" {
   form.forbid(picks(form, "v0.0 v1.0"))
   for names in ["v0.0 v1.0", "slow v1.1"] { form.add_must_run(picks(form, names)) }
   form.allowance = 30
-  expect encode(Plan(form)).words().list().join("")
+  expect compact(encode(Plan(form)))
     == [
       `{"coverage":"partial","minutes":25,"run_minutes":[25],"allowance_minutes":30,`,
       `"search_cut_short":false,"jobs":[`,

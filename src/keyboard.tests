@@ -3,6 +3,7 @@ pub const up = "\x1b[A"
 pub const down = "\x1b[B"
 pub const right = "\x1b[C"
 pub const left = "\x1b[D"
+pub const backspace = "\x7f"
 pub const delete = "\x1b[3~"
 pub const escape = "\x1b"
 pub const clear_line = "\x15"

@@ -35,3 +35,6 @@ pub data Printed {
 pub Printed is Json
 
 pub fn export_of(plan: Plan) -> Exported { json.decode<Exported>(export.encode(plan)) }
+
+// Returns JSON without any spaces, even those in its names, to compare with one that's written out.
+pub fn compact(text: Str) -> Text { text.words().list().join("") }

@@ -5,8 +5,9 @@ import server/scenarios {
   HostProcess, becomes_true, main_host, read_file, run_command, start_command, write_file,
 }
 import ./answers
-import ./keyboard { clear_line, down, right, to_row }
+import ./keyboard { backspace, clear_line, down, right, to_row }
 import ./main
+import ./read_back { Exported, compact }
 import ./samples { picks, small_form }
 
 fn screen(app: HostProcess) -> Text {
@@ -36,11 +37,11 @@ test "the example in README.md runs as it's shown" with scenarios {
     press(app, "2a{right.repeat(3)}{down}{right.repeat(2)}\r", "5 jobs, 65 min.")
     press(app, "3a{right}{down}{right}\r", "os=linux, cpu=x86")
     press(app, "4{down}\r40\r", "4 jobs, 40 min. Partial coverage: 1 of 5 usable pairs untested.")
-    press(app, "{down}\r\x7f3\r5", "Run 2: 2 jobs, 35 min")
+    press(app, "{down}\r{backspace}3\r5", "Run 2: 2 jobs, 35 min")
     press(app, "e\r", "Exported 6 jobs to jobs.json.")
     app.type_text("q")
     expect app.wait_for_exit(5s) == 0
-    expect run_command("--build 412").stdout.words().list().join("")
+    expect compact(run_command("--build 412").stdout)
       == [
         `{"run":2,"runs":2,"minutes":35,"allowance_minutes":40,"jobs":[`,
         `{"run":2,"values":{"os":"linux","cpu":"x86"},"minutes":10,"must_run":true},`,
@@ -62,7 +63,7 @@ test "an answer survives a kill" with scenarios {
 test "the most runs is still there after a restart" with scenarios {
   scenarios.run(main.main, autostart: false, () => {
     first = start()
-    press(first, "4{down}{down}\r\x7f3\r", "Most runs in the rotation    3")
+    press(first, "4{down}{down}\r{backspace}3\r", "Most runs in the rotation    3")
     first.type_text("q")
     expect first.wait_for_exit(5s) == 0
     press(start(), "4", "Most runs in the rotation    3")

@@ -1,7 +1,7 @@
 // Typing dimensions, values and times into the form.
 import ./answers
 import ./form { BaseMinutes, Form, Minutes, Value }
-import ./keyboard { clear_line, down, escape, up }
+import ./keyboard { backspace, clear_line, down, escape, up }
 import ./samples { plain_form, platforms, small_form, values }
 import ./visits { Columns, Visit, between }
 
@@ -22,7 +22,7 @@ test "an answer that's refused stays, to be corrected or canceled" {
 
 test "a name and a value can be edited" {
   var visit = Visit(platforms())
-  screen = visit.press("\r{clear_line}system\r{down}\r\x7f15\r")
+  screen = visit.press("\r{clear_line}system\r{down}\r{backspace}15\r")
   expect screen.contains("system") and screen.contains("linux  +15 min")
 }
 
