@@ -135,9 +135,11 @@ proof fn own_pairs_decide(earlier: [Job], run: [Job], at: Int, choice: Choice) {
   changed = with_choice(run, at, choice)
   gained = own_pairs(all_but(earlier, run, at), run[at], choice, run[at].size)
   lost = own_pairs(all_but(earlier, run, at), run[at], current, run[at].size)
+
+  // The two runs differ in just these pairs.
   change_is_a_trade(earlier, run, at, choice)
 
-  // The two runs differ in just these pairs, so the one that has more of them tests as much.
+  // So the one that has more of them tests as much.
   if gained.size > lost.size {
     fair_trade(earlier, changed, run, gained, lost)
   } else {

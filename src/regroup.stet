@@ -295,6 +295,8 @@ proof fn is_in_some_group(
 
       // Swapping two jobs leaves a list that's as good, and that one of the branches covers.
       prove is_acceptable(form, moved) and follows(moved, groups)
+
+      // It takes as long as the rival, so its branch's bound holds for the rival too.
       prove machine_time(form, moved) == machine_time(form, rival)
       prove is_no_quicker_in(form, groups, next, groups.size, minutes)
     } else {
